@@ -1,0 +1,55 @@
+// Runs of byte offsets, and the one operation that hole maps and requests are both made from.
+
+// The bytes from `start` up to, but not including, `end`.
+pub data Span { start: Size, end: Size } where start < end
+
+pub fn Span.size(self) -> Size { @end - @start }
+
+pub spec fn Span.has(self, at: Int) -> Bool { @start <= at < @end }
+
+pub spec fn covers(spans: [Span], at: Int) -> Bool {
+  any span in spans { span.has(at) }
+}
+
+// The spans are in order, and no two of them overlap or touch.
+pub spec fn are_apart(spans: [Span]) -> Bool {
+  every j in 0..spans.size {
+    every i in 0..j { spans[i].end < spans[j].start }
+  }
+}
+
+// Returns the parts of `whole` that none of `spans` covers. They may overlap, and be in any order.
+pub fn uncovered(whole: Span, spans: [Span]) -> List<Span> {
+  claim every at: Int {
+    covers(result, at) == (whole.has(at) and not covers(spans, at))
+  }
+
+  claim are_apart(result)
+  claim result.size <= spans.size + 1
+
+  in_order = spans.sorted_by(span => span.start)
+  var gaps = List<Span>(), reached = whole.start
+  prove every at: Int { covers(in_order, at) == covers(spans, at) }
+  for index, span in in_order {
+    invariant reached >= whole.start
+    invariant every i in 0..index { in_order[i].end <= reached }
+    invariant every at in whole.start..reached {
+      if at < whole.end and not covers(in_order, at) { covers(gaps, at) }
+    }
+
+    invariant every gap in gaps { whole.start <= gap.start and gap.end <= whole.end }
+    invariant every gap in gaps {
+      every other in in_order { gap.end <= other.start or other.end <= gap.start }
+    }
+
+    gap_end = min(span.start, whole.end)
+    if reached < gap_end { gaps.push(Span { start: reached, end: gap_end }) }
+    reached = max(reached, span.end)
+  }
+
+  if reached < whole.end { gaps.push(Span { start: reached, end: whole.end }) }
+  gaps
+}
+
+// Writes each span's first and last offsets, as in "0-99,200-255".
+pub fn format(spans: [Span]) -> Text { spans.map(span => "{span.start}-{span.end - 1}").join(",") }
