@@ -1,0 +1,38 @@
+// A piece of a bulletin, and the line of text in which one arrives.
+import codec
+import ./identity { Id }
+import ./spans { Span }
+
+// Who sent a piece, such as N0CALL-7.
+pub type Relay = Text where is_relay(it), "must be one word of printable ASCII"
+
+pub fn is_relay(text: Str) -> Bool { text.size > 0 and text.bytes.all(byte => byte is '!'..='~') }
+
+// `times` is how often this very piece was heard.
+pub data Piece { relay: Relay, id: Id, offset: Size, bytes: List<u8>, times: Size = 1 }
+  where bytes.size > 0, offset + bytes.size <= id.size, times > 0
+
+pub fn Piece.span(self) -> Span { Span { start: @offset, end: @offset + @bytes.size } }
+
+pub fn Piece.line(self) -> Text { "{@relay} {@id.text()} {@offset} {codec.hex(@bytes)}" }
+
+pub table LineError | message: Str {
+  not_a_piece       | "expected RELAY NAME@SIZE-CHECKSUM OFFSET HEX"
+  bad_relay         | "the relay isn't printable ASCII"
+  bad_id            | "the bulletin isn't a valid NAME@SIZE-CHECKSUM"
+  bad_offset        | "the offset isn't a valid number"
+  bad_bytes         | "the bytes aren't pairs of hex digits"
+  past_the_end      | "the piece goes past the end of its bulletin"
+}
+
+pub fn parse(line: [u8]) -> Piece {
+  text = line.utf8() else fail LineError.not_a_piece
+  [relay_word, id_word, offset_word, hex] = text.words().list() else fail LineError.not_a_piece
+  relay = Relay.of(relay_word) else fail LineError.bad_relay
+  id = identity.parse(id_word) else fail LineError.bad_id
+  offset = offset_word.parse_digits(10) else fail LineError.bad_offset
+  bytes = codec.from_hex(hex) else fail LineError.bad_bytes
+  if offset > id.size - bytes.size { fail LineError.past_the_end }
+
+  Piece { relay, id, offset, bytes }
+}
