@@ -1,10 +1,8 @@
-import ./samples { piece_of }
+import ./samples { bulletin_of }
 
 const truth = "gale warning"
 
-fn bulletin_from(heard: [(Size, Str)]) -> Bulletin {
-  Bulletin.new(Id.of("wx", truth), heard.map(((offset, text)) => piece_of(truth, offset, text)))
-}
+fn bulletin_from(heard: [(Size, Str)]) -> Bulletin { bulletin_of(truth, heard) }
 
 test "the holes shrink as overlapping pieces arrive in any order" {
   expect spans.format(bulletin_from([]).holes) == "0-11"

@@ -1,8 +1,14 @@
 // Pieces for the tests of every module.
+import ./bulletins { Bulletin }
 import ./identity { Id }
 import ./pieces { Piece }
 
 // A piece of the bulletin whose true content is `truth`. The bytes needn't agree with it.
 pub fn piece_of(truth: [u8], offset: Size, bytes: [u8]) -> Piece {
   Piece { relay: "RELAY", id: Id.of("wx", truth), offset, bytes }
+}
+
+// The bulletin after these texts were heard, each at its offset.
+pub fn bulletin_of(truth: [u8], heard: [(Size, Str)]) -> Bulletin {
+  Bulletin.new(Id.of("wx", truth), heard.map(((offset, text)) => piece_of(truth, offset, text)))
 }

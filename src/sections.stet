@@ -33,19 +33,23 @@ pub fn Section.is_disputed(self) -> Bool { @readings.size > 1 }
 // How many more times the favorite was heard than the reading of this rank.
 pub fn Section.lead_over(self, rank: Size) -> Int { @favorite().times - @readings[rank].times }
 
-// Passes on a section of one byte for each byte on which the readings differ.
-pub fn Section.each_disputed_byte(self, visit: fn(Section)) {
-  if not @is_disputed() { return }
+// The offsets in the bulletin at which the readings differ.
+pub fn Section.disputed_offsets(self) -> List<Size> {
+  var offsets = List<Size>()
+  if not @is_disputed() { return offsets }
 
   for at, byte in @favorite().bytes {
-    if @readings.all(reading => reading.bytes[at] == byte) { continue }
-
-    span = Span { start: @span.start + at, end: @span.start + at + 1 }
-    visit(Section.new(span, @readings.map(reading => Reading {
-      ..reading,
-      bytes: reading.bytes[at..at + 1],
-    })))
+    if @readings.any(reading => reading.bytes[at] != byte) { offsets.push(@span.start + at) }
   }
+
+  offsets
+}
+
+// The section of just the byte at this offset in the bulletin, with a vote of its own.
+pub fn Section.byte_at(self, offset: Size) -> Section {
+  at = offset - @span.start
+  readings = @readings.map(reading => Reading { ..reading, bytes: reading.bytes[at..at + 1] })
+  Section.new(Span { start: offset, end: offset + 1 }, readings)
 }
 
 // Cuts what was heard wherever a piece begins or ends, and returns the sections in order.

@@ -21,10 +21,7 @@ test "every reading is kept, with the commonest first, and then the latest" {
 
 test "only the bytes that differ are disputed, and each has its own vote" {
   heard = pieces_from([(5, "xarn"), (5, "wary"), (5, "warn")])
-  var disputes = List<Text>()
-  for section in of(heard) {
-    section.each_disputed_byte(byte => disputes.push(describe(byte)))
-  }
-
+  section = of(heard)[0]
+  disputes = section.disputed_offsets().map(offset => describe(section.byte_at(offset)))
   expect disputes == ["5:w*2|x*1", "8:n*2|y*1"]
 }

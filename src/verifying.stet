@@ -1,0 +1,88 @@
+// Decides whether a bulletin may be sealed, and with what content.
+import crc
+import ./bulletins { Bulletin, was_heard }
+import ./combinations
+import ./identity { Id }
+import ./pieces { Piece }
+import ./sections { Section }
+
+// Each of the two searches tries this many. A wrong combination matches a CRC-32 once in 2^32
+// tries, so together they accept a wrong one about once in a million times that they run out.
+pub const max_combinations = 2048
+
+// Only this module can make one, and nothing else can be sealed.
+pub type Verified { pub readonly id: Id, pub readonly content: List<u8> }
+  claim @content.size == @id.size and crc.crc32_of(0, @content) == @id.checksum
+
+pub fn verify(id: Id, take content: List<u8>) -> Verified? {
+  claim (result is not none)
+    == ((old content).size == id.size and crc.crc32_of(0, old content) == id.checksum)
+  claim if result is some(verified) { verified.id == id and verified.content == old content }
+
+  if content.size != id.size or crc.crc32(0, content) != id.checksum { return none }
+  Verified { id, content }
+}
+
+// Puts the pieces together, if they cover the bulletin and some combination of them verifies.
+pub fn assemble(bulletin: Bulletin) -> Verified? {
+  claim if result is some(verified) { verified.id == bulletin.id }
+  claim if result is not none {
+    every at in 0..bulletin.id.size { was_heard(bulletin.pieces, at) }
+  }
+
+  claim combinations.search.calls.size <= 2
+  claim before combinations.search(_, _, _, limit) { limit <= max_combinations }
+
+  if not bulletin.holes.is_empty() { return none }
+
+  // A correct answer to a repeat request wins here, however often the wrong bytes were heard.
+  if verify(bulletin.id, latest_bytes(bulletin)) is some(verified) { return verified }
+
+  lined_up = sections.of(bulletin.pieces)
+  content = search_by_section(bulletin.id, lined_up) else search_by_byte(bulletin.id, lined_up)
+  verify(bulletin.id, try content) else panic("the search only returns content that matches")
+}
+
+fn latest_bytes(bulletin: Bulletin) -> List<u8> {
+  var content = List.filled(bulletin.id.size, u8(0))
+  for piece in bulletin.pieces {
+    content[piece.offset..piece.span().end].copy_from(piece.bytes)
+  }
+
+  content
+}
+
+// Takes each overlap whole from one piece or another, which gets past a piece with many errors.
+fn search_by_section(id: Id, lined_up: [Section]) -> List<u8>? {
+  var disputes = lined_up.filter(section => section.is_disputed())
+  keep_closest(edit disputes)
+  combinations.search(id, favorites(lined_up), disputes, max_combinations)
+}
+
+// Chooses each byte by itself, which gets past an overlap in which every piece has an error.
+fn search_by_byte(id: Id, lined_up: [Section]) -> List<u8>? {
+  var content = favorites(lined_up), disputes = List<Section>()
+  for section in lined_up {
+    for offset in section.disputed_offsets() {
+      dispute = section.byte_at(offset)
+      content[offset] = dispute.favorite().bytes[0]
+      disputes.push(dispute)
+      if disputes.size == 2 * max_combinations { keep_closest(edit disputes) }
+    }
+  }
+
+  keep_closest(edit disputes)
+  combinations.search(id, content, disputes, max_combinations)
+}
+
+// Puts the closest votes first, and drops the disputes that a search couldn't get as far as.
+fn keep_closest(edit disputes: List<Section>) {
+  disputes.sort_by(dispute => dispute.lead_over(1))
+  disputes.truncate(max_combinations)
+}
+
+fn favorites(lined_up: [Section]) -> List<u8> {
+  var content = List<u8>()
+  for section in lined_up { content.extend(section.favorite().bytes) }
+  content
+}

@@ -1,0 +1,86 @@
+import ./samples { bulletin_of, piece_of }
+
+fn is_recovered(truth: Str, heard: [(Size, Str)]) -> Bool {
+  verified = assemble(bulletin_of(truth, heard)) else return false
+  expect verified.content == truth.bytes
+  true
+}
+
+test "overlapping pieces that agree are put together" {
+  expect is_recovered("gale warning", [(5, "warning"), (0, "gale war")])
+}
+
+test "a hole stops the seal, even where zeros would match the checksum" {
+  expect not is_recovered("ab\0cd", [(0, "ab"), (3, "cd")])
+}
+
+test "a wrong byte that nobody disputes stops the seal" {
+  expect not is_recovered("gale warning", [(0, "gale"), (4, " warming")])
+}
+
+test "each of two pieces mends the other's errors, even next to its own" {
+  expect is_recovered("gale warning", [(0, "gale #arn"), (3, "e w#r#ing")])
+}
+
+test "a piece that's wrong throughout is outweighed by the checksum" {
+  truth = "abcdefgh".repeat(20)
+  expect is_recovered(truth, [(0, truth[..90]), (80, truth[80..]), (10, "#".repeat(140))])
+}
+
+test "three noisy copies are mended by a vote on each byte" {
+  expect is_recovered("abc".repeat(50), [
+    (0, "#bc".repeat(50)),
+    (0, "a#c".repeat(50)),
+    (0, "ab#".repeat(50)),
+  ])
+}
+
+test "11 tied bytes are always within the bound, and 12 may not be" {
+  expect is_recovered("a".repeat(12), [(0, "a".repeat(11) + "#"), (0, "#".repeat(10) + "aa")])
+
+  // The truth would be the 4,095th combination.
+  expect not is_recovered("a".repeat(12), [(0, "#" + "a".repeat(11)), (0, "a" + "#".repeat(11))])
+}
+
+test "the latest pieces win against any number of older ones" {
+  truth = "a".repeat(40)
+  wrong = "#".repeat(40)
+  var heard: List<(Size, Str)> = [(0, wrong), (0, wrong), (0, wrong)]
+  for at in 0..40 { heard.push((at, "a")) }
+  expect is_recovered(truth, heard)
+}
+
+test "a tie is found behind more settled disputes than a search can hold" {
+  truth = "a".repeat(5000) + "bc"
+  heard: List<(Size, Str)> = [
+    (0, truth[..5000]),
+    (0, truth[..5000]),
+    (0, "#".repeat(5000)),
+    (5000, "b#"),
+    (5000, "#c"),
+  ]
+  expect is_recovered(truth, heard)
+}
+
+// Six bytes of three values have 729 combinations, so the search has to be complete.
+type Letter = u8 where 'a' <= it <= 'c'
+type Offset = Int where 0 <= it < 6
+
+test "a small bulletin is sealed just when each of its bytes was heard right at least once" (
+  truth: [Letter; 6],
+  heard: List<(Offset, Offset, [Letter; 6])>,
+) {
+  content = truth.map(letter => u8(letter))
+  var all = List<Piece>(), is_right = [false; 6]
+  for (one_end, other_end, letters) in heard {
+    (first, last) = (min(one_end, other_end), max(one_end, other_end))
+    all.push(piece_of(content, first, letters[first..last + 1].map(letter => u8(letter))))
+    for at in first..=last {
+      if letters[at] == truth[at] { is_right[at] = true }
+    }
+  }
+
+  verified = assemble(Bulletin.new(Id.of("wx", content), all))
+  expect (verified is not none) == is_right.all(right => right)
+  if verified is some(found) { expect found.content == content }
+}
