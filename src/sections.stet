@@ -28,6 +28,10 @@ fn Section.new(span: Span, take heard: List<Reading>) -> Section {
 
 pub fn Section.favorite(self) -> Reading { @readings[0] }
 
+pub fn Section.latest(self) -> Reading {
+  @readings.max_by(reading => reading.last_heard) else panic("a section has a reading")
+}
+
 pub fn Section.is_disputed(self) -> Bool { @readings.size > 1 }
 
 // How many more times the favorite was heard than the reading of this rank.

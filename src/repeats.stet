@@ -1,0 +1,44 @@
+// Works out which bytes of an unsealed bulletin have to be heard again.
+import ./bulletins { Bulletin, was_heard }
+import ./request { MaxRanges }
+import ./sections { Section }
+import ./spans { Span, covers }
+
+// The bytes on which two pieces disagree.
+pub fn disputed_spans(lined_up: [Section]) -> List<Span> {
+  var disputed = List<Span>()
+  for section in lined_up {
+    for offset in section.disputed_offsets() {
+      if edit disputed.last() is some(run) and run.end == offset {
+        run.end += 1
+      } else {
+        disputed.push(Span { start: offset, end: offset + 1 })
+      }
+    }
+  }
+
+  disputed
+}
+
+// Whether the latest reading of each disputed byte had been heard before, so that asking for it
+// again is unlikely to teach anything.
+fn is_confirmed(section: Section) -> Bool {
+  section.disputed_offsets().all(offset => section.byte_at(offset).latest().times > 1)
+}
+
+// The ranges to ask for, for a bulletin that didn't verify.
+pub fn request_for(bulletin: Bulletin, max_ranges: MaxRanges) -> List<Span> {
+  claim result.size <= max_ranges
+  claim every at in 0..bulletin.id.size {
+    if not was_heard(bulletin.pieces, at) { covers(result, at) }
+  }
+
+  lined_up = sections.of(bulletin.pieces)
+
+  // The checksum fails though there's nothing left to ask about, so any byte may be the wrong one.
+  if bulletin.holes.is_empty() and lined_up.all(is_confirmed) {
+    return [Span { start: 0, end: bulletin.id.size }]
+  }
+
+  request.plan(bulletin.holes + disputed_spans(lined_up), max_ranges)
+}

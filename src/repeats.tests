@@ -1,0 +1,77 @@
+import random
+import ./identity { Id }
+import ./pieces { Piece }
+import ./samples { bulletin_of, piece_of }
+import ./verifying
+
+fn request_after(heard: [(Size, Str)], max_ranges: MaxRanges) -> Text {
+  spans.format(request_for(bulletin_of("gale warning", heard), max_ranges))
+}
+
+test "a request covers holes and disputes, and joins those that touch" {
+  heard: List<(Size, Str)> = [(1, "ale warn"), (3, "#"), (7, "##")]
+  expect request_after(heard, 3) == "0-0,3-3,7-11"
+  expect request_after(heard, 2) == "0-3,7-11"
+}
+
+test "an outvoted reading is still disputed" {
+  expect request_after([(0, "gale"), (0, "gale"), (0, "pale")], 2) == "0-0,4-11"
+}
+
+test "a complete bulletin is asked for its disputes first" {
+  expect request_after([(0, "gale warming"), (0, "p")], 2) == "0-0"
+}
+
+test "a complete bulletin is asked for whole once its disputes are confirmed" {
+  expect request_after([(0, "gale warming")], 2) == "0-11"
+  expect request_after([(0, "gale warming"), (0, "p"), (0, "g")], 2) == "0-11"
+}
+
+type Offset = Int where 0 <= it < 12
+type Letter = u8 where 'a' <= it <= 'b'
+
+test "with ranges to spare, a request is exactly the missing and disputed bytes" (
+  heard: List<(Offset, Offset, [Letter; 12])>,
+) {
+  truth = "thirteen long"  // The last byte is never heard, so there's always a hole.
+  var all = List<Piece>(), values = List.filled(13, Set<u8>())
+  for (one_end, other_end, letters) in heard {
+    (first, last) = (min(one_end, other_end), max(one_end, other_end))
+    all.push(piece_of(truth, first, letters[first..last + 1].map(letter => u8(letter))))
+    for at in first..=last { values[at].add(letters[at]) }
+  }
+
+  ranges = request_for(Bulletin.new(Id.of("wx", truth), all), 13)
+  for at in 0..13 {
+    expect ranges.any(range => range.start <= at < range.end) == (values[at].size != 1)
+  }
+}
+
+test "however garbled the start, correct answers seal a bulletin in four rounds" {
+  var rng = random.new(each(0..200))
+  truth = List.filled_by(120, _ => u8(rng.below(256)))
+  var heard = List<Piece>()
+  for _ in 0..rng.below(20) {
+    start = rng.below(truth.size)
+    sent = truth[start..].first_items(1 + rng.below(80))
+    noise = rng.below(4)
+    garbled =
+      sent.map(byte => if rng.below(10) < noise { byte ^ u8(1 + rng.below(2)) } else { byte })
+    heard.push(Piece { ..piece_of(truth, start, garbled), times: 1 + rng.below(2) })
+  }
+
+  max_ranges = 1 + rng.below(6)
+  for _ in 0..=4 {
+    bulletin = Bulletin.new(Id.of("wx", truth), heard)
+    if verifying.assemble(bulletin) is some(verified) {
+      expect verified.content == truth
+      return
+    }
+
+    for range in request_for(bulletin, max_ranges) {
+      heard.push(piece_of(truth, range.start, truth[range.start..range.end]))
+    }
+  }
+
+  panic("not sealed after four requests")
+}
