@@ -4,7 +4,16 @@ import ./pieces { Piece }
 import ./spans { Span, covers, uncovered }
 
 pub spec fn was_heard(heard: [Piece], at: Int) -> Bool {
-  any piece in heard { piece.offset <= at < piece.offset + piece.bytes.size }
+  any piece in heard { piece.has(at) }
+}
+
+// Two pieces give different values for the byte.
+pub spec fn is_disputed(heard: [Piece], at: Int) -> Bool {
+  any a in heard {
+    any b in heard {
+      a.has(at) and b.has(at) and a.bytes[at - a.offset] != b.bytes[at - b.offset]
+    }
+  }
 }
 
 // The pieces are in the order that they were heard.

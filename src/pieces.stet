@@ -14,6 +14,8 @@ pub data Piece { relay: Relay, id: Id, offset: Size, bytes: List<u8>, times: Siz
 
 pub fn Piece.span(self) -> Span { Span { start: @offset, end: @offset + @bytes.size } }
 
+pub spec fn Piece.has(self, at: Int) -> Bool { @offset <= at < @offset + @bytes.size }
+
 pub fn Piece.line(self) -> Text { "{@relay} {@id.text()} {@offset} {codec.hex(@bytes)}" }
 
 pub table LineError | message: Str {

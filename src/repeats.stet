@@ -1,14 +1,34 @@
 // Works out which bytes of an unsealed bulletin have to be heard again.
-import ./bulletins { Bulletin, was_heard }
+import ./bulletins { Bulletin, is_disputed, was_heard }
 import ./request { MaxRanges }
 import ./sections { Section }
 import ./spans { Span, covers }
 
 // The bytes on which two pieces disagree.
 pub fn disputed_spans(lined_up: [Section]) -> List<Span> {
+  claim every section in lined_up {
+    every at: Size {
+      if section.differs_at(at) { covers(result, at) }
+    }
+  }
+
   var disputed = List<Span>()
-  for section in lined_up {
-    for offset in section.disputed_offsets() {
+  for index, section in lined_up {
+    invariant every i in 0..index {
+      every at: Size {
+        if lined_up[i].differs_at(at) { covers(disputed, at) }
+      }
+    }
+
+    offsets = section.disputed_offsets()
+    spec before = disputed
+    for done, offset in offsets {
+      invariant every at: Int {
+        if covers(before, at) { covers(disputed, at) }
+      }
+
+      invariant every i in 0..done { covers(disputed, offsets[i]) }
+
       if edit disputed.last() is some(run) and run.end == offset {
         run.end += 1
       } else {
@@ -30,7 +50,7 @@ fn is_confirmed(section: Section) -> Bool {
 pub fn request_for(bulletin: Bulletin, max_ranges: MaxRanges) -> List<Span> {
   claim result.size <= max_ranges
   claim every at in 0..bulletin.id.size {
-    if not was_heard(bulletin.pieces, at) { covers(result, at) }
+    if not was_heard(bulletin.pieces, at) or is_disputed(bulletin.pieces, at) { covers(result, at) }
   }
 
   lined_up = sections.of(bulletin.pieces)

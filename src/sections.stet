@@ -1,4 +1,5 @@
 // Lines up overlapping pieces, to see where they agree and what each one says where they don't.
+import ./bulletins { was_heard }
 import ./pieces { Piece }
 import ./spans { Span }
 
@@ -8,12 +9,38 @@ pub data Reading { bytes: [u8], times: Int, last_heard: Size }
 // A run of bytes, and each different reading of it. The favorite comes first: that's the one heard
 // most often, and then the one heard last.
 pub type Section { pub readonly span: Span, pub readonly readings: List<Reading> }
-  where readings.size > 0
+  where readings.size > 0, every reading in readings { reading.bytes.size == span.size() }
+
+pub spec fn has_reading(readings: [Reading], bytes: [u8]) -> Bool {
+  any reading in readings { reading.bytes == bytes }
+}
+
+// If the piece has any of the section's bytes, it has them all, and they're one of the readings.
+pub spec fn Section.keeps(self, piece: Piece) -> Bool {
+  (start, end) = (@span.start - piece.offset, @span.end - piece.offset)
+  end <= 0
+    or start >= piece.bytes.size
+    or (0 <= start and end <= piece.bytes.size and has_reading(@readings, piece.bytes[start..end]))
+}
+
+pub spec fn Section.differs_at(self, offset: Int) -> Bool {
+  at = offset - @span.start
+  any a in @readings {
+    any b in @readings {
+      0 <= at < a.bytes.size and at < b.bytes.size and a.bytes[at] != b.bytes[at]
+    }
+  }
+}
 
 fn Section.new(span: Span, take heard: List<Reading>) -> Section {
+  claim result.span == span
+  claim every reading in old heard { has_reading(result.readings, reading.bytes) }
+
   heard.sort_by(reading => reading.bytes)
   var readings = List<Reading>()
-  for reading in heard {
+  for index, reading in heard {
+    invariant every i in 0..index { has_reading(readings, heard[i].bytes) }
+
     if edit readings.last() is some(same) and same.bytes == reading.bytes {
       same.times += reading.times
       same.last_heard = max(same.last_heard, reading.last_heard)
@@ -39,10 +66,18 @@ pub fn Section.lead_over(self, rank: Size) -> Int { @favorite().times - @reading
 
 // The offsets in the bulletin at which the readings differ.
 pub fn Section.disputed_offsets(self) -> List<Size> {
+  claim every offset: Size {
+    if @differs_at(offset) { result.has(offset) }
+  }
+
   var offsets = List<Size>()
   if not @is_disputed() { return offsets }
 
   for at, byte in @favorite().bytes {
+    invariant every offset in @span.start..@span.start + at {
+      if @differs_at(offset) { offsets.has(offset) }
+    }
+
     if @readings.any(reading => reading.bytes[at] != byte) { offsets.push(@span.start + at) }
   }
 
@@ -58,32 +93,77 @@ pub fn Section.byte_at(self, offset: Size) -> Section {
 
 // Cuts what was heard wherever a piece begins or ends, and returns the sections in order.
 pub fn of(heard: [Piece]) -> List<Section> {
-  var cuts = heard.flat_map(piece => [piece.offset, piece.span().end])
-  cuts.sort()
-  cuts.dedup()
-
-  // These two lists hold positions in `heard`.
-  var waiting = List.filled_by(heard.size, index => index), covering = List<Size>()
-  waiting.sort_by_int(index => -heard[index].offset)
-
-  var sections = List<Section>()
-  for cut in 1..cuts.size {
-    span = Span { start: cuts[cut - 1], end: cuts[cut] }
-    covering.retain(index => heard[index].span().end > span.start)
-    while waiting.last() is some(index) and heard[index].offset == span.start {
-      covering.push(index)
-      _ = waiting.pop()
+  claim every at: Int {
+    if was_heard(heard, at) {
+      any section in result { section.span.has(at) }
     }
-
-    if covering.is_empty() { continue }
-
-    sections.push(Section.new(span, covering.map(index => reading_of(heard[index], span, index))))
   }
 
-  sections
+  claim every section in result {
+    every piece in heard { section.keeps(piece) }
+  }
+
+  // These two lists hold positions in `heard`.
+  var waiting = List.filled_by(heard.size, index => index), covering = List<Int>()
+  waiting.sort_by(index => -heard[index].offset)
+
+  var sections = List<Section>(), reached: Size = 0
+  loop {
+    invariant every index in waiting { 0 <= index < heard.size and heard[index].offset >= reached }
+    invariant every j in 0..waiting.size {
+      every i in 0..j { heard[waiting[i]].offset >= heard[waiting[j]].offset }
+    }
+
+    invariant every index in covering { 0 <= index < heard.size and heard[index].has(reached) }
+    invariant every index in 0..heard.size {
+      waiting.has(index)
+        or covering.has(index)
+        or heard[index].offset + heard[index].bytes.size <= reached
+    }
+
+    invariant every at in 0..reached {
+      if was_heard(heard, at) {
+        any section in sections { section.span.has(at) }
+      }
+    }
+
+    invariant every section in sections {
+      every piece in heard { section.keeps(piece) }
+    }
+
+    next_start = waiting.last().map(index => heard[index].offset)
+    if next_start == reached {
+      covering.push(waiting.remove(waiting.size - 1))
+    } else if covering.map(index => heard[index].span().end).min() is some(first_end) {
+      span = Span { start: reached, end: min(first_end, next_start else first_end) }
+      sections.push(section_of(heard, covering, span))
+      reached = span.end
+      covering.retain(index => heard[index].span().end > reached)
+    } else {
+      reached = next_start else return sections
+    }
+  }
 }
 
-fn reading_of(piece: Piece, span: Span, position: Size) -> Reading {
-  bytes = piece.bytes[span.start - piece.offset..span.end - piece.offset]
-  Reading { bytes, times: piece.times, last_heard: position }
+fn section_of(heard: [Piece], covering: [Int], span: Span) -> Section {
+  claim result.span == span
+  claim every index in covering { 0 <= index < heard.size and result.keeps(heard[index]) }
+
+  var readings = List<Reading>()
+  for done, index in covering {
+    invariant readings.size == done
+    invariant every i in 0..done {
+      piece = heard[covering[i]]
+      0 <= covering[i] < heard.size
+        and piece.offset <= span.start
+        and span.end <= piece.offset + piece.bytes.size
+        and readings[i].bytes == piece.bytes[span.start - piece.offset..span.end - piece.offset]
+    }
+
+    piece = heard[index]
+    bytes = piece.bytes[span.start - piece.offset..span.end - piece.offset]
+    readings.push(Reading { bytes, times: piece.times, last_heard: index })
+  }
+
+  Section.new(span, readings)
 }
