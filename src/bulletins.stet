@@ -36,4 +36,13 @@ pub fn Bulletin.new(id: Id, take heard: List<Piece>) -> Bulletin {
   Bulletin { id, pieces: heard, holes }
 }
 
+pub fn Bulletin.add(edit self, take more: List<Piece>) {
+  require more.all(piece => piece.id == @id)
+  claim @pieces == old @pieces + old more
+
+  var heard = replace(edit @pieces, [])
+  heard.append(more)
+  self = Bulletin.new(@id, heard)
+}
+
 pub fn Bulletin.missing_size(self) -> Int { @holes.sum(hole => hole.size()) }

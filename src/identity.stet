@@ -24,9 +24,7 @@ pub fn Id.of(name: Name, content: [u8]) -> Id {
   Id { name, size: content.size, checksum: crc.crc32(0, content) }
 }
 
-pub Id is Shown {
-  fn text(self) -> Text { "{@name}@{@size}-{Int(@checksum).hex(8)}" }
-}
+pub fn Id.text(self) -> Text { "{@name}@{@size}-{Int(@checksum).hex(8)}" }
 
 pub fn parse(text: Str) -> Id? {
   (name, rest) = text.cut('@')

@@ -1,4 +1,5 @@
 // A piece of a bulletin, and the line of text in which one arrives.
+import bytes { Bytes }
 import codec
 import ./identity { Id }
 import ./spans { Span }
@@ -11,6 +12,8 @@ pub fn is_relay(text: Str) -> Bool { text.size > 0 and text.bytes.all(byte => by
 // `times` is how often this very piece was heard.
 pub data Piece { relay: Relay, id: Id, offset: Size, bytes: List<u8>, times: Size = 1 }
   where bytes.size > 0, offset + bytes.size <= id.size, times > 0
+
+pub Piece is Bytes { is_saved = true }
 
 pub fn Piece.span(self) -> Span { Span { start: @offset, end: @offset + @bytes.size } }
 
@@ -33,8 +36,8 @@ pub fn parse(line: [u8]) -> Piece {
   relay = Relay.of(relay_word) else fail LineError.bad_relay
   id = identity.parse(id_word) else fail LineError.bad_id
   offset = offset_word.parse_digits(10) else fail LineError.bad_offset
-  bytes = codec.from_hex(hex) else fail LineError.bad_bytes
-  if offset > id.size - bytes.size { fail LineError.past_the_end }
+  decoded = codec.from_hex(hex) else fail LineError.bad_bytes
+  if offset > id.size - decoded.size { fail LineError.past_the_end }
 
-  Piece { relay, id, offset, bytes }
+  Piece { relay, id, offset, bytes: decoded }
 }

@@ -1,0 +1,131 @@
+// Keeps bulletins in a folder.
+//
+// - pieces.log has a frame for each piece, in the order that they were heard.
+// - sealed/ has a plain file for each sealed bulletin, named by its id. A bulletin is sealed just
+//   when that file is there and verifies, so the log needn't record it.
+import bytes
+import io
+import ./bulletins { Bulletin }
+import ./frames
+import ./identity { Id }
+import ./pieces { Piece }
+import ./verifying { Verified }
+
+// `unsealed` has every bulletin that has pieces in the log and isn't sealed. `log_end` is where the
+// log's last whole frame ends.
+pub type Store { folder: Path, lock: io.Lock, unsealed: Map<Id, Bulletin>, log_end: Size }
+
+pub type State = sealed(Verified) | unsealed(Bulletin)
+
+// Readers can share a store, but a writer waits until it's alone.
+pub type Access = reading | writing
+
+// The log has a record that's whole but isn't a piece. It can't be skipped as damage, since
+// cleaning would then destroy it.
+pub type UnknownRecord {}
+
+pub UnknownRecord is Shown {
+  fn text(self) -> LogLine { "the log has a record that this version can't read" }
+}
+
+pub fn create_if_missing(folder: Path) { io.make_folders("{folder}/sealed") }
+
+pub fn open(folder: Path, access: Access) -> Store {
+  lock = io.lock("{folder}/", shared: access is :reading)
+  var store = Store { folder, lock, unsealed: Map(), log_end: 0 }
+  store.take_in(store.read_log())
+  store
+}
+
+fn Store.log_path(self) -> Path { "{@folder}/pieces.log" }
+
+fn Store.sealed_folder(self) -> Path { "{@folder}/sealed" }
+
+fn Store.sealed_path(self, id: Id) -> Path { "{@sealed_folder()}/{id.text()}" }
+
+fn Store.read_log(edit self) -> List<Piece> {
+  log = io.read(@log_path()) catch io.Error { reason: :missing, .. } { return [] }
+  found = frames.scan(log)
+  if found.unreadable > 0 {
+    Log.line("bulletins: skipped {found.unreadable} torn or damaged bytes of the log")
+  }
+
+  @log_end = found.end
+  found.payloads.map(payload => bytes.try_decode<Piece>(payload) else fail UnknownRecord {})
+}
+
+fn Store.take_in(edit self, take heard: List<Piece>) {
+  var by_id = Map<Id, List<Piece>>()
+  for piece in take heard { by_id.get_or_insert(piece.id, []).push(piece) }
+
+  for id, group in take by_id {
+    if edit @unsealed.get(id) is some(bulletin) {
+      // allow(slow-guard): adding visits each of these pieces anyway
+      bulletin.add(group)
+    } else if @read_sealed(id) is none {
+      @unsealed[id] = Bulletin.new(id, group)
+    }
+  }
+}
+
+// A damaged file counts as not sealed, so its bulletin is requested again and sealed over it.
+fn Store.read_sealed(self, id: Id) -> Verified? {
+  claim if succeeds and result is some(verified) { verified.id == id }
+
+  content = io.read(@sealed_path(id)) catch io.Error { reason: :missing, .. } { return none }
+  verified = verifying.verify(id, content)
+  if verified is none {
+    Log.line("bulletins: the sealed copy of {id.text()} is damaged")
+  }
+
+  verified
+}
+
+// Once this returns, the pieces survive a crash or a power cut.
+pub fn Store.append(edit self, take heard: List<Piece>) {
+  claim if succeeds { io.Appender.sync returned _ }
+
+  var writer = frames.Writer { start: @log_end }
+  for piece in heard { writer.add(bytes.encode(piece)) }
+
+  var log = io.open_appender(@log_path())
+  log.cut_to(@log_end)
+  log.add(writer.bytes)
+  log.sync()
+  @log_end = log.size
+  @take_in(heard)
+}
+
+// Seals every bulletin that verifies, including any that a crash stopped short of sealing, and
+// passes on each one's id once its file is durable.
+pub fn Store.seal_finished(edit self, on_sealed: fn(Id)) {
+  for id in @unsealed.keys().sorted_by(id => id.text()) {
+    verified = verifying.assemble(@unsealed[id]) else continue
+    @seal(verified)
+    on_sealed(id)
+  }
+}
+
+fn Store.seal(edit self, verified: Verified) {
+  io.save(@sealed_path(verified.id), verified.content)
+  _ = @unsealed.swap_remove(verified.id)
+}
+
+// Every bulletin's id, in order.
+pub fn Store.ids(self) -> List<Id> {
+  var ids = Set.of(@unsealed.keys())
+  for name in io.list_names(@sealed_folder()) {
+    if identity.parse(name) is some(id) and id.text() == name { ids.add(id) }
+  }
+
+  ids.keys().sorted_by(id => id.text())
+}
+
+pub fn Store.state(self, id: Id) -> State {
+  if @unsealed.get(id) is some(bulletin) { return :unsealed(bulletin) }
+  if @read_sealed(id) is some(verified) {
+    :sealed(verified)
+  } else {
+    :unsealed(Bulletin.new(id, []))
+  }
+}

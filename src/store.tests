@@ -1,0 +1,65 @@
+import system { FakeDisk }
+import ./samples { piece_of }
+import ./spans
+
+with Fs, Disk, FileInfo, FileControl = FakeDisk.new()
+
+const truth = "gale warning"
+
+fn sealed_file() -> Path { "s/sealed/{Id.of("wx", truth).text()}" }
+
+// Opens the store afresh, as each command does, and returns how many bulletins were sealed.
+fn hear(offset: Size, text: Str) -> Int {
+  create_if_missing("s")
+  var store = open("s", :writing), sealed_count = 0
+  store.append([piece_of(truth, offset, text)])
+  store.seal_finished(_ => sealed_count += 1)
+  sealed_count
+}
+
+fn holes() -> Text {
+  match open("s", :reading).state(Id.of("wx", truth)) {
+    :sealed(_) => "sealed"
+    :unsealed(bulletin) => spans.format(bulletin.holes)
+  }
+}
+
+test "pieces add up across runs, and later ones don't change what's sealed" {
+  expect hear(5, "warning") == 0 and holes() == "0-4"
+  expect hear(0, "gale war") == 1 and holes() == "sealed"
+  expect hear(0, "pale morning") == 0 and holes() == "sealed"
+  expect io.read(sealed_file()) == truth.bytes
+}
+
+test "a torn end is cut off before the next piece is appended" {
+  _ = hear(0, "ga")
+  _ = hear(2, "le")
+  log = io.read("s/pieces.log")
+  io.save("s/pieces.log", log[..log.size - 1])
+  _ = hear(5, "warn")
+  expect holes() == "2-4,9-11"
+  expect frames.scan(io.read("s/pieces.log")).unreadable == 0
+}
+
+test "a damaged piece becomes a hole, and those after it are kept" {
+  _ = hear(0, "ga")
+  _ = hear(2, "le")
+  Fs.files["s/pieces.log"][20] ^= 1
+  _ = hear(5, "warn")
+  expect holes() == "0-1,4-4,9-11"
+}
+
+test "a damaged sealed file isn't served, and is sealed again from the log" {
+  expect hear(0, truth) == 1
+  io.save(sealed_file(), "gale warming")
+  expect holes() == ""
+  expect hear(0, "g") == 1 and io.read(sealed_file()) == truth.bytes
+}
+
+test "a whole record that isn't a piece stops the store from opening" {
+  create_if_missing("s")
+  var writer = frames.Writer { start: 0 }
+  writer.add("from the future")
+  io.save("s/pieces.log", writer.bytes)
+  expect holes() fails UnknownRecord {}
+}
