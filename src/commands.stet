@@ -1,0 +1,51 @@
+// What each command does with the store. They return their output and leave main to print it, so
+// that a slow reader never holds the store's lock.
+import ./identity { Id }
+import ./pieces { Piece }
+import ./repeats
+import ./sections
+import ./store { State, Store }
+
+// The store works, but can't do what was asked.
+pub data Refusal { message: Text }
+
+// Adds to `report` as it goes, so that what was done is still told if a later step fails.
+pub fn receive(folder: Path, take heard: List<Piece>, edit report: Text) {
+  count = heard.size
+  store.create_if_missing(folder)
+  var opened = store.open(folder, :writing)
+  opened.append(heard)
+  report.add("logged {count.with_noun("piece", "pieces")}\n")
+  opened.seal_finished(id => report.add("sealed {id.text()}\n"))
+}
+
+pub fn list(folder: Path) -> Text {
+  opened = store.open(folder, :reading)
+  opened.ids().map(id => "{id.text()} {summary(opened.state(id))}\n").join("")
+}
+
+fn summary(state: State) -> Text {
+  :unsealed(bulletin) = state else return "sealed"
+  disputed = repeats.disputed_spans(sections.of(bulletin.pieces)).sum(span => span.size())
+  word = if bulletin.holes.is_empty() { "unverified" } else { "partial" }
+  "{word}, {bulletin.missing_size()} missing, {disputed} disputed"
+}
+
+pub fn read(folder: Path, name_or_id: Str) -> List<u8> {
+  opened = store.open(folder, :reading)
+  id = find(opened, name_or_id)
+  :sealed(verified) = opened.state(id) else fail Refusal { message: "{id.text()} isn't sealed" }
+  verified.content
+}
+
+fn find(opened: Store, name_or_id: Str) -> Id {
+  named = identity.parse(name_or_id)
+  match opened.ids().filter(id => id.name == name_or_id or id == named) {
+    [id] => id
+    [] => fail Refusal { message: "no bulletin is called {name_or_id}" }
+    several => {
+      choices = several.map(id => id.text()).join(", ")
+      fail Refusal { message: "{name_or_id} could be any of {choices}" }
+    }
+  }
+}
