@@ -3,7 +3,9 @@
 import ./identity { Id }
 import ./pieces { Piece }
 import ./repeats
+import ./request as planning { MaxRanges }
 import ./sections
+import ./spans
 import ./store { State, Store }
 
 // The store works, but can't do what was asked.
@@ -29,6 +31,40 @@ fn summary(state: State) -> Text {
   disputed = repeats.disputed_spans(sections.of(bulletin.pieces)).sum(span => span.size())
   word = if bulletin.holes.is_empty() { "unverified" } else { "partial" }
   "{word}, {bulletin.missing_size()} missing, {disputed} disputed"
+}
+
+pub fn show(folder: Path, name_or_id: Str) -> Text {
+  opened = store.open(folder, :reading)
+  id = find(opened, name_or_id)
+  state = opened.state(id)
+  var text = "{id.text()} {summary(state)}\n"
+  :unsealed(bulletin) = state else return text
+
+  disputed = repeats.disputed_spans(sections.of(bulletin.pieces))
+  if not bulletin.holes.is_empty() { text.add("missing {spans.format(bulletin.holes)}\n") }
+  if not disputed.is_empty() { text.add("disputed {spans.format(disputed)}\n") }
+
+  var piece_counts = Map<Text, Int>()
+  for piece in bulletin.pieces { piece_counts.get_or_insert(piece.relay, 0) += piece.times }
+  for relay in piece_counts.keys().sorted() {
+    text.add("from {relay}: {piece_counts[relay].with_noun("piece", "pieces")}\n")
+  }
+
+  text
+}
+
+// A line for the named bulletin, or for each one, unless it's sealed.
+pub fn request(folder: Path, name_or_id: Str?, max_ranges: MaxRanges) -> Text {
+  opened = store.open(folder, :reading)
+  ids: List<Id> = if name_or_id is some(name) { [find(opened, name)] } else { opened.ids() }
+  var text = ""
+  for id in ids {
+    if opened.state(id) is :unsealed(bulletin) {
+      text.add("{id.text()} {spans.format(repeats.request_for(bulletin, max_ranges))}\n")
+    }
+  }
+
+  text
 }
 
 pub fn read(folder: Path, name_or_id: Str) -> List<u8> {

@@ -4,6 +4,7 @@ import io
 import system
 import ./commands { Refusal }
 import ./pieces { Piece }
+import ./request { MaxRanges }
 import ./store { UnknownRecord }
 
 // Puts broadcast bulletins together from overheard pieces.
@@ -15,9 +16,17 @@ data Options {
 type Command =
   | receive(file: cli.File?)  // log the pieces in a file or standard input, and seal what verifies
   | list                      // print a line on each bulletin
-  | read(bulletin: Text)      // print a sealed bulletin
+  | show(bulletin: Text)      // print a bulletin's holes, disputes and relays
+  // print a repeat request for one bulletin, or for each
+  | request(bulletin: Text?, RequestOptions)
+  | read(bulletin: Text)  // print a sealed bulletin
+
+data RequestOptions {
+  ranges: MaxRanges = 8,  // the most ranges to ask for in one bulletin
+}
 
 Options is cli.Cli { store as "--store DIR", command as "COMMAND" }
+RequestOptions is cli.Cli { ranges as "--ranges N" }
 
 const refused: u8 = 1
 const file_failed: u8 = 3
@@ -54,6 +63,8 @@ fn run(options: Options) -> u8 {
   match options.command {
     :receive(file) => return receive(folder, file)
     :list => io.write_stdout(commands.list(folder))
+    :show(bulletin) => io.write_stdout(commands.show(folder, bulletin))
+    :request(bulletin, limit) => io.write_stdout(commands.request(folder, bulletin, limit.ranges))
     :read(bulletin) => io.write_stdout(commands.read(folder, bulletin))
   }
 

@@ -37,6 +37,36 @@ test "a bulletin is heard in pieces, sealed and read" with scenarios {
   })
 }
 
+test "holes and disputes are shown, and requested in the ranges allowed" with scenarios {
+  with_tool(() => {
+    _ = output_of("receive", line(1, "ale warn") + line(3, "#") + "N0CALL-7 {id} 7 23")
+    expect output_of("show wx") == """
+      {id} partial, 4 missing, 2 disputed
+      missing 0-0,9-11
+      disputed 3-3,7-7
+      from N0CALL-7: 1 piece
+      from RELAY: 2 pieces
+
+      """
+    expect output_of("request wx") == "{id} 0-0,3-3,7-7,9-11\n"
+    expect output_of("request wx --ranges 3") == "{id} 0-0,3-3,7-11\n"
+    expect run_command("request wx --ranges 0").exit_code == 2
+  })
+}
+
+test "every bulletin is requested until it's sealed" with scenarios {
+  with_tool(() => {
+    _ = output_of("receive", line(0, "gale warming") + "RELAY arl@5-00000000 0 23")
+    expect output_of("show wx").starts_with("{id} unverified, 0 missing, 0 disputed\n")
+    expect output_of("request") == "arl@5-00000000 1-4\n{id} 0-11\n"
+
+    _ = output_of("receive back")
+    expect output_of("show wx") == "{id} sealed\n"
+    expect output_of("request") == "arl@5-00000000 1-4\n"
+    expect output_of("request wx") == ""
+  })
+}
+
 test "a bad line is reported, and the pieces around it are logged" with scenarios {
   with_tool(() => {
     expect run_command("receive", input: "{line(0, "gale ")}\nstatic\n{line(5, "warning")}")
