@@ -46,3 +46,34 @@ pub fn Bulletin.add(edit self, take more: List<Piece>) {
 }
 
 pub fn Bulletin.missing_size(self) -> Int { @holes.sum(hole => hole.size()) }
+
+// The pieces, with each one that was heard again kept only where it was heard last, and counted.
+// That leaves every vote, and which reading is the latest, as they were.
+pub fn Bulletin.distinct_pieces(self) -> List<Piece> {
+  claim every piece in @pieces {
+    any kept in result { key_of(kept) == key_of(piece) }
+  }
+
+  var times = Map<(Str, Size, [u8]), Size>()
+  for index, piece in @pieces {
+    invariant every i in 0..index { times.has(key_of(@pieces[i])) }
+
+    times.get_or_insert(key_of(piece), 0) += piece.times
+  }
+
+  var latest_first = List<Piece>()
+  for index, piece in reverse @pieces {
+    invariant every i in 0..@pieces.size {
+      (i < index and times.has(key_of(@pieces[i])))
+        or any kept in latest_first { key_of(kept) == key_of(@pieces[i]) }
+    }
+
+    total = times.swap_remove(key_of(piece)) else continue
+    latest_first.push(Piece { ..piece, times: total })
+  }
+
+  latest_first.reverse()
+  latest_first
+}
+
+fn key_of(piece: Piece) -> (Str, Size, [u8]) { (piece.relay, piece.offset, piece.bytes) }

@@ -6,10 +6,13 @@ import ./repeats
 import ./request as planning { MaxRanges }
 import ./sections
 import ./spans
-import ./store { State, Store }
+import ./store { Cleaning, State, Store }
 
 // The store works, but can't do what was asked.
 pub data Refusal { message: Text }
+
+// A smaller log is quick to read, and isn't worth cleaning unasked.
+const min_size_to_clean = 1 << 20
 
 // Adds to `report` as it goes, so that what was done is still told if a later step fails.
 pub fn receive(folder: Path, take heard: List<Piece>, edit report: Text) {
@@ -19,6 +22,17 @@ pub fn receive(folder: Path, take heard: List<Piece>, edit report: Text) {
   opened.append(heard)
   report.add("logged {count.with_noun("piece", "pieces")}\n")
   opened.seal_finished(id => report.add("sealed {id.text()}\n"))
+  if opened.clean_if_due(min_size_to_clean) is some(cleaning) { report.add(describe(cleaning)) }
+}
+
+pub fn clean(folder: Path, edit report: Text) {
+  var opened = store.open(folder, :writing)
+  opened.seal_finished(id => report.add("sealed {id.text()}\n"))
+  report.add(describe(opened.clean()))
+}
+
+fn describe(cleaning: Cleaning) -> Text {
+  "cleaned the log from {cleaning.before} to {cleaning.after} bytes\n"
 }
 
 pub fn list(folder: Path) -> Text {

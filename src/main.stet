@@ -20,6 +20,7 @@ type Command =
   // print a repeat request for one bulletin, or for each
   | request(bulletin: Text?, RequestOptions)
   | read(bulletin: Text)  // print a sealed bulletin
+  | clean                 // rewrite the log with only the pieces of unsealed bulletins
 
 data RequestOptions {
   ranges: MaxRanges = 8,  // the most ranges to ask for in one bulletin
@@ -48,14 +49,19 @@ fn receive(folder: Path, file: cli.File?) -> u8 {
     }
   })
 
+  print_report((edit report) => commands.receive(folder, heard, edit report))
+  exit_code
+}
+
+// Prints what a change to the store reported, even if it went on to fail.
+fn print_report<E>(change: fn(edit Text) fails E | io.Error) {
   var report = ""
-  commands.receive(folder, heard, edit report) catch e {
+  change(edit report) catch e {
     io.write_stdout(report)
     fail e
   }
 
   io.write_stdout(report)
-  exit_code
 }
 
 fn run(options: Options) -> u8 {
@@ -66,6 +72,7 @@ fn run(options: Options) -> u8 {
     :show(bulletin) => io.write_stdout(commands.show(folder, bulletin))
     :request(bulletin, limit) => io.write_stdout(commands.request(folder, bulletin, limit.ranges))
     :read(bulletin) => io.write_stdout(commands.read(folder, bulletin))
+    :clean => print_report((edit report) => commands.clean(folder, edit report))
   }
 
   0

@@ -67,6 +67,22 @@ test "every bulletin is requested until it's sealed" with scenarios {
   })
 }
 
+test "cleaning drops sealed pieces and repeats, and carries the rest forward" with scenarios {
+  with_tool(() => {
+    _ = output_of(
+      "receive",
+      line(0, "gale").repeat(3) + line(0, "p") + piece_of("73", 0, "73").line(),
+    )
+    shown = output_of("show {id}")
+    expect output_of("clean") == "cleaned the log from 275 to 109 bytes\n"
+    expect output_of("show {id}") == shown
+
+    expect output_of("receive", line(4, " warning")) == "logged 1 piece\nsealed {id}\n"
+    expect output_of("clean").ends_with(" to 0 bytes\n")
+    expect output_of("read {id}") == truth
+  })
+}
+
 test "a bad line is reported, and the pieces around it are logged" with scenarios {
   with_tool(() => {
     expect run_command("receive", input: "{line(0, "gale ")}\nstatic\n{line(5, "warning")}")

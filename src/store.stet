@@ -111,6 +111,39 @@ fn Store.seal(edit self, verified: Verified) {
   _ = @unsealed.swap_remove(verified.id)
 }
 
+// The log's size before and after it was cleaned.
+pub data Cleaning { before: Size, after: Size }
+
+// Replaces the log with one that only carries forward the pieces of unsealed bulletins.
+pub fn Store.clean(edit self) -> Cleaning { @replace_log(@carried_log()) }
+
+// Cleans a log of at least `min_size` bytes, if that would halve it.
+pub fn Store.clean_if_due(edit self, min_size: Size) -> Cleaning? {
+  if @log_end < min_size { return none }
+
+  carried = @carried_log()
+  if carried.size <= @log_end / 2 { @replace_log(carried) } else { none }
+}
+
+fn Store.carried_log(self) -> List<u8> {
+  var writer = frames.Writer { start: 0 }
+  for _, bulletin in @unsealed {
+    for piece in bulletin.distinct_pieces() { writer.add(bytes.encode(piece)) }
+  }
+
+  writer.bytes
+}
+
+fn Store.replace_log(edit self, log: [u8]) -> Cleaning {
+  // A run that was killed may have left a sealed file whose name isn't durable yet. Its pieces
+  // mustn't be dropped until it is.
+  claim before io.save(_, _, _) { io.sync returned _ }
+
+  io.sync(@sealed_folder())
+  io.save(@log_path(), log)
+  Cleaning { before: replace(edit @log_end, log.size), after: log.size }
+}
+
 // Every bulletin's id, in order.
 pub fn Store.ids(self) -> List<Id> {
   var ids = Set.of(@unsealed.keys())

@@ -63,3 +63,16 @@ test "a whole record that isn't a piece stops the store from opening" {
   io.save("s/pieces.log", writer.bytes)
   expect holes() fails UnknownRecord {}
 }
+
+test "a log is due for cleaning once it's large enough, and half of it is waste" {
+  _ = hear(0, "ga")
+  var store = open("s", :writing)
+  expect store.clean_if_due(0) is none
+
+  store.append([piece_of(truth, 0, "ga"), piece_of(truth, 0, "ga")])
+  expect store.clean_if_due(store.log_end + 1) is none
+  expect store.clean_if_due(store.log_end) is not none
+
+  store.append([piece_of(truth, 2, "le")])
+  expect store.read_log().map(piece => piece.times) == [3, 1]
+}
