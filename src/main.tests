@@ -1,5 +1,8 @@
 // These tests run the real main on a simulated machine.
-import server/scenarios { CommandResult, check_concurrent, run_command }
+import server/scenarios {
+  CommandResult, check_all_or_nothing, check_concurrent, power_loss, run_command,
+}
+import ./identity { Id }
 import ./samples { piece_of }
 
 const truth = "gale warning"
@@ -125,5 +128,76 @@ test "two commands at once act as if one ran after the other" with scenarios {
   with_tool(() => {
     _ = output_of("receive", line(0, "g"))
     check_concurrent(first.arguments, second.arguments, reads: ["list"])
+  })
+}
+
+// The log then has a sealed bulletin, and a partial one with a repeat and a dispute.
+fn hear_a_mixture() {
+  news = Piece { relay: "RELAY", id: Id.of("news", "73"), offset: 0, bytes: "73".bytes }
+  _ = output_of("receive", line(0, "gale ").repeat(2) + line(0, "p") + news.line())
+}
+
+test "whatever fails, a piece is logged whole or not at all" with scenarios {
+  with_tool(() => {
+    hear_a_mixture()
+    check_all_or_nothing(
+      "receive",
+      input: line(9, "ing"),
+      reads: ["request", "read news"],
+      ignored_files: ["store/pieces.log"],
+    )
+  })
+}
+
+test "whatever fails, cleaning loses nothing" with scenarios {
+  with_tool(() => {
+    hear_a_mixture()
+    check_all_or_nothing("clean", reads: ["list", "show wx", "read news"])
+  })
+}
+
+test "whatever fails in a new store, what's reported survives a power cut" with scenarios {
+  with_tool(() => {
+    var report = ""
+    simulate(() => report = run_command("receive front").stdout)
+    if report == "" {
+      expect run_command("receive front").stdout == "logged 1 piece\n"
+    }
+
+    power_loss()
+    expect run_command("request").stdout == "{id} 8-11\n"
+  })
+}
+
+test "whatever fails while a bulletin is sealed and cleaned, it isn't lost" with scenarios {
+  with_tool(() => {
+    hear_a_mixture()
+    var report = ""
+    simulate(() => {
+      report = run_command("receive back").stdout
+      _ = run_command("clean")
+    })
+
+    if report.contains("sealed") { expect run_command("read wx").stdout == truth }
+    if report == "" { expect run_command("receive back").exit_code == 0 }
+    expect run_command("clean").exit_code == 0
+
+    power_loss()
+    expect output_of("read wx") == truth and output_of("read news") == "73"
+  })
+}
+
+test "whatever fails in a cleaning or an append, the next piece survives a power cut"
+    with scenarios {
+  with_tool(() => {
+    hear_a_mixture()
+    simulate(() => {
+      _ = run_command("clean")
+      _ = run_command("receive", input: line(1, "a"))
+    })
+
+    expect run_command("receive", input: line(9, "ing")).exit_code == 0
+    power_loss()
+    expect run_command("request").stdout == "{id} 0-0,5-8\n"
   })
 }
