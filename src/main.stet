@@ -3,6 +3,8 @@ import cli
 import io
 import system
 import ./commands { Refusal }
+import ./cutting
+import ./identity { Name }
 import ./pieces { Piece }
 import ./request { MaxRanges }
 import ./store { UnknownRecord }
@@ -21,6 +23,8 @@ type Command =
   | request(bulletin: Text?, RequestOptions)
   | read(bulletin: Text)  // print a sealed bulletin
   | clean                 // rewrite the log with only the pieces of unsealed bulletins
+  // print a file as pieces, to broadcast it or to answer a request
+  | cut(name: Name, file: cli.File, cutting.Options)
 
 data RequestOptions {
   ranges: MaxRanges = 8,  // the most ranges to ask for in one bulletin
@@ -73,6 +77,7 @@ fn run(options: Options) -> u8 {
     :request(bulletin, limit) => io.write_stdout(commands.request(folder, bulletin, limit.ranges))
     :read(bulletin) => io.write_stdout(commands.read(folder, bulletin))
     :clean => print_report((edit report) => commands.clean(folder, edit report))
+    :cut(name, file, how) => io.write_stdout(cutting.cut(name, io.read(file.path()), how))
   }
 
   0

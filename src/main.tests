@@ -1,6 +1,6 @@
 // These tests run the real main on a simulated machine.
 import server/scenarios {
-  CommandResult, check_all_or_nothing, check_concurrent, power_loss, run_command,
+  CommandResult, check_all_or_nothing, check_concurrent, power_loss, run_command, write_file,
 }
 import ./identity { Id }
 import ./samples { piece_of }
@@ -83,6 +83,22 @@ test "cleaning drops sealed pieces and repeats, and carries the rest forward" wi
     expect output_of("receive", line(4, " warning")) == "logged 1 piece\nsealed {id}\n"
     expect output_of("clean").ends_with(" to 0 bytes\n")
     expect output_of("read {id}") == truth
+  })
+}
+
+test "a file is cut into pieces, whole or to answer a request" with scenarios {
+  with_tool(() => {
+    write_file("wx.txt", truth)
+    expect output_of("cut wx wx.txt") == "LOCAL {id} 0 67616c65207761726e696e67\n"
+    expect output_of("cut wx wx.txt --relay RELAY --piece-size 3 --only 0-0,5-11")
+      == line(0, "g") + line(5, "war") + line(8, "nin") + line(11, "g")
+    expect run_command("cut wx wx.txt --only 5-12")
+      == refusal("a range goes past the end of the file")
+    expect run_command("cut wx wx.txt --only 5") == refusal("expected ranges such as 0-99,200-255")
+    expect run_command("cut ../wx wx.txt").exit_code == 2
+
+    write_file("empty", "")
+    expect run_command("cut wx empty") == refusal("a bulletin can't be empty")
   })
 }
 

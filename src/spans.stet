@@ -53,3 +53,17 @@ pub fn uncovered(whole: Span, spans: [Span]) -> List<Span> {
 
 // Writes each span's first and last offsets, as in "0-99,200-255".
 pub fn format(spans: [Span]) -> Text { spans.map(span => "{span.start}-{span.end - 1}").join(",") }
+
+// Reads what `format` writes.
+pub fn parse(text: Str) -> List<Span>? {
+  var parsed = List<Span>()
+  for range in text.split(',') {
+    (first_digits, some(last_digits)) = range.cut('-') else return none
+    first = try first_digits.parse_digits(10)
+    last = try last_digits.parse_digits(10)
+    if first > last { return none }
+    parsed.push(Span { start: try Size.of(first), end: try Size.of(try last.checked_add(1)) })
+  }
+
+  parsed
+}

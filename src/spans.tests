@@ -13,3 +13,8 @@ test "nothing is covered by no spans, and everything by a larger one" {
 test "spans outside the whole are ignored" {
   expect uncovered(span(4, 6), [span(0, 2), span(8, 9)]) == [span(4, 6)]
 }
+
+test "ranges are read as they're written" {
+  expect parse("0-0,4-9") == [span(0, 1), span(4, 10)]
+  expect parse(each("", "3", "3-2", "1-2,", "-1-2", "0-9223372036854775807")) is none
+}
