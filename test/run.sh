@@ -5,3 +5,18 @@ set -eu
 echo 'N0CALL wx.txt@11-0d4a1185 4 6f20776f726c64' | "$PROGRAM" receive
 echo 'W1AW wx.txt@11-0d4a1185 0 68656c6c6f' | "$PROGRAM" receive
 test "$("$PROGRAM" read wx.txt)" = 'hello world'
+
+# Eight receivers share a bulletin's pieces, while the log is cleaned under them.
+seq 1 5000 > numbers
+"$PROGRAM" cut numbers numbers --piece-size 100 > pieces
+jobs=
+for share in 0 1 2 3 4 5 6 7; do
+  awk -v share=$share 'NR % 8 == share' pieces | "$PROGRAM" receive > "report$share" &
+  jobs="$jobs $!"
+  "$PROGRAM" clean > /dev/null &
+  jobs="$jobs $!"
+done
+for job in $jobs; do wait "$job"; done
+
+test "$(cat report? | grep -c '^sealed numbers@')" = 1
+"$PROGRAM" read numbers | cmp - numbers
