@@ -23,3 +23,22 @@
 5. A request bridges received bytes only when it must, and then the smallest stretches first.
 6. The number of combinations that are tried is bounded, however many pieces disagree.
 7. A bulletin whose requests are answered correctly ends up sealed.
+
+## Other rules that a user would notice
+
+- A name has 1 to 200 letters, digits, `.`, `_` or `-`, and begins with a letter or a digit, since it
+  becomes part of a file's name. A bulletin and a piece have at least one byte.
+- `receive` reports a bad line and logs the rest. It ignores blank lines, and only it creates a store.
+- A `receive` that fails may have logged some of its pieces. It's safe to run again.
+- Each hearing of a piece is a vote, even from the same relay. Between equal votes, the later wins.
+- A byte stays disputed until its bulletin is sealed, however far one reading is outvoted.
+- Of two received stretches of one size, a request bridges the later first.
+- Pieces of a sealed bulletin are still logged, and are dropped at the next cleaning.
+- `receive` cleans the log by itself when it's at least 1 MiB and cleaning would halve it.
+- A bulletin with no holes that isn't sealed is listed as `unverified`. If a crash came between logging
+  and sealing, the next `receive` or `clean` seals it.
+- Torn or damaged bytes in the log are reported on standard error and skipped, with no change to the
+  exit code. Their pieces count as never heard, and cleaning drops them.
+- A sealed file that no longer verifies is reported, and never printed. Its bulletin counts as unsealed,
+  so it's requested and sealed again.
+- To be rid of a sealed bulletin, run `clean` and then delete its file.

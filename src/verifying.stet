@@ -31,7 +31,7 @@ pub fn assemble(bulletin: Bulletin) -> Verified? {
   }
 
   claim combinations.search.calls.size <= 2
-  claim before combinations.search(_, _, _, limit) { limit <= max_combinations }
+  claim before combinations.search(_, _, _, limit) { limit <= 2048 }
 
   if not bulletin.holes.is_empty() { return none }
 
