@@ -13,13 +13,7 @@ pub fn disputed_spans(lined_up: [Section]) -> List<Span> {
   }
 
   var disputed = List<Span>()
-  for index, section in lined_up {
-    invariant every i in 0..index {
-      every at: Size {
-        if lined_up[i].differs_at(at) { covers(disputed, at) }
-      }
-    }
-
+  for section in lined_up {
     offsets = section.disputed_offsets()
     spec before = disputed
     for done, offset in offsets {

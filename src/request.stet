@@ -56,21 +56,11 @@ pub fn plan(wanted: [Span], max_ranges: MaxRanges) -> List<Span> {
   if wanted.is_empty() { return [] }
 
   whole = extent(wanted)
-  spec stretches = received_stretches(wanted)
   largest_first = received_stretches(wanted).sorted_by(stretch => -stretch.size())
   skipped = largest_first.first_items(max_ranges - 1)
   request = uncovered(whole, skipped)
 
-  prove every stretch in stretches {
-    covers(stretches, stretch.start) and whole.has(stretch.start)
-  }
-
-  prove are_disjoint(stretches)
-  prove are_disjoint(largest_first)
-  prove every stretch in largest_first { whole.has(stretch.start) }
   proof skips_only_the_first(request, whole, largest_first, skipped.size)
-  prove stretches.count(stretch => skips(request, stretch))
-    == largest_first.count(stretch => skips(request, stretch))
   request
 }
 
@@ -92,9 +82,4 @@ proof fn skips_only_the_first(request: [Span], whole: Span, stretches: [Span], c
 
   claim every i in 0..stretches.size { skips(request, stretches[i]) == (i < count) }
   claim stretches.count(stretch => skips(request, stretch)) == count
-
-  prove every i in count..stretches.size { covers(request, stretches[i].start) }
-  prove every i in 0..count { skips(request, stretches[i]) }
-  prove stretches[..count].count(stretch => skips(request, stretch)) == count
-  prove stretches[count..].count(stretch => skips(request, stretch)) == 0
 }

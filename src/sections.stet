@@ -114,6 +114,7 @@ pub fn of(heard: [Piece]) -> List<Section> {
       every i in 0..j { heard[waiting[i]].offset >= heard[waiting[j]].offset }
     }
 
+    // Each piece is waiting, or covers the byte that the sweep has reached, or lies behind it.
     invariant every index in covering { 0 <= index < heard.size and heard[index].has(reached) }
     invariant every index in 0..heard.size {
       waiting.has(index)
@@ -125,10 +126,6 @@ pub fn of(heard: [Piece]) -> List<Section> {
       if was_heard(heard, at) {
         any section in sections { section.span.has(at) }
       }
-    }
-
-    invariant every section in sections {
-      every piece in heard { section.keeps(piece) }
     }
 
     next_start = waiting.last().map(index => heard[index].offset)

@@ -29,17 +29,11 @@ pub fn uncovered(whole: Span, spans: [Span]) -> List<Span> {
 
   in_order = spans.sorted_by(span => span.start)
   var gaps = List<Span>(), reached = whole.start
-  prove every at: Int { covers(in_order, at) == covers(spans, at) }
   for index, span in in_order {
     invariant reached >= whole.start
     invariant every i in 0..index { in_order[i].end <= reached }
     invariant every at in whole.start..reached {
       if at < whole.end and not covers(in_order, at) { covers(gaps, at) }
-    }
-
-    invariant every gap in gaps { whole.start <= gap.start and gap.end <= whole.end }
-    invariant every gap in gaps {
-      every other in in_order { gap.end <= other.start or other.end <= gap.start }
     }
 
     gap_end = min(span.start, whole.end)
