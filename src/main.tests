@@ -10,6 +10,11 @@ const id = "wx@12-4f3e0beb"
 
 fn line(offset: Size, text: Str) -> Text { "{piece_of(truth, offset, text).line()}\n" }
 
+// A line for a piece of another bulletin, whose true content is `content`.
+fn line_of(name: Name, content: Str, offset: Size, text: Str) -> Text {
+  "{Piece { relay: "RELAY", id: Id.of(name, content), offset, bytes: text.bytes }.line()}\n"
+}
+
 fn with_tool(scene: fn()) {
   front = line(0, "gale war")
   back = line(5, "warning")
@@ -57,6 +62,17 @@ test "holes and disputes are shown, and requested in the ranges allowed" with sc
   })
 }
 
+test "a request has 8 ranges unless it's told otherwise" with scenarios {
+  with_tool(() => {
+    for index in 0..8 {
+      _ = output_of("receive", "RELAY arl@17-00000000 {2 * index + 1} 23")
+    }
+
+    expect output_of("request") == "arl@17-00000000 0-0,2-2,4-4,6-6,8-8,10-10,12-12,14-16\n"
+    expect output_of("request --ranges 9").ends_with(",12-12,14-14,16-16\n")
+  })
+}
+
 test "every bulletin is requested until it's sealed" with scenarios {
   with_tool(() => {
     _ = output_of("receive", line(0, "gale warming") + "RELAY arl@5-00000000 0 23")
@@ -83,6 +99,38 @@ test "cleaning drops sealed pieces and repeats, and carries the rest forward" wi
     expect output_of("receive", line(4, " warning")) == "logged 1 piece\nsealed {id}\n"
     expect output_of("clean").ends_with(" to 0 bytes\n")
     expect output_of("read {id}") == truth
+  })
+}
+
+test "cleaning carries every unsealed bulletin forward, even one with no holes" with scenarios {
+  with_tool(() => {
+    _ = output_of("receive front")
+    _ = output_of("receive", line_of("net", "net at 8", 0, "n#t at 8"))
+    _ = output_of("receive", line_of("tide", "low tide", 4, "tide"))
+    _ = output_of("clean")
+    expect output_of("list") == """
+      net@8-455ba2a7 unverified, 0 missing, 0 disputed
+      tide@8-d76cb8fc partial, 4 missing, 0 disputed
+      {id} partial, 4 missing, 0 disputed
+
+      """
+
+    _ = output_of("receive", line_of("net", "net at 8", 1, "e"))
+    _ = output_of("receive", line_of("tide", "low tide", 0, "low "))
+    _ = output_of("receive back")
+    expect ["net", "tide", "wx"].map(name => output_of("read {name}"))
+      == ["net at 8", "low tide", truth]
+  })
+}
+
+test "one receive seals all that it finishes, past a bulletin that it can't" with scenarios {
+  with_tool(() => {
+    heard = line(0, truth)
+      + line_of("tide", "low tide", 0, "low")
+      + line_of("net", "net at 8", 0, "net at 8")
+      + line_of("news", "73", 0, "73")
+    expect output_of("receive", heard)
+      == "logged 4 pieces\nsealed net@8-455ba2a7\nsealed news@2-6e0ed3dd\nsealed {id}\n"
   })
 }
 
