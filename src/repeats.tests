@@ -1,5 +1,6 @@
 import random
 import ./identity { Id }
+import ./model { Model }
 import ./pieces { Piece }
 import ./samples { bulletin_of, piece_of }
 import ./verifying
@@ -27,6 +28,17 @@ test "a complete bulletin is asked for whole once its disputes are confirmed" {
   expect request_after([(0, "gale warming"), (0, "p"), (0, "g")], 2) == "0-11"
 }
 
+test "a dispute of three readings is confirmed only when the latest was heard before" {
+  expect request_after([(0, "gale warming"), (0, "p"), (0, "m")], 2) == "0-0"
+  expect request_after([(0, "gale warming"), (0, "p"), (0, "p"), (0, "m")], 2) == "0-0"
+  expect request_after([(0, "gale warming"), (0, "p"), (0, "m"), (0, "p")], 2) == "0-11"
+}
+
+test "one unconfirmed byte keeps a request to the disputes" {
+  expect request_after([(0, "gale warming"), (0, "pole"), (0, "gile")], 2) == "0-1"
+  expect request_after([(0, "gale warming"), (0, "p"), (0, "g"), (3, "#")], 2) == "0-0,3-3"
+}
+
 type Offset = Int where 0 <= it < 12
 type Letter = u8 where 'a' <= it <= 'b'
 
@@ -44,6 +56,33 @@ test "with ranges to spare, a request is exactly the missing and disputed bytes"
   ranges = request_for(Bulletin.new(Id.of("wx", truth), all), 13)
   for at in 0..13 {
     expect ranges.any(range => range.start <= at < range.end) == (values[at].size != 1)
+  }
+}
+
+// The bulletin is first heard with few holes or none, and then garbled, so that complete ones with
+// several readings are common.
+test "a request is the one that a plain model makes" {
+  var rng = random.new(each(0..1000))
+  truth = "abcdefghijkl"
+  var heard = List<Piece>(), model = Model.new(truth)
+  for at in 0..truth.size {
+    if rng.below(20) > 0 { heard.push(piece_of(truth, at, [truth[at]])) }
+  }
+
+  for _ in 0..rng.below(8) {
+    start = rng.below(truth.size)
+    sent = truth.bytes[start..].first_items(1 + rng.below(truth.size))
+    garbled = sent.map(byte => if rng.below(4) == 0 { byte + u8(1 + rng.below(3)) } else { byte })
+    heard.push(Piece { ..piece_of(truth, start, garbled), times: 1 + rng.below(2) })
+  }
+
+  for piece in heard {
+    for _ in 0..piece.times { model.hear(piece.offset, piece.bytes) }
+  }
+
+  bulletin = Bulletin.new(Id.of("wx", truth), heard)
+  for max_ranges in 1..=6 {
+    expect spans.format(request_for(bulletin, max_ranges)) == model.request(max_ranges)
   }
 }
 
