@@ -1,6 +1,7 @@
 // These tests run the real main on a simulated machine.
 import server/scenarios {
-  CommandResult, check_all_or_nothing, check_concurrent, power_loss, run_command, write_file,
+  CommandResult, check_all_or_nothing, check_concurrent, main_host, power_loss, remove_file,
+  run_command, start_command, write_file,
 }
 import ./identity { Id }
 import ./samples { piece_of }
@@ -184,14 +185,46 @@ test "each kind of failure has its exit code" with scenarios {
 table Concurrent | arguments: Str {
   front          | "receive front"
   back           | "receive back"
+  clean          | "clean"
   list           | "list"
 }
 
 test "two commands at once act as if one ran after the other" with scenarios {
   (first, second) = (each(Concurrent.all), each(Concurrent.all))
   with_tool(() => {
-    _ = output_of("receive", line(0, "g"))
-    check_concurrent(first.arguments, second.arguments, reads: ["list"])
+    _ = output_of("receive", line(0, "g").repeat(2))
+    check_concurrent(first.arguments, second.arguments, reads: ["list", "show wx"])
+  })
+}
+
+test "a command that finds sealing left undone by a crash does it once" with scenarios {
+  other = each(Concurrent.all)
+  with_tool(() => {
+    _ = output_of("receive", line(0, truth))
+    remove_file("store/sealed/{id}")
+    check_concurrent("clean", other.arguments, reads: ["list", "read wx"])
+  })
+}
+
+test "while the store is being read, other readers go on and writers wait" with scenarios {
+  (arguments, is_writer) = each(
+    ("receive back", true),
+    ("clean", true),
+    ("list", false),
+    ("show wx", false),
+    ("request", false),
+    ("read news", false),
+  )
+  with_tool(() => {
+    hear_a_mixture()
+    running = main_host().run_function(() => {
+      _lock = io.lock("store/", shared: true) catch e { panic("{e}") }
+      started = start_command(arguments)
+      expect (started.wait_for_exit(5s) is none) == is_writer
+      started
+    })
+
+    expect running.wait_for_exit(5s) == 0
   })
 }
 
