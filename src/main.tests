@@ -1,9 +1,11 @@
 // These tests run the real main on a simulated machine.
+import random
 import server/scenarios {
   CommandResult, check_all_or_nothing, check_concurrent, main_host, power_loss, remove_file,
   run_command, start_command, write_file,
 }
 import ./identity { Id }
+import ./model { Model }
 import ./samples { piece_of }
 
 const truth = "gale warning"
@@ -180,6 +182,92 @@ test "each kind of failure has its exit code" with scenarios {
     expect run_command("receive x")
       == CommandResult { exit_code: 3, stderr: "bulletins: \"x\": no such file or folder\n" }
   })
+}
+
+// In the order of their ids. Four bytes of three values are few enough to try every combination.
+table Broadcast | title: Name | content: Str {
+  net           | "net"       | "abca"
+  tide          | "tide"      | "cb"
+  old_wx        | "wx"        | "aab"
+  new_wx        | "wx"        | "bcab"
+}
+
+fn Broadcast.id(self) -> Text { Id.of(@title, @content).text() }
+
+// Receives a few pieces, with about a third of their bytes garbled, and tells the models.
+fn hear_a_burst(edit rng: random.Rng, edit models: List<Model>) {
+  was_sealed = models.map(model => model.is_sealed())
+  count = 1 + rng.below(5)
+  var lines = ""
+  for _ in 0..count {
+    index = rng.below(models.size)
+    sent = Broadcast.all[index]
+    offset = rng.below(sent.content.size)
+    garbled = sent.content.bytes[offset..].first_items(1 + rng.below(4)).map(byte => {
+      if rng.below(2) == 0 { u8('a' + rng.below(3)) } else { byte }
+    })
+
+    lines.add(line_of(sent.title, sent.content, offset, garbled.utf8_lossy()))
+    models[index].hear(offset, garbled)
+  }
+
+  var report = "logged {count.with_noun("piece", "pieces")}\n"
+  for index, sent in Broadcast.all {
+    if models[index].is_sealed() and not was_sealed[index] { report.add("sealed {sent.id()}\n") }
+  }
+
+  expect output_of("receive", lines) == report
+}
+
+fn expect_store_to_match(models: [Model], max_ranges: Int) {
+  var listed = "", requested = ""
+  for index, sent in Broadcast.all {
+    model = models[index]
+    if not model.is_known() { continue }
+
+    listed.add("{sent.id()} {model.summary()}\n")
+    if model.is_sealed() {
+      expect output_of("read {sent.id()}") == sent.content
+    } else {
+      requested.add("{sent.id()} {model.request(max_ranges)}\n")
+    }
+  }
+
+  expect output_of("list") == listed
+  expect output_of("request --ranges {max_ranges}") == requested
+}
+
+test "a store of several bulletins agrees with a plain model, until all are sealed" with scenarios {
+  var rng = random.new(each(0..40))
+  with_tool(() => {
+    var models = Broadcast.all.map(sent => Model.new(sent.content))
+    for _ in 0..6 {
+      hear_a_burst(edit rng, edit models)
+      if rng.below(2) == 0 { _ = output_of("clean") }
+      if rng.below(3) == 0 { power_loss() }
+      expect_store_to_match(models, 1 + rng.below(2))
+    }
+
+    for _ in 0..4 { answer_requests(1 + rng.below(2)) }
+    for index, sent in Broadcast.all {
+      if models[index].is_known() { expect output_of("read {sent.id()}") == sent.content }
+    }
+  })
+}
+
+// Answers every request correctly, in one burst, as a sender would.
+fn answer_requests(max_ranges: Int) {
+  requests = output_of("request --ranges {max_ranges}")
+  var answers = ""
+  for sent in Broadcast.all {
+    for request in requests.lines() {
+      ranges = request.strip_prefix("{sent.id()} ") else continue
+      write_file("original", sent.content)
+      answers.add(output_of("cut {sent.title} original --only {ranges}"))
+    }
+  }
+
+  _ = output_of("receive", answers)
 }
 
 table Concurrent | arguments: Str {
