@@ -1,9 +1,10 @@
 // These tests run the real main on a simulated machine.
 import random
 import server/scenarios {
-  CommandResult, check_all_or_nothing, check_concurrent, main_host, power_loss, remove_file,
-  run_command, start_command, write_file,
+  CommandResult, check_all_or_nothing, check_concurrent, main_host, power_loss, read_file_bytes,
+  remove_file, run_command, start_command, write_file,
 }
+import ./frames
 import ./identity { Id }
 import ./model { Model }
 import ./samples { piece_of }
@@ -134,6 +135,63 @@ test "one receive seals all that it finishes, past a bulletin that it can't" wit
       + line_of("news", "73", 0, "73")
     expect output_of("receive", heard)
       == "logged 4 pieces\nsealed net@8-455ba2a7\nsealed news@2-6e0ed3dd\nsealed {id}\n"
+  })
+}
+
+test "a sealed bulletin isn't replaced by other bytes that have its checksum" with scenarios {
+  forgery = "pale aagujfd"
+  expect Id.of("wx", forgery).text() == id
+
+  is_cleaned = each(false, true)
+  with_tool(() => {
+    _ = output_of("receive", line(0, truth))
+    if is_cleaned { _ = output_of("clean") }
+    expect output_of("receive", line(0, forgery)) == "logged 1 piece\n"
+    expect output_of("clean").ends_with(" to 0 bytes\n")
+    expect output_of("read wx") == truth
+  })
+}
+
+test "a sealed file that's damaged after cleaning is requested and sealed again" with scenarios {
+  with_tool(() => {
+    _ = output_of("receive", line(0, truth))
+    _ = output_of("clean")
+    write_file("store/sealed/{id}", "gale warming")
+
+    damage = "bulletins: the sealed copy of \"{id}\" is damaged\n"
+    expect run_command("read wx")
+      == CommandResult { exit_code: 1, stderr: "{damage}bulletins: {id} isn't sealed\n" }
+    expect run_command("request") == CommandResult { stdout: "{id} 0-11\n", stderr: damage }
+    expect run_command("receive", input: line(0, truth)).stdout == "logged 1 piece\nsealed {id}\n"
+    expect output_of("read wx") == truth
+  })
+}
+
+test "a log with a record from another version is left as it is" with scenarios {
+  arguments = each("clean", "receive back")
+  with_tool(() => {
+    _ = output_of("receive")
+    var writer = frames.Writer { start: 0 }
+    writer.add("from the future")
+    write_file("store/pieces.log", writer.bytes)
+
+    expect run_command(arguments) == CommandResult {
+      exit_code: 3,
+      stderr: "bulletins: the log has a record that this version can't read\n",
+    }
+
+    expect read_file_bytes("store/pieces.log") == writer.bytes
+  })
+}
+
+test "receive cleans by itself once the log has 1 MiB, and keeps what's unsealed" with scenarios {
+  with_tool(() => {
+    filler = "x".repeat((1 << 20) - 1000)
+    _ = output_of("receive front")
+    expect not output_of("receive", line_of("big", filler, 0, filler)).contains("cleaned")
+    expect output_of("receive", line_of("big", filler, 0, filler[..1000])).contains("cleaned")
+    expect output_of("request") == "{id} 8-11\n"
+    expect output_of("read big") == filler
   })
 }
 
