@@ -19,6 +19,13 @@ pub fn Piece.span(self) -> Span { Span { start: @offset, end: @offset + @bytes.s
 
 pub spec fn Piece.has(self, at: Int) -> Bool { @offset <= at < @offset + @bytes.size }
 
+// The piece has the whole span, and these are its bytes there.
+pub spec fn Piece.says(self, span: Span, given: [u8]) -> Bool {
+  @offset <= span.start
+    and span.end <= @offset + @bytes.size
+    and given == @bytes[span.start - @offset..span.end - @offset]
+}
+
 pub fn Piece.line(self) -> Text { "{@relay} {@id.text()} {@offset} {codec.hex(@bytes)}" }
 
 pub table LineError | message: Str {

@@ -2,13 +2,19 @@
 import ./bulletins { Bulletin, is_disputed, was_heard }
 import ./request { MaxRanges }
 import ./sections { Section }
-import ./spans { Span, covers }
+import ./spans { Span, are_apart, covers }
 
 // The bytes on which two pieces disagree.
 pub fn disputed_spans(lined_up: [Section]) -> List<Span> {
   claim every section in lined_up {
     every at: Size {
       if section.differs_at(at) { covers(result, at) }
+    }
+  }
+
+  claim every at: Int {
+    if covers(result, at) {
+      any section in lined_up { section.differs_at(at) }
     }
   }
 
@@ -40,11 +46,24 @@ fn is_confirmed(section: Section) -> Bool {
   section.disputed_offsets().all(offset => section.byte_at(offset).latest().times > 1)
 }
 
+// The byte is missing or disputed.
+spec fn is_wanted(bulletin: Bulletin, at: Int) -> Bool {
+  0 <= at < bulletin.id.size
+    and (not was_heard(bulletin.pieces, at) or is_disputed(bulletin.pieces, at))
+}
+
 // The ranges to ask for, for a bulletin that didn't verify.
 pub fn request_for(bulletin: Bulletin, max_ranges: MaxRanges) -> List<Span> {
   claim result.size <= max_ranges
   claim every at in 0..bulletin.id.size {
     if not was_heard(bulletin.pieces, at) or is_disputed(bulletin.pieces, at) { covers(result, at) }
+  }
+
+  claim are_apart(result)
+  claim if not bulletin.holes.is_empty() {
+    request.ends_are_wanted(result, at => is_wanted(bulletin, at))
+      and request.bridges_only_when_full(result, max_ranges, at => is_wanted(bulletin, at))
+      and request.bridges_the_smallest(result, at => is_wanted(bulletin, at))
   }
 
   lined_up = sections.of(bulletin.pieces)
@@ -54,5 +73,7 @@ pub fn request_for(bulletin: Bulletin, max_ranges: MaxRanges) -> List<Span> {
     return [Span { start: 0, end: bulletin.id.size }]
   }
 
-  request.plan(bulletin.holes + disputed_spans(lined_up), max_ranges)
+  wanted = bulletin.holes + disputed_spans(lined_up)
+  prove every at: Int { covers(wanted, at) == is_wanted(bulletin, at) }
+  request.plan(wanted, max_ranges)
 }

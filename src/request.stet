@@ -8,6 +8,31 @@ spec fn skips(request: [Span], stretch: Span) -> Bool {
   every at in stretch.start..stretch.end { not covers(request, at) }
 }
 
+// Each range begins and ends at a wanted byte.
+pub spec fn ends_are_wanted(request: [Span], is_wanted: fn(Int) -> Bool) -> Bool {
+  every range in request { is_wanted(range.start) and is_wanted(range.end - 1) }
+}
+
+// Only wanted bytes are asked for, unless every range that's allowed is in use.
+pub spec fn bridges_only_when_full(
+  request: [Span],
+  max_ranges: Int,
+  is_wanted: fn(Int) -> Bool,
+) -> Bool {
+  request.size == max_ranges or every at: Int {
+    if covers(request, at) { is_wanted(at) }
+  }
+}
+
+// No run of bytes that are asked for but not wanted is longer than a gap between two ranges.
+pub spec fn bridges_the_smallest(request: [Span], is_wanted: fn(Int) -> Bool) -> Bool {
+  every run: Span {
+    if every at in run.start..run.end { covers(request, at) and not is_wanted(at) } {
+      every i in 1..request.size { run.size() <= request[i].start - request[i - 1].end }
+    }
+  }
+}
+
 // The span from the first wanted byte to the last.
 fn extent(wanted: [Span]) -> Span {
   require wanted.size > 0
@@ -53,6 +78,10 @@ pub fn plan(wanted: [Span], max_ranges: MaxRanges) -> List<Span> {
     }
   }
 
+  claim ends_are_wanted(result, at => covers(wanted, at))
+  claim bridges_only_when_full(result, max_ranges, at => covers(wanted, at))
+  claim bridges_the_smallest(result, at => covers(wanted, at))
+
   if wanted.is_empty() { return [] }
 
   whole = extent(wanted)
@@ -61,6 +90,9 @@ pub fn plan(wanted: [Span], max_ranges: MaxRanges) -> List<Span> {
   request = uncovered(whole, skipped)
 
   proof skips_only_the_first(request, whole, largest_first, skipped.size)
+  proof are_stretches(received_stretches(wanted), whole, wanted)
+  proof ranges_end_at_wanted_bytes(request, whole, skipped, wanted)
+  proof gaps_are_the_largest(request, whole, largest_first, skipped.size, wanted)
   request
 }
 
@@ -82,4 +114,82 @@ proof fn skips_only_the_first(request: [Span], whole: Span, stretches: [Span], c
 
   claim every i in 0..stretches.size { skips(request, stretches[i]) == (i < count) }
   claim stretches.count(stretch => skips(request, stretch)) == count
+}
+
+// The stretch has no wanted byte, and there's one on each side of it.
+spec fn is_stretch(stretch: Span, wanted: [Span]) -> Bool {
+  covers(wanted, stretch.start - 1)
+    and covers(wanted, stretch.end)
+    and every at in stretch.start..stretch.end { not covers(wanted, at) }
+}
+
+// The spans are the parts of `whole` that none of `others` covers.
+spec fn is_the_rest(spans: [Span], whole: Span, others: [Span]) -> Bool {
+  are_apart(spans) and every at: Int {
+    covers(spans, at) == (whole.has(at) and not covers(others, at))
+  }
+}
+
+proof fn is_clear_beside(spans: [Span], i: Int) {
+  require are_apart(spans), 0 <= i < spans.size
+  claim covers(spans, spans[i].start) and covers(spans, spans[i].end - 1)
+  claim not covers(spans, spans[i].start - 1) and not covers(spans, spans[i].end)
+}
+
+proof fn are_stretches(stretches: [Span], whole: Span, wanted: [Span]) {
+  require is_the_rest(stretches, whole, wanted)
+  require covers(wanted, whole.start) and covers(wanted, whole.end - 1)
+  claim every i in 0..stretches.size { is_stretch(stretches[i], wanted) } by {
+    is_clear_beside(stretches, i)
+  }
+}
+
+proof fn ranges_end_at_wanted_bytes(request: [Span], whole: Span, skipped: [Span], wanted: [Span]) {
+  require is_the_rest(request, whole, skipped)
+  require covers(wanted, whole.start) and covers(wanted, whole.end - 1)
+  require every stretch in skipped { is_stretch(stretch, wanted) }
+  claim every i in 0..request.size {
+    covers(wanted, request[i].start) and covers(wanted, request[i].end - 1)
+  } by {
+    is_clear_beside(request, i)
+  }
+}
+
+// A bridged run lies in a stretch that isn't skipped, and each gap holds one that is.
+proof fn gaps_are_the_largest(
+  request: [Span],
+  whole: Span,
+  stretches: [Span],
+  count: Int,
+  wanted: [Span],
+) {
+  require 0 <= count <= stretches.size
+  require is_the_rest(request, whole, stretches[..count])
+  require every at: Int {
+    if whole.has(at) and not covers(wanted, at) { covers(stretches, at) }
+  }
+
+  require every stretch in stretches { covers(wanted, stretch.end) }
+  require every i in 0..count {
+    every j in count..stretches.size { stretches[i].size() >= stretches[j].size() }
+  }
+
+  claim bridges_the_smallest(request, at => covers(wanted, at))
+
+  prove every run: Span {
+    if every at in run.start..run.end { covers(request, at) and not covers(wanted, at) } {
+      any j in count..stretches.size { run.size() <= stretches[j].size() }
+    }
+  } by {
+    prove covers(request, run.start) and covers(stretches, run.start)
+    prove any j in count..stretches.size { stretches[j].has(run.start) }
+  }
+
+  prove every i in 1..request.size {
+    any j in 0..count { stretches[j].size() <= request[i].start - request[i - 1].end }
+  } by {
+    is_clear_beside(request, i - 1)
+    is_clear_beside(request, i)
+    prove covers(stretches[..count], request[i - 1].end)
+  }
 }

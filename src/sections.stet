@@ -15,6 +15,11 @@ pub spec fn has_reading(readings: [Reading], bytes: [u8]) -> Bool {
   any reading in readings { reading.bytes == bytes }
 }
 
+// The reading is what the piece at its `last_heard` says for the span.
+pub spec fn Reading.comes_from(self, heard: [Piece], span: Span) -> Bool {
+  @last_heard < heard.size and heard[@last_heard].says(span, @bytes)
+}
+
 // If the piece has any of the section's bytes, it has them all, and they're one of the readings.
 pub spec fn Section.keeps(self, piece: Piece) -> Bool {
   (start, end) = (@span.start - piece.offset, @span.end - piece.offset)
@@ -35,11 +40,21 @@ pub spec fn Section.differs_at(self, offset: Int) -> Bool {
 fn Section.new(span: Span, take heard: List<Reading>) -> Section {
   claim result.span == span
   claim every reading in old heard { has_reading(result.readings, reading.bytes) }
+  claim every kept in result.readings {
+    any reading in old heard {
+      reading.bytes == kept.bytes and reading.last_heard == kept.last_heard
+    }
+  }
 
   heard.sort_by(reading => reading.bytes)
   var readings = List<Reading>()
   for index, reading in heard {
     invariant every i in 0..index { has_reading(readings, heard[i].bytes) }
+    invariant every kept in readings {
+      any given in heard {
+        given.bytes == kept.bytes and given.last_heard == kept.last_heard
+      }
+    }
 
     if edit readings.last() is some(same) and same.bytes == reading.bytes {
       same.times += reading.times
@@ -66,14 +81,13 @@ pub fn Section.lead_over(self, rank: Size) -> Int { @favorite().times - @reading
 
 // The offsets in the bulletin at which the readings differ.
 pub fn Section.disputed_offsets(self) -> List<Size> {
-  claim every offset: Size {
-    if @differs_at(offset) { result.has(offset) }
-  }
+  claim every offset: Size { result.has(offset) == @differs_at(offset) }
 
   var offsets = List<Size>()
   if not @is_disputed() { return offsets }
 
   for at, byte in @favorite().bytes {
+    invariant every offset in offsets { @differs_at(offset) }
     invariant every offset in @span.start..@span.start + at {
       if @differs_at(offset) { offsets.has(offset) }
     }
@@ -101,6 +115,10 @@ pub fn of(heard: [Piece]) -> List<Section> {
 
   claim every section in result {
     every piece in heard { section.keeps(piece) }
+  }
+
+  claim every section in result {
+    every reading in section.readings { reading.comes_from(heard, section.span) }
   }
 
   // These two lists hold positions in `heard`.
@@ -145,10 +163,12 @@ pub fn of(heard: [Piece]) -> List<Section> {
 fn section_of(heard: [Piece], covering: [Int], span: Span) -> Section {
   claim result.span == span
   claim every index in covering { 0 <= index < heard.size and result.keeps(heard[index]) }
+  claim every reading in result.readings { reading.comes_from(heard, span) }
 
   var readings = List<Reading>()
   for done, index in covering {
     invariant readings.size == done
+    invariant every reading in readings { reading.comes_from(heard, span) }
     invariant every i in 0..done {
       piece = heard[covering[i]]
       0 <= covering[i] < heard.size

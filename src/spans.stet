@@ -18,6 +18,16 @@ pub spec fn are_apart(spans: [Span]) -> Bool {
   }
 }
 
+// The spans are in any order, and none touches another, or an end of `whole`.
+pub spec fn are_islands(spans: [Span], whole: Span) -> Bool {
+  (every span in spans { whole.start < span.start and span.end < whole.end })
+    and every j in 0..spans.size {
+      every i in 0..j {
+        spans[i].end < spans[j].start or spans[j].end < spans[i].start
+      }
+    }
+}
+
 // Returns the parts of `whole` that none of `spans` covers. They may overlap, and be in any order.
 pub fn uncovered(whole: Span, spans: [Span]) -> List<Span> {
   claim every at: Int {
@@ -26,11 +36,17 @@ pub fn uncovered(whole: Span, spans: [Span]) -> List<Span> {
 
   claim are_apart(result)
   claim result.size <= spans.size + 1
+  claim if are_islands(spans, whole) { result.size == spans.size + 1 }
 
   in_order = spans.sorted_by(span => span.start)
   var gaps = List<Span>(), reached = whole.start
   for index, span in in_order {
     invariant reached >= whole.start
+    invariant if are_islands(in_order, whole) {
+      gaps.size == index
+        and reached == if index == 0 { whole.start } else { in_order[index - 1].end }
+    }
+
     invariant every i in 0..index { in_order[i].end <= reached }
     invariant every at in whole.start..reached {
       if at < whole.end and not covers(in_order, at) { covers(gaps, at) }
