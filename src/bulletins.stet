@@ -16,6 +16,26 @@ pub spec fn is_disputed(heard: [Piece], at: Int) -> Bool {
   }
 }
 
+// How often the byte was heard with this value.
+pub spec fn times_heard(heard: [Piece], at: Int, value: u8) -> Int {
+  heard.sum(piece => piece.votes_for(at, value))
+}
+
+// The last piece that has the byte gives it this value.
+pub spec fn is_latest(heard: [Piece], at: Int, value: u8) -> Bool {
+  any index in 0..heard.size {
+    heard[index].gives(at, value)
+      and every later in index + 1..heard.size { not heard[later].has(at) }
+  }
+}
+
+// The byte's latest value had been heard before.
+pub spec fn is_confirmed(heard: [Piece], at: Int) -> Bool {
+  any value: u8 {
+    is_latest(heard, at, value) and times_heard(heard, at, value) > 1
+  }
+}
+
 // The pieces are in the order that they were heard.
 pub type Bulletin {
   pub readonly id: Id,

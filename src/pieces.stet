@@ -19,6 +19,14 @@ pub fn Piece.span(self) -> Span { Span { start: @offset, end: @offset + @bytes.s
 
 pub spec fn Piece.has(self, at: Int) -> Bool { @offset <= at < @offset + @bytes.size }
 
+pub spec fn Piece.gives(self, at: Int, value: u8) -> Bool {
+  @has(at) and @bytes[at - @offset] == value
+}
+
+pub spec fn Piece.votes_for(self, at: Int, value: u8) -> Int {
+  if @gives(at, value) { @times } else { 0 }
+}
+
 // The piece has the whole span, and these are its bytes there.
 pub spec fn Piece.says(self, span: Span, given: [u8]) -> Bool {
   @offset <= span.start

@@ -1,5 +1,6 @@
 // Works out which bytes of an unsealed bulletin have to be heard again.
 import ./bulletins { Bulletin, is_disputed, was_heard }
+import ./pieces { Piece }
 import ./request { MaxRanges }
 import ./sections { Section }
 import ./spans { Span, are_apart, covers }
@@ -43,7 +44,43 @@ pub fn disputed_spans(lined_up: [Section]) -> List<Span> {
 // Whether the latest reading of each disputed byte had been heard before, so that asking for it
 // again is unlikely to teach anything.
 fn is_confirmed(section: Section) -> Bool {
-  section.disputed_offsets().all(offset => section.byte_at(offset).latest().times > 1)
+  claim every heard: List<Piece> {
+    if section.tallies(heard) and section.traces(heard) {
+      result == every at: Size {
+        if section.differs_at(at) { bulletins.is_confirmed(heard, at) }
+      }
+    }
+  }
+
+  section.disputed_offsets().all(offset => is_confirmed_at(section, offset))
+}
+
+fn is_confirmed_at(section: Section, offset: Size) -> Bool {
+  claim every heard: List<Piece> {
+    if section.tallies(heard) and section.traces(heard) {
+      result == bulletins.is_confirmed(heard, offset)
+    }
+  }
+
+  byte = section.byte_at(offset)
+  latest = byte.latest()
+  prove every heard: List<Piece> {
+    if byte.tallies(heard) and byte.traces(heard) {
+      (latest.times > 1) == bulletins.is_confirmed(heard, offset)
+    }
+  } by {
+    sections.latest_is_tallied(byte, latest, heard)
+  }
+
+  latest.times > 1
+}
+
+// No byte is missing, and every dispute is confirmed.
+spec fn has_nothing_to_ask(bulletin: Bulletin) -> Bool {
+  every at in 0..bulletin.id.size {
+    was_heard(bulletin.pieces, at)
+      and (not is_disputed(bulletin.pieces, at) or bulletins.is_confirmed(bulletin.pieces, at))
+  }
 }
 
 // The byte is missing or disputed.
@@ -54,19 +91,29 @@ spec fn is_wanted(bulletin: Bulletin, at: Int) -> Bool {
 
 // The ranges to ask for, for a bulletin that didn't verify.
 pub fn request_for(bulletin: Bulletin, max_ranges: MaxRanges) -> List<Span> {
-  claim result.size <= max_ranges
+  claim result.size <= max_ranges and are_apart(result)
   claim every at in 0..bulletin.id.size {
     if not was_heard(bulletin.pieces, at) or is_disputed(bulletin.pieces, at) { covers(result, at) }
   }
 
-  claim are_apart(result)
-  claim if not bulletin.holes.is_empty() {
+  claim if has_nothing_to_ask(bulletin) {
+    result == [Span { start: 0, end: bulletin.id.size }]
+  } else {
     request.ends_are_wanted(result, at => is_wanted(bulletin, at))
       and request.bridges_only_when_full(result, max_ranges, at => is_wanted(bulletin, at))
       and request.bridges_the_smallest(result, at => is_wanted(bulletin, at))
   }
 
   lined_up = sections.of(bulletin.pieces)
+
+  prove bulletin.holes.is_empty()
+      == every at in 0..bulletin.id.size { was_heard(bulletin.pieces, at) } by {
+    prove if bulletin.holes.size > 0 { covers(bulletin.holes, bulletin.holes[0].start) }
+  }
+
+  prove every at: Int {
+    is_disputed(bulletin.pieces, at) == any section in lined_up { section.differs_at(at) }
+  }
 
   // The checksum fails though there's nothing left to ask about, so any byte may be the wrong one.
   if bulletin.holes.is_empty() and lined_up.all(is_confirmed) {

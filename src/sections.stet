@@ -1,5 +1,5 @@
 // Lines up overlapping pieces, to see where they agree and what each one says where they don't.
-import ./bulletins { was_heard }
+import ./bulletins { is_latest, times_heard, was_heard }
 import ./pieces { Piece }
 import ./spans { Span }
 
@@ -10,6 +10,7 @@ pub data Reading { bytes: [u8], times: Int, last_heard: Size }
 // most often, and then the one heard last.
 pub type Section { pub readonly span: Span, pub readonly readings: List<Reading> }
   where readings.size > 0, every reading in readings { reading.bytes.size == span.size() }
+  claim are_distinct(@readings)
 
 pub spec fn has_reading(readings: [Reading], bytes: [u8]) -> Bool {
   any reading in readings { reading.bytes == bytes }
@@ -18,6 +19,41 @@ pub spec fn has_reading(readings: [Reading], bytes: [u8]) -> Bool {
 // The reading is what the piece at its `last_heard` says for the span.
 pub spec fn Reading.comes_from(self, heard: [Piece], span: Span) -> Bool {
   @last_heard < heard.size and heard[@last_heard].says(span, @bytes)
+}
+
+// How often the readings were heard that have this value at this position.
+pub spec fn votes(readings: [Reading], position: Int, value: u8) -> Int {
+  readings.sum(reading => if reading.bytes.get(position) == value { reading.times } else { 0 })
+}
+
+// The readings have as many votes for each value of each byte as the pieces do.
+pub spec fn Section.tallies(self, heard: [Piece]) -> Bool {
+  every at in @span.start..@span.end {
+    every value: u8 {
+      votes(@readings, at - @span.start, value) == times_heard(heard, at, value)
+    }
+  }
+}
+
+// Some reading was heard at this position among the pieces, or after it.
+pub spec fn has_heard_since(readings: [Reading], index: Int) -> Bool {
+  any reading in readings { reading.last_heard >= index }
+}
+
+// Each reading comes from a piece, and one comes from the last piece that has these bytes.
+pub spec fn Section.traces(self, heard: [Piece]) -> Bool {
+  (every reading in @readings { reading.comes_from(heard, @span) })
+    and every index in 0..heard.size {
+      every at in @span.start..@span.end {
+        if heard[index].has(at) { has_heard_since(@readings, index) }
+      }
+    }
+}
+
+spec fn are_distinct(readings: [Reading]) -> Bool {
+  every j in 0..readings.size {
+    every i in 0..j { readings[i].bytes != readings[j].bytes }
+  }
 }
 
 // If the piece has any of the section's bytes, it has them all, and they're one of the readings.
@@ -46,10 +82,34 @@ fn Section.new(span: Span, take heard: List<Reading>) -> Section {
     }
   }
 
+  claim every reading in old heard { has_heard_since(result.readings, reading.last_heard) }
+  claim every position: Int {
+    every value: u8 {
+      votes(result.readings, position, value) == votes(old heard, position, value)
+    }
+  }
+
   heard.sort_by(reading => reading.bytes)
   var readings = List<Reading>()
   for index, reading in heard {
     invariant every i in 0..index { has_reading(readings, heard[i].bytes) }
+    invariant every i in 0..index { has_heard_since(readings, heard[i].last_heard) }
+    invariant if index > 0 {
+      readings.size > 0 and readings[readings.size - 1].bytes == heard[index - 1].bytes
+    } else {
+      readings.size == 0
+    }
+
+    invariant every j in 0..readings.size {
+      every i in 0..j { readings[i].bytes < readings[j].bytes }
+    }
+
+    invariant every position: Int {
+      every value: u8 {
+        votes(readings, position, value) == votes(heard[..index], position, value)
+      }
+    }
+
     invariant every kept in readings {
       any given in heard {
         given.bytes == kept.bytes and given.last_heard == kept.last_heard
@@ -71,6 +131,9 @@ fn Section.new(span: Span, take heard: List<Reading>) -> Section {
 pub fn Section.favorite(self) -> Reading { @readings[0] }
 
 pub fn Section.latest(self) -> Reading {
+  claim @readings.has(result)
+  claim every reading in @readings { reading.last_heard <= result.last_heard }
+
   @readings.max_by(reading => reading.last_heard) else panic("a section has a reading")
 }
 
@@ -100,6 +163,15 @@ pub fn Section.disputed_offsets(self) -> List<Size> {
 
 // The section of just the byte at this offset in the bulletin, with a vote of its own.
 pub fn Section.byte_at(self, offset: Size) -> Section {
+  claim result.span.start == offset and result.span.end == offset + 1
+  claim every heard: List<Piece> {
+    if @tallies(heard) { result.tallies(heard) }
+  }
+
+  claim every heard: List<Piece> {
+    if @traces(heard) { result.traces(heard) }
+  }
+
   at = offset - @span.start
   readings = @readings.map(reading => Reading { ..reading, bytes: reading.bytes[at..at + 1] })
   Section.new(Span { start: offset, end: offset + 1 }, readings)
@@ -117,9 +189,7 @@ pub fn of(heard: [Piece]) -> List<Section> {
     every piece in heard { section.keeps(piece) }
   }
 
-  claim every section in result {
-    every reading in section.readings { reading.comes_from(heard, section.span) }
-  }
+  claim every section in result { section.tallies(heard) and section.traces(heard) }
 
   // These two lists hold positions in `heard`.
   var waiting = List.filled_by(heard.size, index => index), covering = List<Int>()
@@ -146,11 +216,26 @@ pub fn of(heard: [Piece]) -> List<Section> {
       }
     }
 
+    invariant every at: Int {
+      every value: u8 {
+        if at >= reached {
+          votes_among(heard, waiting, at, value) + votes_among(heard, covering, at, value)
+            == times_heard(heard, at, value)
+        }
+      }
+    }
+
+    invariant every section in sections { section.tallies(heard) }
+
     next_start = waiting.last().map(index => heard[index].offset)
     if next_start == reached {
       covering.push(waiting.remove(waiting.size - 1))
     } else if covering.map(index => heard[index].span().end).min() is some(first_end) {
       span = Span { start: reached, end: min(first_end, next_start else first_end) }
+      prove every at in span.start..span.end {
+        every value: u8 { votes_among(heard, waiting, at, value) == 0 }
+      }
+
       sections.push(section_of(heard, covering, span))
       reached = span.end
       covering.retain(index => heard[index].span().end > reached)
@@ -160,14 +245,32 @@ pub fn of(heard: [Piece]) -> List<Section> {
   }
 }
 
+// How often the pieces at these positions in `heard` gave the byte this value.
+spec fn votes_among(heard: [Piece], indexes: [Int], at: Int, value: u8) -> Int {
+  indexes.sum(index => if 0 <= index < heard.size { heard[index].votes_for(at, value) } else { 0 })
+}
+
 fn section_of(heard: [Piece], covering: [Int], span: Span) -> Section {
   claim result.span == span
   claim every index in covering { 0 <= index < heard.size and result.keeps(heard[index]) }
   claim every reading in result.readings { reading.comes_from(heard, span) }
+  claim every index in covering { has_heard_since(result.readings, index) }
+  claim every at in span.start..span.end {
+    every value: u8 {
+      votes(result.readings, at - span.start, value) == votes_among(heard, covering, at, value)
+    }
+  }
 
   var readings = List<Reading>()
   for done, index in covering {
     invariant readings.size == done
+    invariant every i in 0..done { readings[i].last_heard == covering[i] }
+    invariant every at in span.start..span.end {
+      every value: u8 {
+        votes(readings, at - span.start, value) == votes_among(heard, covering[..done], at, value)
+      }
+    }
+
     invariant every reading in readings { reading.comes_from(heard, span) }
     invariant every i in 0..done {
       piece = heard[covering[i]]
@@ -183,4 +286,32 @@ fn section_of(heard: [Piece], covering: [Int], span: Span) -> Section {
   }
 
   Section.new(span, readings)
+}
+
+// In a section of one byte, the reading that was heard last has that byte's latest value, and all
+// of that value's votes.
+pub proof fn latest_is_tallied(section: Section, latest: Reading, heard: [Piece]) {
+  require section.span.size() == 1, section.tallies(heard), section.traces(heard)
+  require section.readings.has(latest)
+  require every reading in section.readings { reading.last_heard <= latest.last_heard }
+  claim latest.bytes.size == 1
+  claim every value: u8 {
+    is_latest(heard, section.span.start, value) == (value == latest.bytes[0])
+  }
+
+  claim times_heard(heard, section.span.start, latest.bytes[0]) == latest.times
+
+  prove latest.comes_from(heard, section.span)
+  prove heard[latest.last_heard].gives(section.span.start, latest.bytes[0])
+  prove every later in latest.last_heard + 1..heard.size {
+    not heard[later].has(section.span.start)
+  }
+
+  votes_of_one(section.readings, latest)
+}
+
+proof fn votes_of_one(readings: [Reading], one: Reading) {
+  require are_distinct(readings), readings.has(one)
+  require every reading in readings { reading.bytes.size == 1 }
+  claim votes(readings, 0, one.bytes[0]) == one.times
 }
