@@ -10,17 +10,55 @@ import crc
 
 const header_size = 16
 
+// These bytes, which are at `start` in a file, have a frame for the payload at their index `at`.
+spec fn has_frame(bytes: [u8], start: Int, at: Int, payload: [u8]) -> Bool {
+  at >= 0
+    and payload.size > 0
+    and at + header_size + payload.size <= bytes.size
+    and bytes.load_le64(at) == payload.size
+    and bytes.load_le32(at + 8) == crc.crc32c_of(0, payload)
+    and bytes.load_le32(at + 12)
+      == crc.crc32c_of(crc.crc32c_of(0, u64.wrap(start + at).le_bytes()), bytes[at..at + 12])
+    and bytes[at + header_size..at + header_size + payload.size] == payload
+}
+
+pub spec fn framed_size(payloads: [List<u8>]) -> Int {
+  payloads.sum(payload => header_size + payload.size)
+}
+
+// These bytes, which are at `start` in a file, begin with a frame for each payload in turn.
+pub spec fn begins_with(bytes: [u8], start: Int, payloads: [List<u8>]) -> Bool {
+  every i in 0..payloads.size {
+    has_frame(bytes, start, framed_size(payloads[..i]), payloads[i])
+  }
+}
+
 // Builds frames that will be written to a file at `start`.
-pub data Writer { start: Size, bytes: List<u8> = [] }
+pub type Writer {
+  pub readonly start: Size,
+  pub readonly bytes: List<u8>,
+  pub readonly payloads: ProofOnly<List<List<u8>>>,
+}
+  claim begins_with(@bytes, @start, @payloads) and @bytes.size == framed_size(@payloads)
+
+pub fn Writer.new(start: Size) -> Writer {
+  claim result.start == start and result.payloads.is_empty()
+
+  Writer { start, bytes: [], payloads: proof_only([]) }
+}
 
 pub fn Writer.add(edit self, payload: [u8]) {
   require payload.size > 0
+  claim @start == old @start and @payloads == old @payloads + [payload]
 
   at = @bytes.size
   @bytes.put_le64(u64(payload.size))
   @bytes.put_le32(crc.crc32c(0, payload))
   @bytes.put_le32(header_check(@start + at, @bytes[at..]))
   @bytes.extend(payload)
+  proof frames_stay(old @bytes, @bytes, @start, @payloads)
+  prove has_frame(@bytes, @start, at, payload)
+  @payloads = proof_only(@payloads + [payload])
 }
 
 fn header_check(position: Size, fields: [u8]) -> u32 {
@@ -28,6 +66,10 @@ fn header_check(position: Size, fields: [u8]) -> u32 {
 }
 
 fn payload_at(log: [u8], position: Size) -> [u8]? {
+  claim every payload: List<u8> {
+    if has_frame(log, 0, position, payload) { result is some(found) and found == payload }
+  }
+
   size = try Size.of(try log.le64(position))
   payload = try log.slice(position + header_size, position + header_size + size)
   is_whole = size > 0
@@ -44,8 +86,37 @@ pub fn scan(log: [u8]) -> Scan {
   claim never panics
   claim terminates
 
+  // What was written is read back, whatever follows it.
+  claim every written: List<List<u8>> {
+    if begins_with(log, 0, written) {
+      result.payloads.size >= written.size
+        and result.end >= framed_size(written)
+        and every i in 0..written.size { result.payloads[i] == written[i] }
+    }
+  }
+
+  // If nothing follows it, nothing else is found.
+  claim every written: List<List<u8>> {
+    if begins_with(log, 0, written) and log.size == framed_size(written) {
+      result.payloads.size == written.size and result.unreadable == 0
+    }
+  }
+
   var found = Scan {}, position: Size = 0
   while position < log.size {
+    invariant found.end <= position <= log.size
+    invariant every written: List<List<u8>> {
+      if begins_with(log, 0, written) {
+        count = min(found.payloads.size, written.size)
+        (every i in 0..count { found.payloads[i] == written[i] })
+          and found.end >= framed_size(written[..count])
+          and (position == framed_size(written[..count])
+              and found.payloads.size == count
+              and found.unreadable == 0
+            or position > framed_size(written) and count == written.size)
+      }
+    }
+
     if payload_at(log, position) is some(payload) {
       found.payloads.push(payload)
       position += header_size + payload.size
@@ -57,4 +128,9 @@ pub fn scan(log: [u8]) -> Scan {
   }
 
   found
+}
+
+proof fn frames_stay(bytes: [u8], longer: [u8], start: Int, payloads: [List<u8>]) {
+  require bytes.is_prefix_of(longer), begins_with(bytes, start, payloads)
+  claim begins_with(longer, start, payloads)
 }

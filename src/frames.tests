@@ -1,5 +1,5 @@
 fn log_of(payloads: [Str]) -> List<u8> {
-  var writer = Writer { start: 0 }
+  var writer = Writer(0)
   for payload in payloads { writer.add(payload) }
   writer.bytes
 }
@@ -10,7 +10,7 @@ fn texts_in(log: [u8]) -> List<Text> { scan(log).payloads.map(payload => payload
 const words: List<Str> = ["one", "two", "six"]
 
 test "frames that were written in two turns read back" {
-  var writer = Writer { start: 57 }
+  var writer = Writer(57)
   writer.add("ten")
   log = log_of(words) + writer.bytes
   expect texts_in(log) == ["one", "two", "six", "ten"]
@@ -36,7 +36,7 @@ test "a flipped bit costs only its own frame" {
 test "zeros aren't frames" { expect scan([0; 100]).unreadable == 100 }
 
 test "a log inside a torn frame isn't read" {
-  var writer = Writer { start: 0 }
+  var writer = Writer(0)
   writer.add(log_of(words))
   expect texts_in(writer.bytes[..writer.bytes.size - 1]).is_empty()
 }

@@ -171,7 +171,7 @@ test "a log with a record from another version is left as it is" with scenarios 
   arguments = each("clean", "receive back")
   with_tool(() => {
     _ = output_of("receive")
-    var writer = frames.Writer { start: 0 }
+    var writer = frames.Writer(0)
     writer.add("from the future")
     write_file("store/pieces.log", writer.bytes)
 

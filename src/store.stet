@@ -85,7 +85,7 @@ fn Store.read_sealed(self, id: Id) -> Verified? {
 pub fn Store.append(edit self, take heard: List<Piece>) {
   claim if succeeds { io.Appender.sync returned _ }
 
-  var writer = frames.Writer { start: @log_end }
+  var writer = frames.Writer(@log_end)
   for piece in heard { writer.add(bytes.encode(piece)) }
 
   var log = io.open_appender(@log_path())
@@ -126,7 +126,7 @@ pub fn Store.clean_if_due(edit self, min_size: Size) -> Cleaning? {
 }
 
 fn Store.carried_log(self) -> List<u8> {
-  var writer = frames.Writer { start: 0 }
+  var writer = frames.Writer(0)
   for _, bulletin in @unsealed {
     for piece in bulletin.distinct_pieces() { writer.add(bytes.encode(piece)) }
   }

@@ -58,7 +58,7 @@ test "a damaged sealed file isn't served, and is sealed again from the log" {
 
 test "a whole record that isn't a piece stops the store from opening" {
   create_if_missing("s")
-  var writer = frames.Writer { start: 0 }
+  var writer = frames.Writer(0)
   writer.add("from the future")
   io.save("s/pieces.log", writer.bytes)
   expect holes() fails UnknownRecord {}
