@@ -71,7 +71,11 @@ pub fn Bulletin.missing_size(self) -> Int { @holes.sum(hole => hole.size()) }
 // That leaves every vote, and which reading is the latest, as they were.
 pub fn Bulletin.distinct_pieces(self) -> List<Piece> {
   claim every piece in @pieces {
-    any kept in result { key_of(kept) == key_of(piece) }
+    any kept in result { kept.is_like(piece) }
+  }
+
+  claim every kept in result {
+    any piece in @pieces { kept.is_like(piece) }
   }
 
   var times = Map<(Str, Size, [u8]), Size>()
@@ -83,6 +87,10 @@ pub fn Bulletin.distinct_pieces(self) -> List<Piece> {
 
   var latest_first = List<Piece>()
   for index, piece in reverse @pieces {
+    invariant every kept in latest_first {
+      any heard in @pieces { kept.is_like(heard) }
+    }
+
     invariant every i in 0..@pieces.size {
       (i < index and times.has(key_of(@pieces[i])))
         or any kept in latest_first { key_of(kept) == key_of(@pieces[i]) }

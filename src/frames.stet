@@ -86,6 +86,8 @@ pub fn scan(log: [u8]) -> Scan {
   claim never panics
   claim terminates
 
+  claim result.end <= log.size
+
   // What was written is read back, whatever follows it.
   claim every written: List<List<u8>> {
     if begins_with(log, 0, written) {
@@ -133,4 +135,18 @@ pub fn scan(log: [u8]) -> Scan {
 proof fn frames_stay(bytes: [u8], longer: [u8], start: Int, payloads: [List<u8>]) {
   require bytes.is_prefix_of(longer), begins_with(bytes, start, payloads)
   claim begins_with(longer, start, payloads)
+}
+
+// Frames that were built for the end of a log carry it on.
+pub proof fn joined(log: [u8], earlier: [List<u8>], added: [u8], later: [List<u8>]) {
+  require begins_with(log, 0, earlier), log.size == framed_size(earlier)
+  require begins_with(added, log.size, later)
+  claim begins_with(log + added, 0, earlier + later)
+
+  frames_stay(log, log + added, 0, earlier)
+  prove every i in 0..later.size {
+    has_frame(log + added, 0, framed_size((earlier + later)[..earlier.size + i]), later[i])
+  } by {
+    prove (earlier + later)[..earlier.size + i] == earlier + later[..i]
+  }
 }

@@ -27,6 +27,11 @@ pub spec fn Piece.votes_for(self, at: Int, value: u8) -> Int {
   if @gives(at, value) { @times } else { 0 }
 }
 
+// They differ at most in how often they were heard.
+pub spec fn Piece.is_like(self, other: Piece) -> Bool {
+  @id == other.id and @relay == other.relay and @offset == other.offset and @bytes == other.bytes
+}
+
 // The piece has the whole span, and these are its bytes there.
 pub spec fn Piece.says(self, span: Span, given: [u8]) -> Bool {
   @offset <= span.start

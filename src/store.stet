@@ -28,6 +28,27 @@ pub UnknownRecord is Shown {
   fn text(self) -> LogLine { "the log has a record that this version can't read" }
 }
 
+spec fn records(pieces: [Piece]) -> [List<u8>] { pieces.map(piece => bytes.written(piece)) }
+
+// The bytes, which are at `start` in the log, have a frame for each of the pieces and nothing else.
+spec fn is_log_of(log: [u8], start: Int, pieces: [Piece]) -> Bool {
+  frames.begins_with(log, start, records(pieces))
+    and log.size == frames.framed_size(records(pieces))
+}
+
+// One of the pieces is like each piece of the bulletin.
+spec fn carries(pieces: [Piece], bulletin: Bulletin) -> Bool {
+  every piece in bulletin.pieces {
+    any kept in pieces { kept.is_like(piece) }
+  }
+}
+
+spec fn carries_all(log: [u8], unsealed: Map<Id, Bulletin>) -> Bool {
+  any pieces: List<Piece> {
+    is_log_of(log, 0, pieces) and every _, bulletin in unsealed { carries(pieces, bulletin) }
+  }
+}
+
 pub fn create_if_missing(folder: Path) { io.make_folders("{folder}/sealed") }
 
 pub fn open(folder: Path, access: Access) -> Store {
@@ -44,6 +65,21 @@ fn Store.sealed_folder(self) -> Path { "{@folder}/sealed" }
 fn Store.sealed_path(self, id: Id) -> Path { "{@sealed_folder()}/{id.text()}" }
 
 fn Store.read_log(edit self) -> List<Piece> {
+  claim every logged: List<Piece> {
+    every io.read(_, _) returned log {
+      if is_log_of(log, 0, logged) { succeeds and result == logged and @log_end == log.size }
+    }
+  }
+
+  // A torn or damaged end costs none of the pieces before it, and only that end is cut off.
+  claim every logged: List<Piece> {
+    every io.read(_, _) returned log {
+      if succeeds and frames.begins_with(log, 0, records(logged)) {
+        logged.is_prefix_of(result) and @log_end >= frames.framed_size(records(logged))
+      }
+    }
+  }
+
   log = io.read(@log_path()) catch io.Error { reason: :missing, .. } { return [] }
   found = frames.scan(log)
   if found.unreadable > 0 {
@@ -85,8 +121,15 @@ fn Store.read_sealed(self, id: Id) -> Verified? {
 pub fn Store.append(edit self, take heard: List<Piece>) {
   claim if succeeds { io.Appender.sync returned _ }
 
+  claim before io.Appender.add(log, added) {
+    log.size == old @log_end and is_log_of(added, log.size, old heard)
+  }
+
+  claim if succeeds { io.Appender.add returned _ }
+  claim after io.Appender.add returned _ { io.Appender.sync called }
+
   var writer = frames.Writer(@log_end)
-  for piece in heard { writer.add(bytes.encode(piece)) }
+  add_records(edit writer, heard)
 
   var log = io.open_appender(@log_path())
   log.cut_to(@log_end)
@@ -94,6 +137,27 @@ pub fn Store.append(edit self, take heard: List<Piece>) {
   log.sync()
   @log_end = log.size
   @take_in(heard)
+}
+
+// What `append` adds to a log makes a log of the earlier pieces and then the new ones.
+pub proof fn appending_extends_a_log(log: [u8], logged: [Piece], added: [u8], heard: [Piece]) {
+  require is_log_of(log, 0, logged), is_log_of(added, log.size, heard)
+  claim is_log_of(log + added, 0, logged + heard)
+
+  frames.joined(log, records(logged), added, records(heard))
+  prove records(logged + heard) == records(logged) + records(heard)
+}
+
+fn add_records(edit writer: frames.Writer, pieces: [Piece]) {
+  claim writer.start == old writer.start
+  claim writer.payloads == old writer.payloads + records(pieces)
+
+  for done, piece in pieces {
+    invariant writer.start == old writer.start
+    invariant writer.payloads == old writer.payloads + records(pieces[..done])
+
+    writer.add(bytes.encode(piece))
+  }
 }
 
 // Seals every bulletin that verifies, including any that a crash stopped short of sealing, and
@@ -126,15 +190,28 @@ pub fn Store.clean_if_due(edit self, min_size: Size) -> Cleaning? {
 }
 
 fn Store.carried_log(self) -> List<u8> {
+  claim carries_all(result, @unsealed)
+
   var writer = frames.Writer(0)
+  spec var carried = List<Piece>()
   for _, bulletin in @unsealed {
-    for piece in bulletin.distinct_pieces() { writer.add(bytes.encode(piece)) }
+    invariant writer.start == 0 and writer.payloads == records(carried)
+    invariant every id, done in @unsealed { _rest.has(id) or carries(carried, done) }
+
+    pieces = bulletin.distinct_pieces()
+    add_records(edit writer, pieces)
+    spec carried += pieces
   }
+
+  prove is_log_of(writer.bytes, 0, carried)
 
   writer.bytes
 }
 
 fn Store.replace_log(edit self, log: [u8]) -> Cleaning {
+  proved require carries_all(log, @unsealed)
+  claim before io.save(_, saved, _) { saved == log }
+
   // A run that was killed may have left a sealed file whose name isn't durable yet. Its pieces
   // mustn't be dropped until it is.
   claim before io.save(_, _, _) { io.sync returned _ }
