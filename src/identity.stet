@@ -24,6 +24,10 @@ pub fn Id.of(name: Name, content: [u8]) -> Id {
   Id { name, size: content.size, checksum: crc.crc32(0, content) }
 }
 
+pub spec fn Id.matches(self, content: [u8]) -> Bool {
+  content.size == @size and crc.crc32_of(0, content) == @checksum
+}
+
 pub fn Id.text(self) -> Text { "{@name}@{@size}-{Int(@checksum).hex(8)}" }
 
 pub fn parse(text: Str) -> Id? {

@@ -14,6 +14,7 @@ import ./verifying { Verified }
 // `unsealed` has every bulletin that has pieces in the log and isn't sealed. `log_end` is where the
 // log's last whole frame ends.
 pub type Store { folder: Path, lock: io.Lock, unsealed: Map<Id, Bulletin>, log_end: Size }
+  claim every id, bulletin in @unsealed { bulletin.id == id }
 
 pub type State = sealed(Verified) | unsealed(Bulletin)
 
@@ -49,9 +50,31 @@ spec fn carries_all(log: [u8], unsealed: Map<Id, Bulletin>) -> Bool {
   }
 }
 
+// The piece is among those of its bulletin.
+spec fn holds(unsealed: Map<Id, Bulletin>, piece: Piece) -> Bool {
+  unsealed.get(piece.id) is some(bulletin) and bulletin.pieces.has(piece)
+}
+
+// A sealed file for the bulletin was read, and it verified.
+spec fn was_found_sealed(id: Id) -> Bool {
+  any Store.read_sealed returned some(verified) { verified.id == id }
+}
+
+spec fn keeps_all(was: Map<Id, Bulletin>, now: Map<Id, Bulletin>) -> Bool {
+  every id, bulletin in was {
+    now.get(id) is some(kept) and bulletin.pieces.is_prefix_of(kept.pieces)
+  }
+}
+
 pub fn create_if_missing(folder: Path) { io.make_folders("{folder}/sealed") }
 
 pub fn open(folder: Path, access: Access) -> Store {
+  claim if succeeds {
+    any Store.read_log returned logged {
+      every piece in logged { holds(result.unsealed, piece) or was_found_sealed(piece.id) }
+    }
+  }
+
   lock = io.lock("{folder}/", shared: access is :reading)
   var store = Store { folder, lock, unsealed: Map(), log_end: 0 }
   store.take_in(store.read_log())
@@ -91,10 +114,38 @@ fn Store.read_log(edit self) -> List<Piece> {
 }
 
 fn Store.take_in(edit self, take heard: List<Piece>) {
-  var by_id = Map<Id, List<Piece>>()
-  for piece in take heard { by_id.get_or_insert(piece.id, []).push(piece) }
+  claim keeps_all(old @unsealed, @unsealed)
+  claim if succeeds {
+    every piece in old heard { holds(@unsealed, piece) or was_found_sealed(piece.id) }
+  }
 
+  // Later pieces don't reopen a sealed bulletin.
+  claim every id, _ in @unsealed {
+    (old @unsealed).has(id) or Store.read_sealed(_, id) returned none
+  }
+
+  var by_id = Map<Id, List<Piece>>()
+  for done, piece in take heard {
+    invariant every i in 0..done {
+      by_id.get((old heard)[i].id) is some(group) and group.has((old heard)[i])
+    }
+
+    by_id.get_or_insert(piece.id, []).push(piece)
+  }
+
+  spec groups = by_id.entry_list()
+  spec var seen = 0
   for id, group in take by_id {
+    invariant keeps_all(old @unsealed, @unsealed)
+    invariant every i in 0..seen {
+      (key, pieces) = (groups[i].key, groups[i].value)
+      was_found_sealed(key)
+        or (@unsealed.get(key) is some(kept) and every piece in pieces { kept.pieces.has(piece) })
+    }
+
+    prove id == groups[seen].key and group == groups[seen].value
+    spec seen += 1
+
     if edit @unsealed.get(id) is some(bulletin) {
       // allow(slow-guard): adding visits each of these pieces anyway
       bulletin.add(group)
@@ -107,6 +158,10 @@ fn Store.take_in(edit self, take heard: List<Piece>) {
 // A damaged file counts as not sealed, so its bulletin is requested again and sealed over it.
 fn Store.read_sealed(self, id: Id) -> Verified? {
   claim if succeeds and result is some(verified) { verified.id == id }
+  claim if succeeds and result is some(verified) { io.read returned verified.content }
+  claim if succeeds and result is none {
+    every io.read(_, _) returned content { not id.matches(content) }
+  }
 
   content = io.read(@sealed_path(id)) catch io.Error { reason: :missing, .. } { return none }
   verified = verifying.verify(id, content)
@@ -127,6 +182,10 @@ pub fn Store.append(edit self, take heard: List<Piece>) {
 
   claim if succeeds { io.Appender.add returned _ }
   claim after io.Appender.add returned _ { io.Appender.sync called }
+  claim keeps_all(old @unsealed, @unsealed)
+  claim if succeeds {
+    every piece in old heard { holds(@unsealed, piece) or was_found_sealed(piece.id) }
+  }
 
   var writer = frames.Writer(@log_end)
   add_records(edit writer, heard)
@@ -163,14 +222,45 @@ fn add_records(edit writer: frames.Writer, pieces: [Piece]) {
 // Seals every bulletin that verifies, including any that a crash stopped short of sealing, and
 // passes on each one's id once its file is durable.
 pub fn Store.seal_finished(edit self, on_sealed: fn(Id)) {
-  for id in @unsealed.keys().sorted_by(id => id.text()) {
+  claim if succeeds {
+    every _, bulletin in @unsealed { verifying.assemble(bulletin) returned none }
+  }
+
+  // A bulletin leaves `unsealed` only once it's saved, and the others stay as they were.
+  claim every id, bulletin in old @unsealed { @unsealed.get(id) == bulletin or was_saved(id) }
+  claim before Store.seal(_, verified) { verifying.assemble returned some(verified) }
+
+  in_order = @unsealed.keys().sorted_by(id => id.text())
+  for done, id in in_order {
+    invariant every key, bulletin in @unsealed {
+      in_order[done..].has(key) or verifying.assemble(bulletin) returned none
+    }
+
+    invariant every key, bulletin in old @unsealed {
+      @unsealed.get(key) == bulletin or was_saved(key)
+    }
+
     verified = verifying.assemble(@unsealed[id]) else continue
     @seal(verified)
     on_sealed(id)
   }
 }
 
+spec fn was_saved(id: Id) -> Bool {
+  any Store.seal(_, verified) returned _ { verified.id == id }
+}
+
 fn Store.seal(edit self, verified: Verified) {
+  claim before io.save(path, content, durable) {
+    path == (old self).sealed_path(verified.id) and content == verified.content and durable
+  }
+
+  claim if succeeds { io.save returned _ }
+  claim if fails { identical(@unsealed, old @unsealed) } else { not @unsealed.has(verified.id) }
+  claim every id: Id {
+    id == verified.id or @unsealed.get(id) == (old @unsealed).get(id)
+  }
+
   io.save(@sealed_path(verified.id), verified.content)
   _ = @unsealed.swap_remove(verified.id)
 }
@@ -210,7 +300,7 @@ fn Store.carried_log(self) -> List<u8> {
 
 fn Store.replace_log(edit self, log: [u8]) -> Cleaning {
   proved require carries_all(log, @unsealed)
-  claim before io.save(_, saved, _) { saved == log }
+  claim before io.save(_, saved, durable) { saved == log and durable }
 
   // A run that was killed may have left a sealed file whose name isn't durable yet. Its pieces
   // mustn't be dropped until it is.
