@@ -16,6 +16,11 @@ const min_size_to_clean = 1 << 20
 
 // Adds to `report` as it goes, so that what was done is still told if a later step fails.
 pub fn receive(folder: Path, take heard: List<Piece>, edit report: Text) {
+  // Pieces are reported only once they're in the log.
+  claim report == old report or store.Store.append returned _
+  claim before store.Store.append(_, logged) { logged == old heard }
+  claim if succeeds { store.Store.seal_finished returned _ }
+
   count = heard.size
   store.create_if_missing(folder)
   var opened = store.open(folder, :writing)

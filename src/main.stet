@@ -33,6 +33,23 @@ data RequestOptions {
 Options is cli.Cli { store as "--store DIR", command as "COMMAND" }
 RequestOptions is cli.Cli { ranges as "--ranges N" }
 
+// The store's files are only changed in these ways, so a new command has to keep their claims.
+claim never uses files except [
+  files.read,
+  store.create_if_missing,
+  io.lock,
+  store.Store.append,
+  store.Store.seal,
+  store.Store.replace_log,
+]
+
+// And only by a command that has the store to itself.
+claim before store.Store.append { has_sole_lock() }
+claim before store.Store.seal { has_sole_lock() }
+claim before store.Store.replace_log { has_sole_lock() }
+
+spec fn has_sole_lock() -> Bool { last io.lock(_, _, shared) returned _ and not shared }
+
 const refused: u8 = 1
 const file_failed: u8 = 3
 

@@ -69,6 +69,7 @@ spec fn keeps_all(was: Map<Id, Bulletin>, now: Map<Id, Bulletin>) -> Bool {
 pub fn create_if_missing(folder: Path) { io.make_folders("{folder}/sealed") }
 
 pub fn open(folder: Path, access: Access) -> Store {
+  claim before Store.read_log { io.lock returned _ }
   claim if succeeds {
     any Store.read_log returned logged {
       every piece in logged { holds(result.unsealed, piece) or was_found_sealed(piece.id) }
