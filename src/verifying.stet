@@ -1,10 +1,11 @@
 // Decides whether a bulletin may be sealed, and with what content.
 import crc
-import ./bulletins { Bulletin, was_heard }
+import ./bulletins { Bulletin, is_latest, was_heard }
 import ./combinations
 import ./identity { Id }
 import ./pieces { Piece }
 import ./sections { Section }
+import ./spans
 
 // Each of the two searches tries this many. A wrong combination matches a CRC-32 once in 2^32
 // tries, so together they accept a wrong one about once in a million times that they run out.
@@ -30,9 +31,18 @@ pub fn assemble(bulletin: Bulletin) -> Verified? {
     every at in 0..bulletin.id.size { was_heard(bulletin.pieces, at) }
   }
 
+  // If the last that was heard of each byte is right, nothing heard before can stop the seal.
+  claim every truth: List<u8> {
+    if bulletin.id.matches(truth)
+        and every at in 0..truth.size { is_latest(bulletin.pieces, at, truth[at]) } {
+      result is some(verified) and verified.content == truth
+    }
+  }
+
   claim combinations.search.calls.size <= 2
   claim before combinations.search(_, _, _, limit) { limit <= 2048 }
 
+  prove if bulletin.holes.size > 0 { spans.covers(bulletin.holes, bulletin.holes[0].start) }
   if not bulletin.holes.is_empty() { return none }
 
   // A correct answer to a repeat request wins here, however often the wrong bytes were heard.
@@ -44,8 +54,25 @@ pub fn assemble(bulletin: Bulletin) -> Verified? {
 }
 
 fn latest_bytes(bulletin: Bulletin) -> List<u8> {
+  claim result.size == bulletin.id.size
+  claim every at in 0..result.size {
+    every value: u8 {
+      if is_latest(bulletin.pieces, at, value) { result[at] == value }
+    }
+  }
+
   var content = List.filled(bulletin.id.size, u8(0))
-  for piece in bulletin.pieces {
+  for done, piece in bulletin.pieces {
+    invariant content.size == bulletin.id.size
+    invariant every at in 0..content.size {
+      every index in 0..done {
+        heard = bulletin.pieces
+        if heard[index].has(at) and every later in index + 1..done { not heard[later].has(at) } {
+          heard[index].gives(at, content[at])
+        }
+      }
+    }
+
     content[piece.offset..piece.span().end].copy_from(piece.bytes)
   }
 
