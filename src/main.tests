@@ -1,4 +1,5 @@
 // These tests run the real main on a simulated machine.
+import codec
 import random
 import server/scenarios {
   CommandResult, check_all_or_nothing, check_concurrent, main_host, power_loss, read_file_bytes,
@@ -164,6 +165,66 @@ test "a sealed file that's damaged after cleaning is requested and sealed again"
     expect run_command("request") == CommandResult { stdout: "{id} 0-11\n", stderr: damage }
     expect run_command("receive", input: line(0, truth)).stdout == "logged 1 piece\nsealed {id}\n"
     expect output_of("read wx") == truth
+  })
+}
+
+// If the framing changed, the pieces in a station's log would all be skipped as damage.
+test "a log that the first version wrote is still read" with scenarios {
+  hex = [
+    "290000000000000097c3f8300fb640dc85d85d7697ddb3b5b502c783df3087abfcfa4277781beb0b",
+    "3e4f0c464e3043414c4c024467616c650026000000000000004572cac2270a00a785d85d7697ddb3",
+    "b5b502c783df3087abfcfa4277781beb0b3e4f0c44573141570143696e6709",
+  ].join("")
+  with_tool(() => {
+    _ = output_of("receive")
+    write_file("store/pieces.log", codec.from_hex(hex) else panic("it's hex"))
+    expect output_of("show wx") == """
+      {id} partial, 5 missing, 0 disputed
+      missing 4-8
+      from N0CALL: 2 pieces
+      from W1AW: 1 piece
+
+      """
+  })
+}
+
+test "damage in the log is reported until cleaning drops it" with scenarios {
+  with_tool(() => {
+    _ = output_of("receive front")
+    log = read_file_bytes("store/pieces.log") else panic("a piece was logged")
+    write_file("store/pieces.log", concat([log, "###"]))
+    expect run_command("request") == CommandResult {
+      stdout: "{id} 8-11\n",
+      stderr: "bulletins: skipped 3 torn or damaged bytes of the log\n",
+    }
+
+    expect run_command("clean").exit_code == 0
+    expect output_of("request") == "{id} 8-11\n"
+  })
+}
+
+test "a receive with no room to seal still reports its pieces, and they're kept" with scenarios {
+  with_tool(() => {
+    long = "x".repeat(10_000)
+    _ = output_of("receive", line_of("long", long, 1, long[1..]))
+    main_host().edit_disk((edit disk) => disk.free_bytes = 5000)
+    ran = run_command("receive", input: line_of("long", long, 0, "x"))
+    expect ran.exit_code == 3 and ran.stdout == "logged 1 piece\n"
+
+    main_host().edit_disk((edit disk) => disk.free_bytes = 50_000)
+    expect output_of("clean").starts_with("sealed long@")
+    expect output_of("read long") == long
+  })
+}
+
+test "other files in sealed/ aren't bulletins" with scenarios {
+  with_tool(() => {
+    _ = output_of("receive")
+    for name in ["notes.txt", id.upper_ascii(), "wx@012-4f3e0beb"] {
+      write_file("store/sealed/{name}", truth)
+    }
+
+    expect output_of("list") == ""
   })
 }
 

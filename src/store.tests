@@ -56,6 +56,12 @@ test "a damaged sealed file isn't served, and is sealed again from the log" {
   expect hear(0, "g") == 1 and io.read(sealed_file()) == truth.bytes
 }
 
+test "a sealed file that can't be read isn't taken for a missing one" {
+  expect hear(0, truth) == 1
+  Fs.denied = [sealed_file().display()]
+  expect holes() fails io.Error { reason: :denied, .. }
+}
+
 test "a whole record that isn't a piece stops the store from opening" {
   create_if_missing("s")
   var writer = frames.Writer(0)
@@ -75,4 +81,14 @@ test "a log is due for cleaning once it's large enough, and half of it is waste"
 
   store.append([piece_of(truth, 2, "le")])
   expect store.read_log().map(piece => piece.times) == [3, 1]
+}
+
+test "a log is due for cleaning at exactly half waste, and not before" {
+  for at in 0..3 { _ = hear(at, "#") }
+  for at in 0..2 { _ = hear(at, "#") }
+  expect open("s", :writing).clean_if_due(0) is none
+
+  _ = hear(2, "#")
+  expect open("s", :writing).clean_if_due(0) is some(cleaning)
+    and cleaning.before == 2 * cleaning.after
 }

@@ -42,6 +42,12 @@ test "11 tied bytes are always within the bound, and 12 may not be" {
   expect not is_recovered("a".repeat(12), [(0, "#" + "a".repeat(11)), (0, "a" + "#".repeat(11))])
 }
 
+test "the last of 2,048 combinations is tried" {
+  var heard = List<(Size, Str)>()
+  for at in 0..11 { heard.extend([(at, "a"), (at, "#")]) }
+  expect is_recovered("a".repeat(11), heard)
+}
+
 test "the latest pieces win against any number of older ones" {
   truth = "a".repeat(40)
   wrong = "#".repeat(40)
