@@ -78,8 +78,30 @@ pub fn Bulletin.distinct_pieces(self) -> List<Piece> {
     any piece in @pieces { kept.is_like(piece) }
   }
 
+  claim every at: Int {
+    every value: u8 {
+      times_heard(result, at, value) == times_heard(@pieces, at, value)
+    }
+  }
+
+  claim every at: Int {
+    every value: u8 {
+      if is_latest(@pieces, at, value) { is_latest(result, at, value) }
+    }
+  }
+
   var times = Map<(Str, Size, [u8]), Size>()
   for index, piece in @pieces {
+    invariant every at: Int {
+      every value: u8 {
+        times_in(times, at, value) == times_heard(@pieces[..index], at, value)
+      }
+    }
+
+    invariant every key, _ in times {
+      any i in 0..index { key == key_of(@pieces[i]) }
+    }
+
     invariant every i in 0..index { times.has(key_of(@pieces[i])) }
 
     times.get_or_insert(key_of(piece), 0) += piece.times
@@ -87,6 +109,33 @@ pub fn Bulletin.distinct_pieces(self) -> List<Piece> {
 
   var latest_first = List<Piece>()
   for index, piece in reverse @pieces {
+    invariant every at: Int {
+      every value: u8 {
+        times_in(times, at, value) + times_heard(latest_first, at, value)
+          == times_heard(@pieces, at, value)
+      }
+    }
+
+    invariant every key, _ in times {
+      any i in 0..index { key == key_of(@pieces[i]) }
+    }
+
+    invariant every at: Int {
+      every last in 0..@pieces.size {
+        if @pieces[last].has(at)
+            and every later in last + 1..@pieces.size { not @pieces[later].has(at) } {
+          if last < index {
+            every kept in latest_first { not kept.has(at) }
+          } else {
+            any k in 0..latest_first.size {
+              latest_first[k].is_like(@pieces[last])
+                and every j in 0..k { not latest_first[j].has(at) }
+            }
+          }
+        }
+      }
+    }
+
     invariant every kept in latest_first {
       any heard in @pieces { kept.is_like(heard) }
     }
@@ -100,8 +149,18 @@ pub fn Bulletin.distinct_pieces(self) -> List<Piece> {
     latest_first.push(Piece { ..piece, times: total })
   }
 
+  prove times.is_empty() by {
+    prove if times.size > 0 { times.has(times.keys()[0]) }
+  }
+
   latest_first.reverse()
   latest_first
 }
 
 fn key_of(piece: Piece) -> (Str, Size, [u8]) { (piece.relay, piece.offset, piece.bytes) }
+
+// How often the pieces that are counted under their keys gave the byte this value.
+spec fn times_in(times: Map<(Str, Size, [u8]), Size>, at: Int, value: u8) -> Int {
+  times.entry_list()
+    .sum(entry => if entry.key.2.get(at - entry.key.1) == value { entry.value } else { 0 })
+}

@@ -25,6 +25,13 @@ test "a piece that's heard again is kept once, where it was heard last" {
     == ["0 pa 1", "0 ga 2", "1 ga 1"]
 }
 
+test "counts add up over several cleanings" {
+  var bulletin =
+    Bulletin.new(Id.of("wx", truth), bulletin_from([(0, "ga"), (0, "ga")]).distinct_pieces())
+  bulletin.add([piece_of(truth, 0, "ga")])
+  expect bulletin.distinct_pieces().map(piece => piece.times) == [3]
+}
+
 type Offset = Int where 0 <= it <= 2
 
 table Scrap | text: Str {
