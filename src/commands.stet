@@ -74,6 +74,8 @@ pub fn show(folder: Path, name_or_id: Str) -> Text {
 
 // A line for the named bulletin, or for each one, unless it's sealed.
 pub fn request(folder: Path, name_or_id: Str?, max_ranges: MaxRanges) -> Text {
+  claim before repeats.request_for(_, allowed) { allowed == max_ranges }
+
   opened = store.open(folder, :reading)
   ids: List<Id> = if name_or_id is some(name) { [find(opened, name)] } else { opened.ids() }
   var text = ""

@@ -161,6 +161,10 @@ fn Store.read_sealed(self, id: Id) -> Verified? {
   claim if succeeds and result is some(verified) { verified.id == id }
   claim if succeeds and result is some(verified) { io.read returned verified.content }
   claim if succeeds and result is none {
+    every io.read(_, _) failed problem { problem.reason is :missing }
+  }
+
+  claim if succeeds and result is none {
     every io.read(_, _) returned content { not id.matches(content) }
   }
 
@@ -301,11 +305,13 @@ fn Store.carried_log(self) -> List<u8> {
 
 fn Store.replace_log(edit self, log: [u8]) -> Cleaning {
   proved require carries_all(log, @unsealed)
-  claim before io.save(_, saved, durable) { saved == log and durable }
+  claim before io.save(path, saved, durable) {
+    path == (old self).log_path() and saved == log and durable
+  }
 
   // A run that was killed may have left a sealed file whose name isn't durable yet. Its pieces
   // mustn't be dropped until it is.
-  claim before io.save(_, _, _) { io.sync returned _ }
+  claim before io.save(_, _, _) { io.sync((old self).sealed_folder()) returned _ }
 
   io.sync(@sealed_folder())
   io.save(@log_path(), log)
