@@ -57,7 +57,6 @@ pub fn Writer.add(edit self, payload: [u8]) {
   @bytes.put_le32(header_check(@start + at, @bytes[at..]))
   @bytes.extend(payload)
   proof frames_stay(old @bytes, @bytes, @start, @payloads)
-  prove has_frame(@bytes, @start, at, payload)
   @payloads = proof_only(@payloads + [payload])
 }
 
@@ -143,7 +142,6 @@ pub proof fn joined(log: [u8], earlier: [List<u8>], added: [u8], later: [List<u8
   require begins_with(added, log.size, later)
   claim begins_with(log + added, 0, earlier + later)
 
-  frames_stay(log, log + added, 0, earlier)
   prove every i in 0..later.size {
     has_frame(log + added, 0, framed_size((earlier + later)[..earlier.size + i]), later[i])
   } by {

@@ -22,14 +22,7 @@ pub fn disputed_spans(lined_up: [Section]) -> List<Span> {
   var disputed = List<Span>()
   for section in lined_up {
     offsets = section.disputed_offsets()
-    spec before = disputed
-    for done, offset in offsets {
-      invariant every at: Int {
-        if covers(before, at) { covers(disputed, at) }
-      }
-
-      invariant every i in 0..done { covers(disputed, offsets[i]) }
-
+    for offset in offsets {
       if edit disputed.last() is some(run) and run.end == offset {
         run.end += 1
       } else {

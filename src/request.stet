@@ -180,9 +180,6 @@ proof fn gaps_are_the_largest(
     if every at in run.start..run.end { covers(request, at) and not covers(wanted, at) } {
       any j in count..stretches.size { run.size() <= stretches[j].size() }
     }
-  } by {
-    prove covers(request, run.start) and covers(stretches, run.start)
-    prove any j in count..stretches.size { stretches[j].has(run.start) }
   }
 
   prove every i in 1..request.size {
@@ -190,6 +187,5 @@ proof fn gaps_are_the_largest(
   } by {
     is_clear_beside(request, i - 1)
     is_clear_beside(request, i)
-    prove covers(stretches[..count], request[i - 1].end)
   }
 }

@@ -110,12 +110,6 @@ fn Section.new(span: Span, take heard: List<Reading>) -> Section {
       }
     }
 
-    invariant every kept in readings {
-      any given in heard {
-        given.bytes == kept.bytes and given.last_heard == kept.last_heard
-      }
-    }
-
     if edit readings.last() is some(same) and same.bytes == reading.bytes {
       same.times += reading.times
       same.last_heard = max(same.last_heard, reading.last_heard)
@@ -150,7 +144,6 @@ pub fn Section.disputed_offsets(self) -> List<Size> {
   if not @is_disputed() { return offsets }
 
   for at, byte in @favorite().bytes {
-    invariant every offset in offsets { @differs_at(offset) }
     invariant every offset in @span.start..@span.start + at {
       if @differs_at(offset) { offsets.has(offset) }
     }
@@ -264,7 +257,6 @@ fn section_of(heard: [Piece], covering: [Int], span: Span) -> Section {
   var readings = List<Reading>()
   for done, index in covering {
     invariant readings.size == done
-    invariant every i in 0..done { readings[i].last_heard == covering[i] }
     invariant every at in span.start..span.end {
       every value: u8 {
         votes(readings, at - span.start, value) == votes_among(heard, covering[..done], at, value)
@@ -272,13 +264,6 @@ fn section_of(heard: [Piece], covering: [Int], span: Span) -> Section {
     }
 
     invariant every reading in readings { reading.comes_from(heard, span) }
-    invariant every i in 0..done {
-      piece = heard[covering[i]]
-      0 <= covering[i] < heard.size
-        and piece.offset <= span.start
-        and span.end <= piece.offset + piece.bytes.size
-        and readings[i].bytes == piece.bytes[span.start - piece.offset..span.end - piece.offset]
-    }
 
     piece = heard[index]
     bytes = piece.bytes[span.start - piece.offset..span.end - piece.offset]
@@ -300,12 +285,6 @@ pub proof fn latest_is_tallied(section: Section, latest: Reading, heard: [Piece]
   }
 
   claim times_heard(heard, section.span.start, latest.bytes[0]) == latest.times
-
-  prove latest.comes_from(heard, section.span)
-  prove heard[latest.last_heard].gives(section.span.start, latest.bytes[0])
-  prove every later in latest.last_heard + 1..heard.size {
-    not heard[later].has(section.span.start)
-  }
 
   votes_of_one(section.readings, latest)
 }

@@ -137,14 +137,12 @@ fn Store.take_in(edit self, take heard: List<Piece>) {
   spec groups = by_id.entry_list()
   spec var seen = 0
   for id, group in take by_id {
-    invariant keeps_all(old @unsealed, @unsealed)
     invariant every i in 0..seen {
       (key, pieces) = (groups[i].key, groups[i].value)
       was_found_sealed(key)
         or (@unsealed.get(key) is some(kept) and every piece in pieces { kept.pieces.has(piece) })
     }
 
-    prove id == groups[seen].key and group == groups[seen].value
     spec seen += 1
 
     if edit @unsealed.get(id) is some(bulletin) {
@@ -209,19 +207,13 @@ pub proof fn appending_extends_a_log(log: [u8], logged: [Piece], added: [u8], he
   claim is_log_of(log + added, 0, logged + heard)
 
   frames.joined(log, records(logged), added, records(heard))
-  prove records(logged + heard) == records(logged) + records(heard)
 }
 
 fn add_records(edit writer: frames.Writer, pieces: [Piece]) {
   claim writer.start == old writer.start
   claim writer.payloads == old writer.payloads + records(pieces)
 
-  for done, piece in pieces {
-    invariant writer.start == old writer.start
-    invariant writer.payloads == old writer.payloads + records(pieces[..done])
-
-    writer.add(bytes.encode(piece))
-  }
+  for piece in pieces { writer.add(bytes.encode(piece)) }
 }
 
 // Seals every bulletin that verifies, including any that a crash stopped short of sealing, and
@@ -239,10 +231,6 @@ pub fn Store.seal_finished(edit self, on_sealed: fn(Id)) {
   for done, id in in_order {
     invariant every key, bulletin in @unsealed {
       in_order[done..].has(key) or verifying.assemble(bulletin) returned none
-    }
-
-    invariant every key, bulletin in old @unsealed {
-      @unsealed.get(key) == bulletin or was_saved(key)
     }
 
     verified = verifying.assemble(@unsealed[id]) else continue
@@ -297,8 +285,6 @@ fn Store.carried_log(self) -> List<u8> {
     add_records(edit writer, pieces)
     spec carried += pieces
   }
-
-  prove is_log_of(writer.bytes, 0, carried)
 
   writer.bytes
 }

@@ -62,17 +62,7 @@ fn latest_bytes(bulletin: Bulletin) -> List<u8> {
   }
 
   var content = List.filled(bulletin.id.size, u8(0))
-  for done, piece in bulletin.pieces {
-    invariant content.size == bulletin.id.size
-    invariant every at in 0..content.size {
-      every index in 0..done {
-        heard = bulletin.pieces
-        if heard[index].has(at) and every later in index + 1..done { not heard[later].has(at) } {
-          heard[index].gives(at, content[at])
-        }
-      }
-    }
-
+  for piece in bulletin.pieces {
     content[piece.offset..piece.span().end].copy_from(piece.bytes)
   }
 
