@@ -109,6 +109,7 @@ pub fn Bulletin.distinct_pieces(self) -> List<Piece> {
 
   var latest_first = List<Piece>()
   for index, piece in reverse @pieces {
+    // Each vote is either still in `times`, or has moved to a piece that's kept.
     invariant every at: Int {
       every value: u8 {
         times_in(times, at, value) + times_heard(latest_first, at, value)
@@ -120,6 +121,7 @@ pub fn Bulletin.distinct_pieces(self) -> List<Piece> {
       any i in 0..index { key == key_of(@pieces[i]) }
     }
 
+    // The last piece that has a byte becomes the first that has it in `latest_first`.
     invariant every at: Int {
       every last in 0..@pieces.size {
         if @pieces[last].has(at)

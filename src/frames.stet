@@ -106,6 +106,8 @@ pub fn scan(log: [u8]) -> Scan {
   var found = Scan {}, position: Size = 0
   while position < log.size {
     invariant found.end <= position <= log.size
+
+    // The scan is at the next frame that was written, or has found them all and gone on.
     invariant every written: List<List<u8>> {
       if begins_with(log, 0, written) {
         count = min(found.payloads.size, written.size)
@@ -131,6 +133,7 @@ pub fn scan(log: [u8]) -> Scan {
   found
 }
 
+// Adding bytes to the end disturbs no frame.
 proof fn frames_stay(bytes: [u8], longer: [u8], start: Int, payloads: [List<u8>]) {
   require bytes.is_prefix_of(longer), begins_with(bytes, start, payloads)
   claim begins_with(longer, start, payloads)

@@ -89,6 +89,8 @@ pub fn request_for(bulletin: Bulletin, max_ranges: MaxRanges) -> List<Span> {
     if not was_heard(bulletin.pieces, at) or is_disputed(bulletin.pieces, at) { covers(result, at) }
   }
 
+  // It's for the whole bulletin just when nothing else is left. Otherwise it asks for other bytes
+  // only to bridge, only when it must, and the smallest stretches first.
   claim if has_nothing_to_ask(bulletin) {
     result == [Span { start: 0, end: bulletin.id.size }]
   } else {

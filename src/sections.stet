@@ -209,6 +209,7 @@ pub fn of(heard: [Piece]) -> List<Section> {
       }
     }
 
+    // The waiting and covering pieces have all the votes for the bytes ahead.
     invariant every at: Int {
       every value: u8 {
         if at >= reached {

@@ -29,6 +29,7 @@ pub UnknownRecord is Shown {
   fn text(self) -> LogLine { "the log has a record that this version can't read" }
 }
 
+// The payloads in which the pieces are logged.
 spec fn records(pieces: [Piece]) -> [List<u8>] { pieces.map(piece => bytes.written(piece)) }
 
 // The bytes, which are at `start` in the log, have a frame for each of the pieces and nothing else.
@@ -44,6 +45,7 @@ spec fn carries(pieces: [Piece], bulletin: Bulletin) -> Bool {
   }
 }
 
+// The log is whole, and has every piece of every unsealed bulletin.
 spec fn carries_all(log: [u8], unsealed: Map<Id, Bulletin>) -> Bool {
   any pieces: List<Piece> {
     is_log_of(log, 0, pieces) and every _, bulletin in unsealed { carries(pieces, bulletin) }
@@ -60,6 +62,7 @@ spec fn was_found_sealed(id: Id) -> Bool {
   any Store.read_sealed returned some(verified) { verified.id == id }
 }
 
+// No bulletin has gone, and each has at most gained pieces.
 spec fn keeps_all(was: Map<Id, Bulletin>, now: Map<Id, Bulletin>) -> Bool {
   every id, bulletin in was {
     now.get(id) is some(kept) and bulletin.pieces.is_prefix_of(kept.pieces)
@@ -89,6 +92,13 @@ fn Store.sealed_folder(self) -> Path { "{@folder}/sealed" }
 fn Store.sealed_path(self, id: Id) -> Path { "{@sealed_folder()}/{id.text()}" }
 
 fn Store.read_log(edit self) -> List<Piece> {
+  // Only a log that's missing counts as empty.
+  claim if succeeds {
+    io.read(@log_path()) returned _
+      or any io.read(_, _) failed problem { problem.reason is :missing }
+  }
+
+  // An undamaged log reads back exactly.
   claim every logged: List<Piece> {
     every io.read(_, _) returned log {
       if is_log_of(log, 0, logged) { succeeds and result == logged and @log_end == log.size }
