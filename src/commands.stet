@@ -19,6 +19,7 @@ pub fn receive(folder: Path, take heard: List<Piece>, edit report: Text) {
   // Pieces are reported only once they're in the log.
   claim report == old report or store.Store.append returned _
   claim before store.Store.append(_, logged) { logged == old heard }
+  claim before store.Store.seal_finished { store.Store.append returned _ }
   claim if succeeds { store.Store.seal_finished returned _ }
 
   count = heard.size

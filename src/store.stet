@@ -15,6 +15,8 @@ import ./verifying { Verified }
 // log's last whole frame ends.
 pub type Store { folder: Path, lock: io.Lock, unsealed: Map<Id, Bulletin>, log_end: Size }
   claim every id, bulletin in @unsealed { bulletin.id == id }
+  // Nothing but sealing lets go of a bulletin, or of any of its pieces.
+  claim every method except [seal, seal_finished] { keeps_all(old @unsealed, @unsealed) }
 
 pub type State = sealed(Verified) | unsealed(Bulletin)
 
@@ -125,7 +127,6 @@ fn Store.read_log(edit self) -> List<Piece> {
 }
 
 fn Store.take_in(edit self, take heard: List<Piece>) {
-  claim keeps_all(old @unsealed, @unsealed)
   claim if succeeds {
     every piece in old heard { holds(@unsealed, piece) or was_found_sealed(piece.id) }
   }
@@ -195,7 +196,6 @@ pub fn Store.append(edit self, take heard: List<Piece>) {
 
   claim if succeeds { io.Appender.add returned _ }
   claim after io.Appender.add returned _ { io.Appender.sync called }
-  claim keeps_all(old @unsealed, @unsealed)
   claim if succeeds {
     every piece in old heard { holds(@unsealed, piece) or was_found_sealed(piece.id) }
   }
