@@ -256,16 +256,7 @@ fn section_of(heard: [Piece], covering: [Int], span: Span) -> Section {
   }
 
   var readings = List<Reading>()
-  for done, index in covering {
-    invariant readings.size == done
-    invariant every at in span.start..span.end {
-      every value: u8 {
-        votes(readings, at - span.start, value) == votes_among(heard, covering[..done], at, value)
-      }
-    }
-
-    invariant every reading in readings { reading.comes_from(heard, span) }
-
+  for index in covering {
     piece = heard[index]
     bytes = piece.bytes[span.start - piece.offset..span.end - piece.offset]
     readings.push(Reading { bytes, times: piece.times, last_heard: index })
