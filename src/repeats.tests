@@ -114,3 +114,18 @@ test "however garbled the start, correct answers seal a bulletin in four rounds"
 
   panic("not sealed after four requests")
 }
+
+// Nobody disputes the "m", and each answer has a new mistake in one of its first four bytes.
+test "a wrong byte that nobody disputes is asked for, though no answer is ever clean" {
+  truth = "gale warning"
+  var bulletin = bulletin_of(truth, [(0, "gale warming"), (0, "p"), (3, "#")])
+  for round in 0..6 {
+    for range in request_for(bulletin, 1) {
+      var answer = copy truth.bytes[range.start..range.end]
+      answer[round % 4] = u8('0' + round)
+      bulletin.add([piece_of(truth, range.start, answer)])
+    }
+  }
+
+  expect verifying.assemble(bulletin)?.content == truth.bytes
+}
