@@ -129,3 +129,34 @@ test "a wrong byte that nobody disputes is asked for, though no answer is ever c
 
   expect verifying.assemble(bulletin)?.content == truth.bytes
 }
+
+// What's heard of these ranges, in pieces of 8 bytes. One piece in 10 is lost, and one in 5 has a
+// bit flipped.
+fn heard_through_noise(edit rng: random.Rng, truth: [u8], ranges: [Span]) -> List<Piece> {
+  var heard = List<Piece>()
+  for range in ranges {
+    for offset in range.start..range.end by 8 {
+      var bytes = copy truth[offset..range.end].first_items(8)
+      if rng.below(5) == 0 { bytes[rng.below(bytes.size)] ^= u8(1 << rng.below(8)) }
+      if rng.below(10) > 0 { heard.push(piece_of(truth, offset, bytes)) }
+    }
+  }
+
+  heard
+}
+
+test "a bulletin is sealed even if every answer is as noisy as the broadcast" {
+  var rng = random.new(each(0..100))
+  truth = List.filled_by(1 + rng.below(1000), _ => u8(rng.below(256)))
+  max_ranges = 1 + rng.below(8)
+  var bulletin = bulletin_of(truth, [])
+  for _ in 0..20 {
+    bulletin.add(heard_through_noise(edit rng, truth, request_for(bulletin, max_ranges)))
+    if verifying.assemble(bulletin) is some(verified) {
+      expect verified.content == truth
+      return
+    }
+  }
+
+  panic("not sealed after 20 requests")
+}
