@@ -8,9 +8,9 @@
 - **What if pieces disagree about the size or the checksum?** They're taken for different bulletins
   that share a name, so one garbled header can't spoil the real bulletin.
 - **What's requested when nothing is missing, and the checksum still fails?** The wrong byte may be
-  one that nobody disputes, so asking only for disputed bytes could go on forever. Once the latest
-  reading of every disputed byte has been heard twice, or if there's no dispute, the whole bulletin
-  is requested.
+  one that nobody disputes, so asking only for disputed bytes could go on forever. Once every
+  dispute is confirmed, or if there's none, the whole bulletin is requested, as an exception to rule 5.
+  A disputed byte is confirmed if its latest reading was heard twice, or any reading three times.
 - **Is a partial bulletin ever given up?** The spec only says that it's carried forward, so never.
 
 ## Rules that must always hold

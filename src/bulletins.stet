@@ -29,10 +29,11 @@ pub spec fn is_latest(heard: [Piece], at: Int, value: u8) -> Bool {
   }
 }
 
-// The byte's latest value had been heard before.
+// The byte's latest value had been heard before, or some value of it was heard three times.
 pub spec fn is_confirmed(heard: [Piece], at: Int) -> Bool {
   any value: u8 {
-    is_latest(heard, at, value) and times_heard(heard, at, value) > 1
+    (is_latest(heard, at, value) and times_heard(heard, at, value) >= 2)
+      or times_heard(heard, at, value) >= 3
   }
 }
 

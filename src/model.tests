@@ -19,7 +19,10 @@ pub fn Model.is_sealed(self) -> Bool {
 
 fn is_disputed(values: [u8]) -> Bool { values.any(value => value != values[0]) }
 
-fn is_confirmed(values: [u8]) -> Bool { values.count(value => value == values.last()) > 1 }
+fn is_confirmed(values: [u8]) -> Bool {
+  values.count(value => value == values.last()) >= 2
+    or values.any(value => values.count(other => other == value) >= 3)
+}
 
 // What `list` says after the bulletin's id.
 pub fn Model.summary(self) -> Text {

@@ -34,8 +34,8 @@ pub fn disputed_spans(lined_up: [Section]) -> List<Span> {
   disputed
 }
 
-// Whether the latest reading of each disputed byte had been heard before, so that asking for it
-// again is unlikely to teach anything.
+// Whether each disputed byte has been heard so often that asking for it again is unlikely to teach
+// anything.
 fn is_confirmed(section: Section) -> Bool {
   claim every heard: List<Piece> {
     if section.tallies(heard) and section.traces(heard) {
@@ -57,15 +57,20 @@ fn is_confirmed_at(section: Section, offset: Size) -> Bool {
 
   byte = section.byte_at(offset)
   latest = byte.latest()
+
+  // On a noisy channel there's nearly always some byte whose latest reading is a new mistake, so
+  // that can't be allowed to undo three hearings that agree.
+  confirmed = latest.times >= 2 or byte.readings.any(reading => reading.times >= 3)
   prove every heard: List<Piece> {
     if byte.tallies(heard) and byte.traces(heard) {
-      (latest.times > 1) == bulletins.is_confirmed(heard, offset)
+      confirmed == bulletins.is_confirmed(heard, offset)
     }
   } by {
     sections.latest_is_tallied(byte, latest, heard)
+    sections.values_are_tallied(byte, heard)
   }
 
-  latest.times > 1
+  confirmed
 }
 
 // No byte is missing, and every dispute is confirmed.

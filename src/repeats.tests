@@ -34,6 +34,12 @@ test "a dispute of three readings is confirmed only when the latest was heard be
   expect request_after([(0, "gale warming"), (0, "p"), (0, "m"), (0, "p")], 2) == "0-11"
 }
 
+test "a new mistake doesn't undo three hearings that agree" {
+  heard: List<(Size, Str)> = [(0, "gale warming"), (0, "g"), (0, "g"), (0, "p")]
+  expect request_after(heard, 2) == "0-11"
+  expect request_after(heard[1..] + [(1, "ale warming")], 2) == "0-0"
+}
+
 test "one unconfirmed byte keeps a request to the disputes" {
   expect request_after([(0, "gale warming"), (0, "pole"), (0, "gile")], 2) == "0-1"
   expect request_after([(0, "gale warming"), (0, "p"), (0, "g"), (3, "#")], 2) == "0-0,3-3"

@@ -281,6 +281,22 @@ pub proof fn latest_is_tallied(section: Section, latest: Reading, heard: [Piece]
   votes_of_one(section.readings, latest)
 }
 
+// In a section of one byte, each value that was heard has a reading, which has all of its votes.
+pub proof fn values_are_tallied(section: Section, heard: [Piece]) {
+  require section.span.size() == 1, section.tallies(heard)
+  claim every reading in section.readings {
+    reading.bytes.size == 1
+      and times_heard(heard, section.span.start, reading.bytes[0]) == reading.times
+  } by {
+    votes_of_one(section.readings, reading)
+  }
+
+  claim every value: u8 {
+    times_heard(heard, section.span.start, value) == 0
+      or any reading in section.readings { reading.bytes.get(0) == value }
+  }
+}
+
 proof fn votes_of_one(readings: [Reading], one: Reading) {
   require are_distinct(readings), readings.has(one)
   require every reading in readings { reading.bytes.size == 1 }
