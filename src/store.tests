@@ -92,3 +92,19 @@ test "a log is due for cleaning at exactly half waste, and not before" {
   expect open("s", :writing).clean_if_due(0) is some(cleaning)
     and cleaning.before == 2 * cleaning.after
 }
+
+// What a failed sync lost still reads back until the power goes, so it looks like a sound log.
+test "a piece isn't logged on top of bytes that a failed sync left behind" {
+  _ = hear(0, "ga")
+  var store = open("s", :writing)
+  Disk.failing_syncs = 1
+  Disk.truncate_and_reopen.answer_next(:failed(:other))
+  expect store.append([piece_of(truth, 2, "le")]) fails io.Error { .. }
+  _ = take store
+  Disk.lose_added_bytes()
+  expect Disk.has_lost_writes()
+
+  _ = hear(5, "warn")
+  Disk.restart(0)
+  expect holes() is "2-4,9-11" | "4-4,9-11"
+}
