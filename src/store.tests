@@ -1,3 +1,4 @@
+import random
 import system { FakeDisk }
 import ./samples { piece_of }
 import ./spans
@@ -107,4 +108,29 @@ test "a piece isn't logged on top of bytes that a failed sync left behind" {
   _ = hear(5, "warn")
   Disk.restart(0)
   expect holes() is "2-4,9-11" | "4-4,9-11"
+}
+
+// The gate's simulations mostly try one fault at a time. Here they come in bursts, so that the
+// recovery from one fails too, and there may be a burst in every run.
+test "however many of the disk's calls fail, a piece that was logged survives a power cut" {
+  seed = each(0..1000)
+  var rng = random.new(seed), logged = List<Size>()
+  for offset in 0..8 {
+    create_if_missing("s")
+    var store = open("s", :writing)
+    Disk.failing_calls = [rng.below(60)] + List.filled_by(rng.below(4), _ => rng.below(3))
+    {
+      store.append([piece_of(truth, offset, truth[offset..offset + 1])])
+      logged.push(offset)
+      if rng.below(4) == 0 { _ = store.clean() }
+    } catch io.Error(_) {}
+
+    _ = take store
+    Disk.failing_calls = []
+    Disk.lose_added_bytes()
+  }
+
+  Disk.restart(seed % 9)
+  kept = open("s", :reading).unsealed.values().flat_map(bulletin => bulletin.pieces)
+  for offset in logged { expect kept.any(piece => piece.offset == offset) }
 }
