@@ -34,7 +34,8 @@
 - A byte stays disputed until its bulletin is sealed, however far one reading is outvoted.
 - Of two received stretches of one size, a request bridges the later first.
 - Pieces of a sealed bulletin are still logged, and are dropped at the next cleaning.
-- `receive` cleans the log by itself when it's at least 1 MiB and cleaning would halve it.
+- `receive` cleans the log by itself when it's at least 1 MiB and cleaning would halve it. It also
+  does so, without saying, before it adds to pieces that a failed or killed `receive` left there.
 - A bulletin with no holes that isn't sealed is listed as `unverified`. If a crash came between logging
   and sealing, the next `receive` or `clean` seals it.
 - Torn or damaged bytes in the log are reported on standard error and skipped, with no change to the

@@ -3,6 +3,8 @@
 // - pieces.log has a frame for each piece, in the order that they were heard.
 // - sealed/ has a plain file for each sealed bulletin, named by its id. A bulletin is sealed just
 //   when that file is there and verifies, so the log needn't record it.
+// - appending is there from the start of an append until the log is synced, and has the size that
+//   the log had before.
 import bytes
 import io
 import ./bulletins { Bulletin }
@@ -88,6 +90,8 @@ pub fn open(folder: Path, access: Access) -> Store {
 }
 
 fn Store.log_path(self) -> Path { "{@folder}/pieces.log" }
+
+fn Store.marker_path(self) -> Path { "{@folder}/appending" }
 
 fn Store.sealed_folder(self) -> Path { "{@folder}/sealed" }
 
@@ -188,17 +192,49 @@ fn Store.read_sealed(self, id: Id) -> Verified? {
 
 // Once this returns, the pieces survive a crash or a power cut.
 pub fn Store.append(edit self, take heard: List<Piece>) {
+  claim if succeeds { Store.add_to_log(_, old heard) returned _ }
+  claim if succeeds {
+    every piece in old heard { holds(@unsealed, piece) or was_found_sealed(piece.id) }
+  }
+
+  // The pieces go at the end of the log that was read, or of the one that has just replaced it.
+  claim before Store.add_to_log(store, _) {
+    store.log_end == old @log_end
+      or any Store.clean returned cleaning { store.log_end == cleaning.after }
+  }
+
+  // Nothing is added to a log that's in doubt, and the marker stays unless the sync succeeds.
+  claim before Store.add_to_log {
+    Store.is_log_in_doubt returned false or Store.clean returned _
+  }
+
+  claim before Store.add_to_log { io.save((old self).marker_path(), _, _) returned _ }
+  claim before io.remove { Store.add_to_log returned _ }
+
+  // The marker needn't be durable, since after a power cut the log reads as it really is.
+  if @is_log_in_doubt() { _ = @clean() }
+  io.save(@marker_path(), "{@log_end}", durable: false)
+  @add_to_log(heard)
+  io.remove(@marker_path(), durable: false)
+  @take_in(heard)
+}
+
+// Whether an append that didn't finish left frames in the log. If its sync failed, they read back
+// but aren't on the disk, and nor would be what's added to them. Only a new file is safe then.
+fn Store.is_log_in_doubt(self) -> Bool {
+  size_before = io.read(@marker_path()) catch io.Error { reason: :missing, .. } { return false }
+  size_before.to_int() != @log_end
+}
+
+fn Store.add_to_log(edit self, heard: [Piece]) {
   claim if succeeds { io.Appender.sync returned _ }
 
   claim before io.Appender.add(log, added) {
-    log.size == old @log_end and is_log_of(added, log.size, old heard)
+    log.size == old @log_end and is_log_of(added, log.size, heard)
   }
 
   claim if succeeds { io.Appender.add returned _ }
   claim after io.Appender.add returned _ { io.Appender.sync called }
-  claim if succeeds {
-    every piece in old heard { holds(@unsealed, piece) or was_found_sealed(piece.id) }
-  }
 
   var writer = frames.Writer(@log_end)
   add_records(edit writer, heard)
@@ -208,10 +244,9 @@ pub fn Store.append(edit self, take heard: List<Piece>) {
   log.add(writer.bytes)
   log.sync()
   @log_end = log.size
-  @take_in(heard)
 }
 
-// What `append` adds to a log makes a log of the earlier pieces and then the new ones.
+// What `add_to_log` adds to a log makes a log of the earlier pieces and then the new ones.
 pub proof fn appending_extends_a_log(log: [u8], logged: [Piece], added: [u8], heard: [Piece]) {
   require is_log_of(log, 0, logged), is_log_of(added, log.size, heard)
   claim is_log_of(log + added, 0, logged + heard)

@@ -134,3 +134,15 @@ test "however many of the disk's calls fail, a piece that was logged survives a 
   kept = open("s", :reading).unsealed.values().flat_map(bulletin => bulletin.pieces)
   for offset in logged { expect kept.any(piece => piece.offset == offset) }
 }
+
+test "the log is only rewritten after an append that left frames in it" {
+  for _ in 0..2 { _ = hear(0, "ga") }
+  var store = open("s", :writing)
+  Disk.failing_syncs = 1
+  expect store.append([piece_of(truth, 2, "le")]) fails io.Error { .. }
+  _ = take store
+
+  _ = hear(0, "ga")
+  expect open("s", :reading).unsealed[Id.of("wx", truth)].pieces.size == 3
+  expect io.list_names("s") == ["pieces.log", "sealed"]
+}
