@@ -198,7 +198,9 @@ test "damage in the log is reported until cleaning drops it" with scenarios {
       stderr: "bulletins: skipped 3 torn or damaged bytes of the log\n",
     }
 
-    expect run_command("clean").exit_code == 0
+    cleaned = run_command("clean")
+    expect cleaned.exit_code == 0
+    expect cleaned.stdout == "cleaned the log from {log.size + 3} to {log.size} bytes\n"
     expect output_of("request") == "{id} 8-11\n"
   })
 }
