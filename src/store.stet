@@ -344,9 +344,11 @@ fn Store.replace_log(edit self, log: [u8]) -> Cleaning {
   // mustn't be dropped until it is.
   claim before io.save(_, _, _) { io.sync((old self).sealed_folder()) returned _ }
 
+  before = io.stat(@log_path())?.size else 0
   io.sync(@sealed_folder())
   io.save(@log_path(), log)
-  Cleaning { before: replace(edit @log_end, log.size), after: log.size }
+  @log_end = log.size
+  Cleaning { before, after: log.size }
 }
 
 // Every bulletin's id, in order.
