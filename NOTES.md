@@ -4,14 +4,33 @@
 
 - **Which checksum, and who announces it?** The spec doesn't say. Here it's CRC-32, and every piece
   carries its bulletin's name, size and checksum. A CRC doesn't stop a forger, and each wrong
-  combination that's tried has about one chance in four billion of matching it.
+  combination that's tried has about one chance in four billion of matching it. Files that end in
+  their own CRC-32, low byte first, all have the same one, so a new edition with the same name and size
+  is taken for the sealed one and dropped. A hash such as SHA-256 would mend all three, but would change
+  what senders transmit.
+- **Should each relay's own copy be tried?** The spec doesn't say which combinations to try, and relays
+  play no part in them. So a whole correct copy isn't sealed if 12 or more wrong pieces follow it in the
+  same `receive`. If a relay with a bad copy echoes every correct answer, that can go on forever, which
+  is a gap in rule 7. Trying the latest pieces of each of a few relays would close it for relays that
+  give their own names.
 - **What if pieces disagree about the size or the checksum?** They're taken for different bulletins
-  that share a name, so one garbled header can't spoil the real bulletin.
+  that share a name, so one garbled header can't spoil the real bulletin. It does leave a second one,
+  which is requested forever, and then `read` needs the whole id. `read` could prefer the sealed one.
 - **What's requested when nothing is missing, and the checksum still fails?** The wrong byte may be
   one that nobody disputes, so asking only for disputed bytes could go on forever. Once every
   dispute is confirmed, or if there's none, the whole bulletin is requested, as an exception to rule 5.
   A disputed byte is confirmed if its latest reading was heard twice, or any reading three times.
-- **Is a partial bulletin ever given up?** The spec only says that it's carried forward, so never.
+- **Is a partial bulletin ever given up?** The spec only says that it's carried forward, so never, and no
+  command drops one.
+- **Should one bulletin's bad file stop the others?** It does, with exit code 3, until the file is mended.
+  A sealed file that can't be read stops `list` and `request`, and while the log has its pieces, stops
+  `receive` before it logs anything. One that can't be saved stops `clean`, and the sealing of later
+  names. They could be reported and skipped.
+- **Should unreadable parts of the log be set aside?** They're dropped. If bytes are inserted or removed,
+  as by an editor or by joining two logs, all that follows is unreadable, and the next `receive` cuts it
+  off with only a warning.
+- **Should `receive` go ahead of readers?** It waits until there are none, so readers that keep
+  overlapping can hold it up for as long as they do.
 
 ## Rules that must always hold
 
@@ -39,7 +58,8 @@
 - A bulletin with no holes that isn't sealed is listed as `unverified`. If a crash came between logging
   and sealing, the next `receive` or `clean` seals it.
 - Torn or damaged bytes in the log are reported on standard error and skipped, with no change to the
-  exit code. Their pieces count as never heard, and cleaning drops them.
+  exit code. Their pieces count as never heard. Cleaning drops them, and so does `receive` if they're
+  at the end.
 - A sealed file that no longer verifies is reported, and never printed. Its bulletin counts as unsealed,
   so it's requested and sealed again.
 - To be rid of a sealed bulletin, run `clean` and then delete its file.
