@@ -287,8 +287,6 @@ pub proof fn values_are_tallied(section: Section, heard: [Piece]) {
   claim every reading in section.readings {
     reading.bytes.size == 1
       and times_heard(heard, section.span.start, reading.bytes[0]) == reading.times
-  } by {
-    votes_of_one(section.readings, reading)
   }
 
   claim every value: u8 {
