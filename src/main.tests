@@ -508,3 +508,29 @@ test "whatever fails in a cleaning or an append, the next piece survives a power
     expect run_command("request").stdout == "{id} 0-0,5-8\n"
   })
 }
+
+// W1AW sends "gale warning" correctly, and N0BAD follows with a wrong piece for each of its bytes.
+fn good_copy_then_bad(bulletin: Str) -> Text {
+  var lines = "W1AW {bulletin} 0 {codec.hex(truth)}\n"
+  for at, byte in "GALE_WARNING".bytes { lines.add("N0BAD {bulletin} {at} {codec.hex([byte])}\n") }
+  lines
+}
+
+test "one relay's good copy is sealed, though another's bad one follows it" with scenarios {
+  with_tool(() => {
+    expect output_of("receive", good_copy_then_bad("wx.txt@12-4f3e0beb"))
+      == "logged 13 pieces\nsealed wx.txt@12-4f3e0beb\n"
+    expect output_of("read wx.txt") == truth
+  })
+}
+
+test "a relay's copy is completed by what others send later" with scenarios {
+  is_cleaned = each(false, true)
+  with_tool(() => {
+    expect output_of("receive", good_copy_then_bad("wx.txt@16-45b66b5b")) == "logged 13 pieces\n"
+    if is_cleaned { _ = output_of("clean") }
+    expect output_of("receive", "G4ABC wx.txt@16-45b66b5b 12 206e6f77\n")
+      == "logged 1 piece\nsealed wx.txt@16-45b66b5b\n"
+    expect output_of("read wx.txt") == "gale warning now"
+  })
+}
