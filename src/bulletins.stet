@@ -29,6 +29,38 @@ pub spec fn is_latest(heard: [Piece], at: Int, value: u8) -> Bool {
   }
 }
 
+// The last piece from the relay that has the byte gives it this value.
+pub spec fn is_latest_from(heard: [Piece], relay: Text, at: Int, value: u8) -> Bool {
+  any index in 0..heard.size {
+    heard[index].relay == relay
+      and heard[index].gives(at, value)
+      and every later in index + 1..heard.size {
+        not (heard[later].relay == relay and heard[later].has(at))
+      }
+  }
+}
+
+// Each byte has the latest value that the relay sent, or if it sent none, the latest from anyone.
+pub spec fn is_copy_of(heard: [Piece], relay: Text, content: [u8]) -> Bool {
+  every at in 0..content.size {
+    if any piece in heard { piece.relay == relay and piece.has(at) } {
+      is_latest_from(heard, relay, at, content[at])
+    } else {
+      is_latest(heard, at, content[at])
+    }
+  }
+}
+
+// The relay is one of the `count` that were heard most recently: from some piece of its own on, no
+// more than that many were heard.
+pub spec fn is_recent(heard: [Piece], relay: Text, count: Int) -> Bool {
+  any index in 0..heard.size {
+    heard[index].relay == relay and any relays: List<Text> {
+      relays.size <= count and every later in index..heard.size { relays.has(heard[later].relay) }
+    }
+  }
+}
+
 // The byte's latest value had been heard before, or some value of it was heard three times.
 pub spec fn is_confirmed(heard: [Piece], at: Int) -> Bool {
   any value: u8 {

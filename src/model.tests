@@ -1,5 +1,5 @@
-// A slow, plain model of one bulletin, written from SPEC.md and NOTES.md. It shares no code with
-// the program.
+// A slow, plain model of one bulletin, written from SPEC.md, NOTES.md and README.md. It shares no
+// code with the program.
 
 // `heard` has, for each byte, every value that was heard for it, in order.
 pub type Model { truth: List<u8>, heard: List<List<u8>> }
@@ -55,4 +55,25 @@ pub fn Model.request(self, max_ranges: Int) -> Text {
   }
 
   ranges.map(range => "{range.first}-{range.last}").join(",")
+}
+
+// One byte, as a relay sent it.
+pub data Hearing { relay: Text, at: Int, value: u8 }
+
+// The copies of the 16 relays that were heard last. There are none while a byte is missing.
+pub fn relay_copies(size: Size, heard: [Hearing]) -> List<List<u8>> {
+  var relays = List<Text>(), copies = List<List<u8>>()
+  for hearing in reverse heard { relays.push_unique(hearing.relay) }
+  for relay in relays.first_items(16) {
+    var content = List<u8>()
+    for at in 0..size {
+      latest = heard.last_where(hearing => hearing.at == at) else return []
+      own = heard.last_where(hearing => hearing.at == at and hearing.relay == relay)
+      content.push(own?.value else latest.value)
+    }
+
+    copies.push(content)
+  }
+
+  copies
 }

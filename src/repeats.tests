@@ -121,6 +121,29 @@ test "however garbled the start, correct answers seal a bulletin in four rounds"
   panic("not sealed after four requests")
 }
 
+test "correct answers seal a bulletin in four rounds, though a bad relay echoes each one" {
+  var rng = random.new(each(0..50))
+  truth = List.filled_by(30 + rng.below(90), _ => u8(rng.below(256)))
+  bad_copy = truth.map(byte => if rng.below(2) == 0 { ~byte } else { byte })
+  max_ranges = 1 + rng.below(6)
+  var bulletin = bulletin_of(truth, [])
+  bulletin.add([piece_of(truth, 0, bad_copy[..rng.below(truth.size) + 1])])
+  for _ in 0..4 {
+    for range in request_for(bulletin, max_ranges) {
+      answer = piece_of(truth, range.start, truth[range.start..range.end])
+      bulletin.add([Piece { ..answer, relay: "GOOD" }])
+      for at in range.start..range.end { bulletin.add([piece_of(truth, at, [bad_copy[at]])]) }
+    }
+
+    if verifying.assemble(bulletin) is some(verified) {
+      expect verified.content == truth
+      return
+    }
+  }
+
+  panic("not sealed after four requests")
+}
+
 // Nobody disputes the "m", and each answer has a new mistake in one of its first four bytes.
 test "a wrong byte that nobody disputes is asked for, though no answer is ever clean" {
   truth = "gale warning"

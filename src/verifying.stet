@@ -1,6 +1,6 @@
 // Decides whether a bulletin may be sealed, and with what content.
 import crc
-import ./bulletins { Bulletin, is_latest, was_heard }
+import ./bulletins { Bulletin, is_copy_of, is_latest, is_recent, was_heard }
 import ./combinations
 import ./identity { Id }
 import ./pieces { Piece }
@@ -36,6 +36,17 @@ pub fn assemble(bulletin: Bulletin) -> Verified? {
     if bulletin.id.matches(truth)
         and every at in 0..truth.size { is_latest(bulletin.pieces, at, truth[at]) } {
       result is some(verified) and verified.content == truth
+    }
+  }
+
+  // If a recent relay's copy is right, nothing that the others sent can stop the seal.
+  claim every relay: Text {
+    every truth: List<u8> {
+      if is_recent(bulletin.pieces, relay, 16)
+          and is_copy_of(bulletin.pieces, relay, truth)
+          and bulletin.id.matches(truth) {
+        result is not none
+      }
     }
   }
 

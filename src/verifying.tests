@@ -1,3 +1,5 @@
+import random
+import ./model { Hearing }
 import ./samples { bulletin_of, piece_of }
 
 fn is_recovered(truth: Str, heard: [(Size, Str)]) -> Bool {
@@ -89,4 +91,31 @@ test "a small bulletin is sealed just when each of its bytes was heard right at 
   verified = assemble(Bulletin.new(Id.of("wx", content), all))
   expect (verified is not none) == is_right.all(right => right)
   if verified is some(found) { expect found.content == content }
+}
+
+// Up to 20 relays send pieces in any order. Each sends only the truth, only wrong bytes, or both.
+// The wrong bytes are too many for the searches, so it's mostly a relay's copy or nothing.
+test "a bulletin is sealed if a recent relay's copy is right, whether or not it was cleaned" {
+  var rng = random.new(each(0..300))
+  truth = List.filled_by(40, _ => u8(rng.below(256)))
+  honesty = List.filled_by(1 + rng.below(20), _ => rng.below(3))
+  var all = List<Piece>(), heard = List<Hearing>()
+  for _ in 0..rng.below(80) {
+    sender = rng.below(honesty.size)
+    offset = 5 * rng.below(8)
+    is_right = rng.below(2) < honesty[sender]
+    bytes = truth[offset..].first_items(5 + 5 * rng.below(8)).map(byte => {
+      if is_right { byte } else { byte ^ u8(1 + sender % 2) }
+    })
+
+    all.push(Piece { ..piece_of(truth, offset, bytes), relay: "R{sender}" })
+    for at, value in bytes {
+      heard.push(Hearing { relay: "R{sender}", at: offset + at, value })
+    }
+  }
+
+  bulletin = Bulletin.new(Id.of("wx", truth), all)
+  content = assemble(bulletin)?.content
+  if model.relay_copies(truth.size, heard).has(truth) { expect content == truth }
+  expect assemble(Bulletin.new(bulletin.id, bulletin.distinct_pieces()))?.content == content
 }
