@@ -8,11 +8,6 @@
   their own CRC-32, low byte first, all have the same one, so a new edition with the same name and size
   is taken for the sealed one and dropped. A hash such as SHA-256 would mend all three, but would change
   what senders transmit.
-- **Should each relay's own copy be tried?** The spec doesn't say which combinations to try, and relays
-  play no part in them. So a whole correct copy isn't sealed if 12 or more wrong pieces follow it in the
-  same `receive`. If a relay with a bad copy echoes every correct answer, that can go on forever, which
-  is a gap in rule 7. Trying the latest pieces of each of a few relays would close it for relays that
-  give their own names.
 - **What if pieces disagree about the size or the checksum?** They're taken for different bulletins
   that share a name, so one garbled header can't spoil the real bulletin. It does leave a second one,
   which is requested forever, and then `read` needs the whole id. `read` could prefer the sealed one.
@@ -42,6 +37,8 @@
 5. A request bridges received bytes only when it must, and then the smallest stretches first.
 6. The number of combinations that are tried is bounded, however many pieces disagree.
 7. A bulletin whose requests are answered correctly ends up sealed.
+8. A bulletin is sealed once the copy of one of the 16 relays most recently heard for it is complete and
+   matches its checksum, whatever the other relays sent. Cleaning changes none of those copies.
 
 ## Other rules that a user would notice
 

@@ -30,7 +30,7 @@ pub spec fn is_latest(heard: [Piece], at: Int, value: u8) -> Bool {
 }
 
 // The last piece from the relay that has the byte gives it this value.
-pub spec fn is_latest_from(heard: [Piece], relay: Text, at: Int, value: u8) -> Bool {
+pub spec fn is_latest_from(heard: [Piece], relay: Str, at: Int, value: u8) -> Bool {
   any index in 0..heard.size {
     heard[index].relay == relay
       and heard[index].gives(at, value)
@@ -41,7 +41,7 @@ pub spec fn is_latest_from(heard: [Piece], relay: Text, at: Int, value: u8) -> B
 }
 
 // Each byte has the latest value that the relay sent, or if it sent none, the latest from anyone.
-pub spec fn is_copy_of(heard: [Piece], relay: Text, content: [u8]) -> Bool {
+pub spec fn is_copy_of(heard: [Piece], relay: Str, content: [u8]) -> Bool {
   every at in 0..content.size {
     if any piece in heard { piece.relay == relay and piece.has(at) } {
       is_latest_from(heard, relay, at, content[at])
@@ -53,7 +53,7 @@ pub spec fn is_copy_of(heard: [Piece], relay: Text, content: [u8]) -> Bool {
 
 // The relay is one of the `count` that were heard most recently: from some piece of its own on, no
 // more than that many were heard.
-pub spec fn is_recent(heard: [Piece], relay: Text, count: Int) -> Bool {
+pub spec fn is_recent(heard: [Piece], relay: Str, count: Int) -> Bool {
   any index in 0..heard.size {
     heard[index].relay == relay and any relays: List<Text> {
       relays.size <= count and every later in index..heard.size { relays.has(heard[later].relay) }
@@ -100,8 +100,44 @@ pub fn Bulletin.add(edit self, take more: List<Piece>) {
 
 pub fn Bulletin.missing_size(self) -> Int { @holes.sum(hole => hole.size()) }
 
+// The `count` relays that were heard most recently, or all if there are fewer. The latest is first.
+pub fn Bulletin.recent_relays(self, count: Size) -> List<Text> {
+  claim result.size <= count
+  claim every relay: Text {
+    if is_recent(@pieces, relay, count) { result.has(relay) }
+  }
+
+  var relays = List<Text>()
+  for index, piece in reverse @pieces {
+    invariant relays.size <= count and relays.all_distinct(relay => relay)
+    invariant every later in index..@pieces.size { relays.has(@pieces[later].relay) }
+    invariant every relay in relays {
+      any later in index..@pieces.size { @pieces[later].relay == relay }
+    }
+
+    if relays.has(piece.relay) { continue }
+    if relays.size == count {
+      // This relay is one too many for any that was last heard here or earlier.
+      spec too_many = relays + [piece.relay]
+      prove every others: List<Text> {
+        if every later in index..@pieces.size { others.has(@pieces[later].relay) } {
+          others.size > count
+        }
+      } by {
+        pigeonhole(too_many, relay => relay, others)
+      }
+
+      break
+    }
+
+    relays.push(piece.relay)
+  }
+
+  relays
+}
+
 // The pieces, with each one that was heard again kept only where it was heard last, and counted.
-// That leaves every vote, and which reading is the latest, as they were.
+// That leaves every vote, which reading is the latest, and each relay's copy, as they were.
 pub fn Bulletin.distinct_pieces(self) -> List<Piece> {
   claim every piece in @pieces {
     any kept in result { kept.is_like(piece) }

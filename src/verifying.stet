@@ -1,6 +1,6 @@
 // Decides whether a bulletin may be sealed, and with what content.
 import crc
-import ./bulletins { Bulletin, is_copy_of, is_latest, is_recent, was_heard }
+import ./bulletins { Bulletin, is_copy_of, is_latest, is_latest_from, is_recent, was_heard }
 import ./combinations
 import ./identity { Id }
 import ./pieces { Piece }
@@ -10,6 +10,9 @@ import ./spans
 // Each of the two searches tries this many. A wrong combination matches a CRC-32 once in 2^32
 // tries, so together they accept a wrong one about once in a million times that they run out.
 pub const max_combinations = 2048
+
+// How many relays have their own copies tried.
+const max_relays = 16
 
 // Only this module can make one, and nothing else can be sealed.
 pub type Verified { pub readonly id: Id, pub readonly content: List<u8> }
@@ -52,16 +55,29 @@ pub fn assemble(bulletin: Bulletin) -> Verified? {
 
   claim combinations.search.calls.size <= 2
   claim before combinations.search(_, _, _, limit) { limit <= 2048 }
+  claim relay_copy.calls.size <= 16
 
   prove if bulletin.holes.size > 0 { spans.covers(bulletin.holes, bulletin.holes[0].start) }
   if not bulletin.holes.is_empty() { return none }
 
   // A correct answer to a repeat request wins here, however often the wrong bytes were heard.
-  if verify(bulletin.id, latest_bytes(bulletin)) is some(verified) { return verified }
+  latest = latest_bytes(bulletin)
+  if verify(bulletin.id, latest) is some(verified) { return verified }
 
   lined_up = sections.of(bulletin.pieces)
   content = search_by_section(bulletin.id, lined_up) else search_by_byte(bulletin.id, lined_up)
-  verify(bulletin.id, try content) else panic("the search only returns content that matches")
+  if take content is some(found) {
+    return verify(bulletin.id, found) else panic("the search only returns content that matches")
+  }
+
+  // These get past a relay whose copy has more errors than a search can mend.
+  for relay in bulletin.recent_relays(max_relays) {
+    if verify(bulletin.id, relay_copy(bulletin, relay, latest)) is some(verified) {
+      return verified
+    }
+  }
+
+  none
 }
 
 fn latest_bytes(bulletin: Bulletin) -> List<u8> {
@@ -75,6 +91,31 @@ fn latest_bytes(bulletin: Bulletin) -> List<u8> {
   var content = List.filled(bulletin.id.size, u8(0))
   for piece in bulletin.pieces {
     content[piece.offset..piece.span().end].copy_from(piece.bytes)
+  }
+
+  content
+}
+
+// Lays the relay's own pieces over the latest bytes from anyone.
+fn relay_copy(bulletin: Bulletin, relay: Str, latest: [u8]) -> List<u8> {
+  require latest.size == bulletin.id.size
+  claim result.size == latest.size
+  claim every at in 0..result.size {
+    every value: u8 {
+      if is_latest_from(bulletin.pieces, relay, at, value) { result[at] == value }
+    }
+  }
+
+  claim every at in 0..result.size {
+    result[at] == latest[at]
+      or any piece in bulletin.pieces { piece.relay == relay and piece.has(at) }
+  }
+
+  var content = copy latest
+  for piece in bulletin.pieces {
+    if piece.relay == relay {
+      content[piece.offset..piece.span().end].copy_from(piece.bytes)
+    }
   }
 
   content

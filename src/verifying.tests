@@ -119,3 +119,39 @@ test "a bulletin is sealed if a recent relay's copy is right, whether or not it 
   if model.relay_copies(truth.size, heard).has(truth) { expect content == truth }
   expect assemble(Bulletin.new(bulletin.id, bulletin.distinct_pieces()))?.content == content
 }
+
+// The bulletin after GOOD sent it whole, and then each of these relays sent every byte wrong.
+fn after_bad_copies(relays: [Text]) -> Bulletin {
+  truth = "gale warning"
+  var heard: List<Piece> = [Piece { ..piece_of(truth, 0, truth), relay: "GOOD" }]
+  for relay in relays {
+    for at in 0..truth.size { heard.push(Piece { ..piece_of(truth, at, "#"), relay }) }
+  }
+
+  Bulletin.new(Id.of("wx", truth), heard)
+}
+
+test "the copies of the last 16 relays are tried, however often each was heard" {
+  others = List.filled_by(16, index => "BAD{index}")
+  expect assemble(after_bad_copies(others[..15] + others[..15])) is not none
+
+  var bulletin = after_bad_copies(others)
+  expect assemble(bulletin) is none
+
+  bulletin.add([Piece { ..piece_of("gale warning", 0, "g"), relay: "GOOD" }])
+  expect assemble(bulletin) is not none
+}
+
+test "a relay's copy has its latest bytes, so a bad station that shares its call spoils it" {
+  expect assemble(after_bad_copies(["GOOD"])) is none
+}
+
+test "a relay's copy doesn't win over the votes, even if it has the checksum" {
+  truth = "gale warning"
+  var bulletin = bulletin_of(truth, [(0, truth), (0, truth)])
+  bulletin.add([
+    Piece { ..piece_of(truth, 0, "pale aagujfd"), relay: "FORGER" },
+    Piece { ..piece_of(truth, 0, "#"), relay: "NOISY" },
+  ])
+  expect assemble(bulletin)?.content == truth.bytes
+}
