@@ -159,6 +159,8 @@ pub fn Bulletin.distinct_pieces(self) -> List<Piece> {
     }
   }
 
+  claim keeps_copies(@pieces, result)
+
   var times = Map<(Str, Size, [u8]), Size>()
   for index, piece in @pieces {
     invariant every at: Int {
@@ -190,22 +192,15 @@ pub fn Bulletin.distinct_pieces(self) -> List<Piece> {
       any i in 0..index { key == key_of(@pieces[i]) }
     }
 
-    // The last piece that has a byte becomes the first that has it in `latest_first`.
-    invariant every at: Int {
-      every last in 0..@pieces.size {
-        if @pieces[last].has(at)
-            and every later in last + 1..@pieces.size { not @pieces[later].has(at) } {
-          if last < index {
-            every kept in latest_first { not kept.has(at) }
-          } else {
-            any k in 0..latest_first.size {
-              latest_first[k].is_like(@pieces[last])
-                and every j in 0..k { not latest_first[j].has(at) }
-            }
-          }
-        }
+    // What comes before a piece in `latest_first` was heard after it.
+    invariant every i in index..@pieces.size {
+      any k in 0..latest_first.size {
+        latest_first[k].is_like(@pieces[i])
+          and every j in 0..k { is_heard_after(@pieces, i, latest_first[j]) }
       }
     }
+
+    invariant every kept in latest_first { is_heard_after(@pieces, index - 1, kept) }
 
     invariant every kept in latest_first {
       any heard in @pieces { kept.is_like(heard) }
@@ -224,8 +219,76 @@ pub fn Bulletin.distinct_pieces(self) -> List<Piece> {
     prove if times.size > 0 { times.has(times.keys()[0]) }
   }
 
+  spec before_reversing = latest_first
   latest_first.reverse()
+  proof reversing_restores_order(@pieces, before_reversing, latest_first)
+  proof order_keeps_copies(@pieces, latest_first)
   latest_first
+}
+
+// A piece like this one comes after the one at `index`.
+spec fn is_heard_after(heard: [Piece], index: Int, piece: Piece) -> Bool {
+  any later in 0..heard.size { later > index and piece.is_like(heard[later]) }
+}
+
+// Each piece is kept, and is only followed by pieces that followed it before.
+spec fn keeps_order(heard: [Piece], kept: [Piece]) -> Bool {
+  every i in 0..heard.size {
+    any k in 0..kept.size {
+      kept[k].is_like(heard[i])
+        and every j in k + 1..kept.size { is_heard_after(heard, i, kept[j]) }
+    }
+  }
+}
+
+proof fn reversing_restores_order(heard: [Piece], latest_first: [Piece], kept: [Piece]) {
+  require kept.size == latest_first.size
+  require every k in 0..kept.size { kept[k] == latest_first[kept.size - 1 - k] }
+  require every i in 0..heard.size {
+    any k in 0..latest_first.size {
+      latest_first[k].is_like(heard[i])
+        and every j in 0..k { is_heard_after(heard, i, latest_first[j]) }
+    }
+  }
+
+  claim keeps_order(heard, kept)
+
+  prove every k in 0..kept.size { latest_first[k] == kept[kept.size - 1 - k] }
+}
+
+proof fn order_keeps_copies(heard: [Piece], kept: [Piece]) {
+  require keeps_order(heard, kept)
+  require every piece in kept {
+    any original in heard { piece.is_like(original) }
+  }
+
+  claim every at: Int {
+    every value: u8 {
+      if is_latest(heard, at, value) { is_latest(kept, at, value) }
+    }
+  }
+
+  claim keeps_copies(heard, kept)
+
+  prove every relay: Text {
+    every at: Int {
+      every value: u8 {
+        if is_latest_from(heard, relay, at, value) { is_latest_from(kept, relay, at, value) }
+      }
+    }
+  }
+}
+
+// Each recent relay is still recent, and every relay has the same copy.
+spec fn keeps_copies(heard: [Piece], kept: [Piece]) -> Bool {
+  every relay: Text {
+    (every count: Int {
+      if is_recent(heard, relay, count) { is_recent(kept, relay, count) }
+    })
+      and every content: List<u8> {
+        if is_copy_of(heard, relay, content) { is_copy_of(kept, relay, content) }
+      }
+  }
 }
 
 fn key_of(piece: Piece) -> (Str, Size, [u8]) { (piece.relay, piece.offset, piece.bytes) }
