@@ -534,3 +534,34 @@ test "a relay's copy is completed by what others send later" with scenarios {
     expect output_of("read wx.txt") == "gale warning now"
   })
 }
+
+const hello = "a.txt@5-3610a686"
+const world = "b.txt@5-3a771143"
+
+test "a folder in place of one sealed file doesn't stop the other bulletins" with scenarios {
+  with_tool(() => {
+    write_file("store/sealed/{hello}/x", "x")
+    failed = CommandResult {
+      exit_code: 3,
+      stderr: "bulletins: \"store/sealed/{hello}\": it's a folder\n",
+    }
+
+    expect run_command("receive", input: "W1AW {hello} 0 68656c6c6f\nW1AW {world} 0 776f726c64\n")
+      == CommandResult { ..failed, stdout: "logged 2 pieces\nsealed {world}\n" }
+    expect run_command("list") == CommandResult { ..failed, stdout: "{world} sealed\n" }
+    expect output_of("read b.txt") == "world"
+  })
+}
+
+test "a sealed file that can't be saved doesn't stop later seals" with scenarios {
+  with_tool(() => {
+    long = "x".repeat(10_000)
+    long_id = Id.of("long", long).text()
+    _ = output_of("receive", line_of("long", long, 1, long[1..]))
+    main_host().edit_disk((edit disk) => disk.free_bytes = 5000)
+    ran = run_command("receive", input: line_of("long", long, 0, "x") + line(0, truth))
+    expect ran.exit_code == 3 and ran.stdout == "logged 2 pieces\nsealed {id}\n"
+    expect ran.stderr.starts_with("bulletins: \"store/sealed/{long_id}\": ")
+    expect output_of("list") == "{long_id} unverified, 0 missing, 0 disputed\n{id} sealed\n"
+  })
+}
