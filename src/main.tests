@@ -1,5 +1,6 @@
 // These tests run the real main on a simulated machine.
 import codec
+import file_details
 import random
 import server/scenarios {
   CommandResult, check_all_or_nothing, check_concurrent, main_host, power_loss, read_file_bytes,
@@ -315,10 +316,8 @@ table Broadcast | title: Name | content: Str {
 
 fn Broadcast.id(self) -> Text { Id.of(@title, @content).text() }
 
-// Receives a few pieces, with about a third of their bytes garbled, and tells the models.
-fn hear_a_burst(edit rng: random.Rng, edit models: List<Model>) {
-  was_sealed = models.map(model => model.is_sealed())
-  count = 1 + rng.below(5)
+// Makes up some pieces, with about a third of their bytes garbled, and tells the models.
+fn garbled_lines(edit rng: random.Rng, edit models: List<Model>, count: Int) -> Text {
   var lines = ""
   for _ in 0..count {
     index = rng.below(models.size)
@@ -332,6 +331,13 @@ fn hear_a_burst(edit rng: random.Rng, edit models: List<Model>) {
     models[index].hear(offset, garbled)
   }
 
+  lines
+}
+
+fn hear_a_burst(edit rng: random.Rng, edit models: List<Model>) {
+  was_sealed = models.map(model => model.is_sealed())
+  count = 1 + rng.below(5)
+  lines = garbled_lines(edit rng, edit models, count)
   var report = "logged {count.with_noun("piece", "pieces")}\n"
   for index, sent in Broadcast.all {
     if models[index].is_sealed() and not was_sealed[index] { report.add("sealed {sent.id()}\n") }
@@ -563,5 +569,135 @@ test "a sealed file that can't be saved doesn't stop later seals" with scenarios
     expect ran.exit_code == 3 and ran.stdout == "logged 2 pieces\nsealed {id}\n"
     expect ran.stderr.starts_with("bulletins: \"store/sealed/{long_id}\": ")
     expect output_of("list") == "{long_id} unverified, 0 missing, 0 disputed\n{id} sealed\n"
+  })
+}
+
+type Trouble = fine | unreadable | unsavable
+
+// What should be in the store for one of the broadcasts, and what's wrong with its sealed file.
+data Kept { trouble: Trouble = :fine, is_saved: Bool = false, is_in_log: Bool = true }
+
+fn Broadcast.path(self) -> Text { "store/sealed/{@id()}" }
+
+// Gives some of the bulletins a new trouble, and mends the others' files. A link to nowhere reads
+// as a missing file, but can't be saved over.
+fn change_troubles(edit rng: random.Rng, edit all: List<Kept>) {
+  main_host().edit_disk((edit disk) => disk.denied = [])
+  for index, sent in Broadcast.all {
+    edit kept = all[index]
+    if kept.trouble is :unsavable { remove_file(sent.path()) }
+    kept.trouble = match rng.below(4) {
+      0 => :unreadable
+      1 if not kept.is_saved => :unsavable
+      else => :fine
+    }
+
+    match kept.trouble {
+      :fine => {}
+      :unreadable => main_host().edit_disk((edit disk) => disk.denied.push(sent.path()))
+      :unsavable => main_host().run_function(() => {
+        file_details.make_symlink("gone", "store/sealed/{sent.id()}") catch e { panic("{e}") }
+      })
+    }
+  }
+}
+
+// The command named just these bulletins' files, once each, and its exit code says so.
+fn expect_to_name(ran: CommandResult, named: [Broadcast]) {
+  for sent in Broadcast.all { expect ran.stderr.count(sent.path()) == Int(named.has(sent)) }
+  if named.is_empty() {
+    expect ran.exit_code == 0 and ran.stderr == ""
+  } else {
+    expect ran.exit_code == 3
+  }
+}
+
+// Checks what a `receive` or a `clean` sealed and complained of.
+fn expect_seals(ran: CommandResult, models: [Model], edit all: List<Kept>) {
+  var sealed = List<Text>(), named = List<Broadcast>()
+  for index, sent in Broadcast.all {
+    edit kept = all[index]
+    is_due = models[index].is_sealed() and not kept.is_saved
+    match kept.trouble {
+      :unreadable => if kept.is_in_log { named.push(sent) }
+      :unsavable => if is_due { named.push(sent) }
+      :fine => if is_due {
+        sealed.push("sealed {sent.id()}")
+        kept.is_saved = true
+      }
+    }
+  }
+
+  expect ran.stdout.lines().filter(line => line.starts_with("sealed")).join("\n")
+    == sealed.join("\n")
+  expect_to_name(ran, named)
+}
+
+fn expect_readers_to_match(models: [Model], all: [Kept]) {
+  var listed = "", requested = "", named = List<Broadcast>()
+  for index, sent in Broadcast.all {
+    (model, kept) = (models[index], all[index])
+    if kept.trouble is :unreadable {
+      named.push(sent)
+      for command in ["show", "read", "request"] {
+        ran = run_command("{command} {sent.id()}")
+        expect ran.stdout == ""
+        expect_to_name(ran, [sent])
+      }
+
+      continue
+    }
+
+    line = "{sent.id()} {if kept.is_saved { "sealed" } else { model.unsealed_summary() }}\n"
+    request = if kept.is_saved { "" } else { "{sent.id()} {model.request(8)}\n" }
+    expect output_of("show {sent.id()}").starts_with(line)
+    expect output_of("request {sent.id()}") == request
+    if kept.is_saved { expect output_of("read {sent.id()}") == sent.content }
+    listed.add(line)
+    requested.add(request)
+  }
+
+  for (command, expected) in [("list", listed), ("request", requested)] {
+    ran = run_command(command)
+    expect ran.stdout == expected
+    expect_to_name(ran, named)
+  }
+}
+
+test "whichever sealed files can't be read or saved, no piece or other seal is lost"
+    with scenarios {
+  var rng = random.new(each(0..20))
+  with_tool(() => {
+    var models = Broadcast.all.map(sent => Model.new(sent.content))
+    var all = Broadcast.all.map(_ => Kept {})
+    for index, sent in Broadcast.all {
+      _ = output_of("receive", line_of(sent.title, sent.content, 0, sent.content[..1]))
+      models[index].hear(0, sent.content[..1])
+    }
+
+    for _ in 0..6 {
+      change_troubles(edit rng, edit all)
+      if rng.below(4) > 0 {
+        lines = garbled_lines(edit rng, edit models, 4)
+        for index, sent in Broadcast.all {
+          if lines.contains(sent.id()) { all[index].is_in_log = true }
+        }
+
+        ran = run_command("receive", input: lines)
+        expect ran.stdout.starts_with("logged 4 pieces\n")
+        expect_seals(ran, models, edit all)
+      }
+
+      if rng.below(2) == 0 {
+        ran = run_command("clean")
+        expect ran.stdout.contains("cleaned the log")
+        expect_seals(ran, models, edit all)
+        for edit kept in all {
+          if kept.is_saved and kept.trouble is :fine { kept.is_in_log = false }
+        }
+      }
+
+      expect_readers_to_match(models, all)
+    }
   })
 }

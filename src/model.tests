@@ -26,8 +26,11 @@ fn is_confirmed(values: [u8]) -> Bool {
 
 // What `list` says after the bulletin's id.
 pub fn Model.summary(self) -> Text {
-  if @is_sealed() { return "sealed" }
+  if @is_sealed() { "sealed" } else { @unsealed_summary() }
+}
 
+// The same, for as long as its file hasn't been saved.
+pub fn Model.unsealed_summary(self) -> Text {
   missing = @heard.count(values => values.is_empty())
   word = if missing == 0 { "unverified" } else { "partial" }
   "{word}, {missing} missing, {@heard.count(values => is_disputed(values))} disputed"

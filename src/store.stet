@@ -131,9 +131,8 @@ fn Store.read_log(edit self) -> List<Piece> {
 }
 
 fn Store.take_in(edit self, take heard: List<Piece>) {
-  claim if succeeds {
-    every piece in old heard { holds(@unsealed, piece) or was_found_sealed(piece.id) }
-  }
+  // No trouble with a sealed file costs a piece.
+  claim every piece in old heard { holds(@unsealed, piece) or was_found_sealed(piece.id) }
 
   // Later pieces don't reopen a sealed bulletin.
   claim every id, _ in @unsealed {
@@ -264,6 +263,8 @@ fn add_records(edit writer: frames.Writer, pieces: [Piece]) {
 // Seals every bulletin that verifies, including any that a crash stopped short of sealing, and
 // passes on each one's id once its file is durable.
 pub fn Store.seal_finished(edit self, on_sealed: fn(Id)) {
+  // No trouble with one bulletin's file stops the others.
+  claim succeeds
   claim if succeeds {
     every _, bulletin in @unsealed { verifying.assemble(bulletin) returned none }
   }
