@@ -17,10 +17,6 @@
   A disputed byte is confirmed if its latest reading was heard twice, or any reading three times.
 - **Is a partial bulletin ever given up?** The spec only says that it's carried forward, so never, and no
   command drops one.
-- **Should one bulletin's bad file stop the others?** It does, with exit code 3, until the file is mended.
-  A sealed file that can't be read stops `list` and `request`, and while the log has its pieces, stops
-  `receive` before it logs anything. One that can't be saved stops `clean`, and the sealing of later
-  names. They could be reported and skipped.
 - **Should unreadable parts of the log be set aside?** They're dropped. If bytes are inserted or removed,
   as by an editor or by joining two logs, all that follows is unreadable, and the next `receive` cuts it
   off with only a warning.
@@ -39,6 +35,7 @@
 7. A bulletin whose requests are answered correctly ends up sealed.
 8. A bulletin is sealed once the copy of one of the 16 relays most recently heard for it is complete and
    matches its checksum, whatever the other relays sent. Cleaning changes none of those copies.
+9. Trouble with one bulletin's sealed file never costs a piece, or another bulletin's seal.
 
 ## Other rules that a user would notice
 
@@ -59,4 +56,8 @@
   at the end.
 - A sealed file that no longer verifies is reported, and never printed. Its bulletin counts as unsealed,
   so it's requested and sealed again.
+- `receive` and `clean` only look at the sealed files of bulletins that have pieces in the log, so they
+  don't notice trouble with any other.
+- If a disk fails just as a sealed file gets its name, that's reported as a failure to save, and the
+  pieces are kept. The file may be whole all the same, and the next command then finds it sealed.
 - To be rid of a sealed bulletin, run `clean` and then delete its file.

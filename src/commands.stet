@@ -1,5 +1,6 @@
 // What each command does with the store. They return their output and leave main to print it, so
 // that a slow reader never holds the store's lock.
+import io
 import ./identity { Id }
 import ./pieces { Piece }
 import ./repeats
@@ -11,13 +12,17 @@ import ./store { Cleaning, State, Store }
 // The store works, but can't do what was asked.
 pub data Refusal { message: Text }
 
+// A command adds to this as it goes, so that what was done is still told if a later step fails.
+// `bad_files` has a failure for each sealed file that it couldn't read or save, and went on
+// without.
+pub data Report { text: Text = "", bad_files: List<io.Error> = [] }
+
 // A smaller log is quick to read, and isn't worth cleaning unasked.
 const min_size_to_clean = 1 << 20
 
-// Adds to `report` as it goes, so that what was done is still told if a later step fails.
-pub fn receive(folder: Path, take heard: List<Piece>, edit report: Text) {
+pub fn receive(folder: Path, take heard: List<Piece>, edit report: Report) {
   // Pieces are reported only once they're in the log.
-  claim report == old report or store.Store.append returned _
+  claim report.text == old report.text or store.Store.append returned _
   claim before store.Store.append(_, logged) { logged == old heard }
   claim before store.Store.seal_finished { store.Store.append returned _ }
   claim if succeeds { store.Store.seal_finished returned _ }
@@ -25,25 +30,43 @@ pub fn receive(folder: Path, take heard: List<Piece>, edit report: Text) {
   count = heard.size
   store.create_if_missing(folder)
   var opened = store.open(folder, :writing)
+  report.bad_files = opened.bad_files.values()  // These are named even if the append fails.
   opened.append(heard)
-  report.add("logged {count.with_noun("piece", "pieces")}\n")
-  opened.seal_finished(id => report.add("sealed {id.text()}\n"))
-  if opened.clean_if_due(min_size_to_clean) is some(cleaning) { report.add(describe(cleaning)) }
+  report.text.add("logged {count.with_noun("piece", "pieces")}\n")
+  seal_finished(edit opened, edit report)
+  if opened.clean_if_due(min_size_to_clean) is some(cleaning) {
+    report.text.add(describe(cleaning))
+  }
 }
 
-pub fn clean(folder: Path, edit report: Text) {
+pub fn clean(folder: Path, edit report: Report) {
   var opened = store.open(folder, :writing)
-  opened.seal_finished(id => report.add("sealed {id.text()}\n"))
-  report.add(describe(opened.clean()))
+  seal_finished(edit opened, edit report)
+  report.text.add(describe(opened.clean()))
+}
+
+fn seal_finished(edit opened: Store, edit report: Report) {
+  opened.seal_finished(id => report.text.add("sealed {id.text()}\n"))
+  report.bad_files = opened.bad_files.values()
 }
 
 fn describe(cleaning: Cleaning) -> Text {
   "cleaned the log from {cleaning.before} to {cleaning.after} bytes\n"
 }
 
-pub fn list(folder: Path) -> Text {
+pub fn list(folder: Path, edit report: Report) {
   opened = store.open(folder, :reading)
-  opened.ids().map(id => "{id.text()} {summary(opened.state(id))}\n").join("")
+  for id in opened.ids() {
+    state = state_or_report(opened, id, edit report) else continue
+    report.text.add("{id.text()} {summary(state)}\n")
+  }
+}
+
+fn state_or_report(opened: Store, id: Id, edit report: Report) -> State? {
+  opened.state(id) catch failure {
+    report.bad_files.push(failure)
+    none
+  }
 }
 
 fn summary(state: State) -> Text {
@@ -74,19 +97,16 @@ pub fn show(folder: Path, name_or_id: Str) -> Text {
 }
 
 // A line for the named bulletin, or for each one, unless it's sealed.
-pub fn request(folder: Path, name_or_id: Str?, max_ranges: MaxRanges) -> Text {
+pub fn request(folder: Path, name_or_id: Str?, max_ranges: MaxRanges, edit report: Report) {
   claim before repeats.request_for(_, allowed) { allowed == max_ranges }
 
   opened = store.open(folder, :reading)
   ids: List<Id> = if name_or_id is some(name) { [find(opened, name)] } else { opened.ids() }
-  var text = ""
   for id in ids {
-    if opened.state(id) is :unsealed(bulletin) {
-      text.add("{id.text()} {spans.format(repeats.request_for(bulletin, max_ranges))}\n")
+    if state_or_report(opened, id, edit report) is some(:unsealed(bulletin)) {
+      report.text.add("{id.text()} {spans.format(repeats.request_for(bulletin, max_ranges))}\n")
     }
   }
-
-  text
 }
 
 pub fn read(folder: Path, name_or_id: Str) -> List<u8> {

@@ -2,7 +2,7 @@
 import cli
 import io
 import system
-import ./commands { Refusal }
+import ./commands { Refusal, Report }
 import ./cutting
 import ./identity { Name }
 import ./pieces { Piece }
@@ -70,30 +70,40 @@ fn receive(folder: Path, file: cli.File?) -> u8 {
     }
   })
 
-  print_report((edit report) => commands.receive(folder, heard, edit report))
-  exit_code
+  // A bad file outranks a bad line.
+  max(exit_code, print_report((edit report) => commands.receive(folder, heard, edit report)))
 }
 
-// Prints what a change to the store reported, even if it went on to fail.
-fn print_report<E>(change: fn(edit Text) fails E | io.Error) {
-  var report = ""
-  change(edit report) catch e {
-    io.write_stdout(report)
+// Prints what a command reported, even if it went on to fail, and returns the exit code.
+fn print_report<E>(command: fn(edit Report) fails E | io.Error) -> u8 {
+  var report = Report {}
+  command(edit report) catch e {
+    print(report)
     fail e
   }
 
-  io.write_stdout(report)
+  print(report)
+  if report.bad_files.is_empty() { 0 } else { file_failed }
+}
+
+fn print(report: Report) {
+  for failure in report.bad_files { Log.line("bulletins: {failure}") }
+  io.write_stdout(report.text)
 }
 
 fn run(options: Options) -> u8 {
   folder: Path = options.store?.path() else "store"
   match options.command {
     :receive(file) => return receive(folder, file)
-    :list => io.write_stdout(commands.list(folder))
+    :list => return print_report((edit report) => commands.list(folder, edit report))
     :show(bulletin) => io.write_stdout(commands.show(folder, bulletin))
-    :request(bulletin, limit) => io.write_stdout(commands.request(folder, bulletin, limit.ranges))
+    :request(bulletin, limit) => {
+      return print_report(
+        (edit report) => commands.request(folder, bulletin, limit.ranges, edit report)
+      )
+    }
     :read(bulletin) => io.write_stdout(commands.read(folder, bulletin))
-    :clean => print_report((edit report) => commands.clean(folder, edit report))
+    :clean => return print_report((edit report) => commands.clean(folder, edit report))
     :cut(name, file, how) => io.write_stdout(cutting.cut(name, io.read(file.path()), how))
   }
 

@@ -585,7 +585,8 @@ fn change_troubles(edit rng: random.Rng, edit all: List<Kept>) {
   main_host().edit_disk((edit disk) => disk.denied = [])
   for index, sent in Broadcast.all {
     edit kept = all[index]
-    if kept.trouble is :unsavable { remove_file(sent.path()) }
+    link: Path = "store/sealed/{sent.id()}"
+    if kept.trouble is :unsavable { on_the_machine(() => io.remove(link)) }
     kept.trouble = match rng.below(4) {
       0 => :unreadable
       1 if not kept.is_saved => :unsavable
@@ -595,11 +596,13 @@ fn change_troubles(edit rng: random.Rng, edit all: List<Kept>) {
     match kept.trouble {
       :fine => {}
       :unreadable => main_host().edit_disk((edit disk) => disk.denied.push(sent.path()))
-      :unsavable => main_host().run_function(() => {
-        file_details.make_symlink("gone", "store/sealed/{sent.id()}") catch e { panic("{e}") }
-      })
+      :unsavable => on_the_machine(() => file_details.make_symlink("gone", link))
     }
   }
+}
+
+fn on_the_machine(change: fn() fails io.Error) {
+  main_host().run_function(() => change() catch e { panic("{e}") })
 }
 
 // The command named just these bulletins' files, once each, and its exit code says so.
@@ -699,5 +702,29 @@ test "whichever sealed files can't be read or saved, no piece or other seal is l
 
       expect_readers_to_match(models, all)
     }
+  })
+}
+
+test "a bad sealed file outranks a bad line" with scenarios {
+  with_tool(() => {
+    write_file("store/sealed/{id}/x", "x")
+    expect run_command("receive", input: "static\n{line(0, truth)}") == CommandResult {
+      exit_code: 3,
+      stdout: "logged 1 piece\n",
+      stderr: "bulletins: line 1: expected RELAY NAME@SIZE-CHECKSUM OFFSET HEX\n"
+        + "bulletins: \"store/sealed/{id}\": it's a folder\n",
+    }
+  })
+}
+
+test "a bad sealed file is named even if the log can't be written either" with scenarios {
+  arguments = each("clean", "receive back")
+  with_tool(() => {
+    _ = output_of("receive front")
+    write_file("store/sealed/{id}/x", "x")
+    main_host().edit_disk((edit disk) => disk.free_bytes = 0)
+    ran = run_command(arguments)
+    expect ran.exit_code == 3 and ran.stdout == ""
+    expect ran.stderr.count(id) == 1 and ran.stderr.lines().size == 2
   })
 }

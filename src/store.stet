@@ -13,12 +13,22 @@ import ./identity { Id }
 import ./pieces { Piece }
 import ./verifying { Verified }
 
-// `unsealed` has every bulletin that has pieces in the log and isn't sealed. `log_end` is where the
-// log's last whole frame ends.
-pub type Store { folder: Path, lock: io.Lock, unsealed: Map<Id, Bulletin>, log_end: Size }
+pub type Store {
+  folder: Path,
+  lock: io.Lock,
+  // Every bulletin that has pieces in the log, unless it's known to be sealed.
+  unsealed: Map<Id, Bulletin> = Map(),
+  // Those of them whose sealed files couldn't be read or saved, and why.
+  pub readonly bad_files: Map<Id, io.Error> = Map(),
+  // Where the log's last whole frame ends.
+  log_end: Size = 0,
+}
   claim every id, bulletin in @unsealed { bulletin.id == id }
   // Nothing but sealing lets go of a bulletin, or of any of its pieces.
   claim every method except [seal, seal_finished] { keeps_all(old @unsealed, @unsealed) }
+  claim every method {
+    every id, _ in old @bad_files { @bad_files.has(id) }
+  }
 
 pub type State = sealed(Verified) | unsealed(Bulletin)
 
@@ -84,7 +94,7 @@ pub fn open(folder: Path, access: Access) -> Store {
   }
 
   lock = io.lock("{folder}/", shared: access is :reading)
-  var store = Store { folder, lock, unsealed: Map(), log_end: 0 }
+  var store = Store { folder, lock }
   store.take_in(store.read_log())
   store
 }
@@ -134,9 +144,13 @@ fn Store.take_in(edit self, take heard: List<Piece>) {
   // No trouble with a sealed file costs a piece.
   claim every piece in old heard { holds(@unsealed, piece) or was_found_sealed(piece.id) }
 
-  // Later pieces don't reopen a sealed bulletin.
+  // Later pieces don't reopen a sealed bulletin, or one that may be sealed.
   claim every id, _ in @unsealed {
-    (old @unsealed).has(id) or Store.read_sealed(_, id) returned none
+    (old @unsealed).has(id) or Store.read_sealed(_, id) returned none or @bad_files.has(id)
+  }
+
+  claim every id, _ in @bad_files {
+    (old @bad_files).has(id) or Store.read_sealed(_, id) failed _
   }
 
   var by_id = Map<Id, List<Piece>>()
@@ -162,9 +176,15 @@ fn Store.take_in(edit self, take heard: List<Piece>) {
     if edit @unsealed.get(id) is some(bulletin) {
       // allow(slow-guard): adding visits each of these pieces anyway
       bulletin.add(group)
-    } else if @read_sealed(id) is none {
-      @unsealed[id] = Bulletin.new(id, group)
+      continue
     }
+
+    sealed = @read_sealed(id) catch failure {
+      @bad_files[id] = failure
+      none
+    }
+
+    if sealed is none { @unsealed[id] = Bulletin.new(id, group) }
   }
 }
 
@@ -261,12 +281,18 @@ fn add_records(edit writer: frames.Writer, pieces: [Piece]) {
 }
 
 // Seals every bulletin that verifies, including any that a crash stopped short of sealing, and
-// passes on each one's id once its file is durable.
+// passes on each one's id once its file is durable. One whose file is bad stays unsealed.
 pub fn Store.seal_finished(edit self, on_sealed: fn(Id)) {
   // No trouble with one bulletin's file stops the others.
   claim succeeds
-  claim if succeeds {
-    every _, bulletin in @unsealed { verifying.assemble(bulletin) returned none }
+  claim every id, bulletin in @unsealed {
+    verifying.assemble(bulletin) returned none or (old @bad_files).has(id) or failed_to_save(id)
+  }
+
+  // A file that couldn't be read isn't replaced, and one that couldn't be saved is recorded.
+  claim before Store.seal(_, verified) { not (old @bad_files).has(verified.id) }
+  claim every id: Id {
+    @bad_files.has(id) == ((old @bad_files).has(id) or failed_to_save(id))
   }
 
   // A bulletin leaves `unsealed` only once it's saved, and the others stay as they were.
@@ -276,17 +302,26 @@ pub fn Store.seal_finished(edit self, on_sealed: fn(Id)) {
   in_order = @unsealed.keys().sorted_by(id => id.text())
   for done, id in in_order {
     invariant every key, bulletin in @unsealed {
-      in_order[done..].has(key) or verifying.assemble(bulletin) returned none
+      in_order[done..].has(key) or verifying.assemble(bulletin) returned none or @bad_files.has(key)
     }
 
+    if @bad_files.has(id) { continue }
     verified = verifying.assemble(@unsealed[id]) else continue
-    @seal(verified)
+    @seal(verified) catch failure {
+      @bad_files[id] = failure
+      continue
+    }
+
     on_sealed(id)
   }
 }
 
 spec fn was_saved(id: Id) -> Bool {
   any Store.seal(_, verified) returned _ { verified.id == id }
+}
+
+spec fn failed_to_save(id: Id) -> Bool {
+  any Store.seal(_, verified) failed _ { verified.id == id }
 }
 
 fn Store.seal(edit self, verified: Verified) {
@@ -362,7 +397,9 @@ pub fn Store.ids(self) -> List<Id> {
   ids.keys().sorted_by(id => id.text())
 }
 
+// Fails if the bulletin's sealed file is bad.
 pub fn Store.state(self, id: Id) -> State {
+  if @bad_files.get(id) is some(failure) { fail failure }
   if @unsealed.get(id) is some(bulletin) { return :unsealed(bulletin) }
   if @read_sealed(id) is some(verified) {
     :sealed(verified)

@@ -1,3 +1,4 @@
+import file_details
 import random
 import system { FakeDisk }
 import ./samples { piece_of }
@@ -61,6 +62,22 @@ test "a sealed file that can't be read isn't taken for a missing one" {
   expect hear(0, truth) == 1
   Fs.denied = [sealed_file().display()]
   expect holes() fails io.Error { reason: :denied, .. }
+}
+
+test "a sealed file that can't be read isn't replaced, and its pieces outlast every cleaning" {
+  _ = hear(0, "gale")
+  io.save(sealed_file(), "keep me")
+  file_details.chmod(sealed_file(), 0o200)
+  for _ in 0..4 { expect hear(0, truth) == 0 }
+  expect open("s", :writing).clean_if_due(0) is not none
+
+  // This is the cleaning that follows an append that didn't finish.
+  io.save("s/appending", "0")
+  expect hear(0, "g") == 0
+
+  file_details.chmod(sealed_file(), 0o600)
+  expect io.read(sealed_file()) == "keep me".bytes
+  expect hear(0, "g") == 1 and io.read(sealed_file()) == truth.bytes
 }
 
 test "a whole record that isn't a piece stops the store from opening" {
@@ -145,4 +162,23 @@ test "the log is only rewritten after an append that left frames in it" {
   _ = hear(0, "ga")
   expect open("s", :reading).unsealed[Id.of("wx", truth)].pieces.size == 3
   expect io.list_names("s") == ["pieces.log", "sealed"]
+}
+
+test "whichever call fails while two bulletins are sealed, it costs no piece and at most one seal" {
+  create_if_missing("s")
+  var store = open("s", :writing), sealed_count = 0
+  store.append([piece_of(truth, 0, truth), piece_of("73", 0, "73")])
+  Disk.failing_calls = [each(0..60)]
+  store.seal_finished(_ => sealed_count += 1)
+  Disk.failing_calls = []
+  expect sealed_count >= 1 and sealed_count + store.bad_files.size == 2
+  for id, failure in store.bad_files { expect failure.path.starts_with("s/sealed/{id.text()}") }
+
+  _ = store.clean()
+  _ = take store
+  Disk.restart(0)
+  var reopened = open("s", :writing)
+  reopened.seal_finished(_ => {})
+  expect io.read(sealed_file()) == truth.bytes
+  expect reopened.state(Id.of("wx", "73")) is :sealed(_)
 }
