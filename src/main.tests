@@ -3,8 +3,8 @@ import codec
 import file_details
 import random
 import server/scenarios {
-  CommandResult, check_all_or_nothing, check_concurrent, main_host, power_loss, read_file_bytes,
-  remove_file, run_command, start_command, write_file,
+  CommandResult, check_all_or_nothing, check_concurrent, main_host, power_loss, read_file,
+  read_file_bytes, remove_file, run_command, start_command, write_file,
 }
 import ./frames
 import ./identity { Id }
@@ -726,5 +726,41 @@ test "a bad sealed file is named even if the log can't be written either" with s
     ran = run_command(arguments)
     expect ran.exit_code == 3 and ran.stdout == ""
     expect ran.stderr.count(id) == 1 and ran.stderr.lines().size == 2
+  })
+}
+
+fn bytes_in(name: Str) -> List<u8> {
+  read_file_bytes("store/{name}") else panic("there's no {name}")
+}
+
+test "what follows an inserted byte is saved before it's cut off the log" with scenarios {
+  with_tool(() => {
+    _ = output_of("receive", line(0, "gale"))
+    first = bytes_in("pieces.log")
+    _ = output_of("receive", line(5, "war") + line(8, "ning"))
+    rest = bytes_in("pieces.log")[first.size..]
+    write_file("store/pieces.log", concat([first, "#", rest]))
+
+    expect run_command("receive", input: line(4, " ")) == CommandResult {
+      stdout: "logged 1 piece\n",
+      stderr: "bulletins: skipped {rest.size + 1} torn or damaged bytes of the log\n"
+        + "bulletins: saved unreadable bytes of the log in \"store/unreadable-1\"\n",
+    }
+
+    expect bytes_in("unreadable-1") == concat(["#", rest])
+    expect output_of("request") == "{id} 5-11\n"
+  })
+}
+
+test "unreadable bytes are saved beside those that were saved before" with scenarios {
+  with_tool(() => {
+    write_file("store/pieces.log", "not a log")
+    write_file("store/unreadable-1", "older")
+    ran = run_command("receive", input: "W1AW {world} 0 776f\n")
+    expect ran.exit_code == 0 and ran.stdout == "logged 1 piece\n"
+    expect ran.stderr.contains("unreadable-2")
+    expect output_of("cut kept store/unreadable-2")
+      == "LOCAL kept@9-10f64d95 0 6e6f742061206c6f67\n"
+    expect read_file("store/unreadable-1") == "older"
   })
 }
