@@ -182,3 +182,105 @@ test "whichever call fails while two bulletins are sealed, it costs no piece and
   expect io.read(sealed_file()) == truth.bytes
   expect reopened.state(Id.of("wx", "73")) is :sealed(_)
 }
+
+// Logs a few pieces, and then inserts, removes or overwrites some of the log's bytes. Returns the
+// bytes that are then in no frame. A frame is whole if it's unchanged and hasn't moved.
+fn log_and_damage(edit rng: random.Rng) -> List<u8> {
+  var ends: List<Int> = [0]
+  for at in 0..6 {
+    _ = hear(at, truth[at..at + 1])
+    ends.push(io.read("s/pieces.log").size)
+  }
+
+  whole = io.read("s/pieces.log")
+  var log = copy whole
+  for _ in 0..1 + rng.below(3) {
+    at = rng.below(log.size)
+    match rng.below(6) {
+      0 => log.insert(at, u8(rng.below(256)))
+      1 => _ = log.remove(at)
+      2 => log.extend("static")
+      3 => log.truncate(at + 1)
+      else => log[at] = ~log[at]
+    }
+
+    if log.is_empty() { log.push(0) }
+  }
+
+  io.save("s/pieces.log", log)
+  var unreadable = List<u8>()
+  for at, byte in log {
+    is_in_frame = ends.find_where(end => end > at) is some(next)
+      and log.slice(ends[next - 1], ends[next]) == whole[ends[next - 1]..ends[next]]
+    if not is_in_frame { unreadable.push(byte) }
+  }
+
+  unreadable
+}
+
+// Every way in which the log is changed.
+type Change = append | append_in_doubt | clean | append_and_clean_if_due
+
+fn change_log(change: Change) {
+  var store = open("s", :writing)
+  piece = piece_of(truth, 11, "g")
+  match change {
+    :append => store.append([piece])
+    :append_in_doubt => {
+      io.save("s/appending", "unknown")
+      store.append([piece])
+    }
+    :clean => _ = store.clean()
+    :append_and_clean_if_due => {
+      store.append(List.filled(20, piece))
+      expect store.clean_if_due(0) is not none
+    }
+  }
+}
+
+// What has been set aside, the latest file first. A log's end is set aside before its middle.
+fn set_aside_files() -> List<List<u8>> {
+  names = io.list_names("s").filter(name => name.starts_with("unreadable-"))
+  var contents = List<List<u8>>()
+  for number in reverse 1..=names.size { contents.push(io.read("s/unreadable-{number}")) }
+  contents
+}
+
+test "however the log is damaged and changed, just its unreadable bytes are saved, once" {
+  var rng = random.new(each(0..100))
+  unreadable = log_and_damage(edit rng)
+  for _ in 0..2 { change_log(Change.all[rng.below(4)]) }
+  change_log(:clean)
+
+  Disk.restart(0)
+  expect set_aside_files().join([]) == unreadable
+  expect set_aside_files().all(content => not content.is_empty())
+}
+
+// One run is stopped by a failing call or a power cut, and a cleaning then saves whatever is left.
+test "whatever fails, no unreadable byte leaves the log until it's safe in another file" {
+  var rng = random.new(each(0..1500))
+  unreadable = log_and_damage(edit rng)
+  if rng.below(2) == 0 {
+    Disk.power_loss_after = rng.below(30)
+  } else {
+    Disk.failing_calls = [rng.below(90)] + List.filled_by(rng.below(3), _ => rng.below(3))
+  }
+
+  change_log(Change.all[rng.below(4)]) catch io.Error(_) {}
+  Disk.failing_calls = []
+  Disk.restart(rng.below(9))
+  change_log(:clean)
+
+  // A torn append may have added bytes of its own, and some may have been saved twice.
+  expect is_in_order_among(unreadable, set_aside_files().join([]))
+}
+
+fn is_in_order_among(wanted: [u8], all: [u8]) -> Bool {
+  var found = 0
+  for byte in all {
+    if wanted.get(found) == byte { found += 1 }
+  }
+
+  found == wanted.size
+}
