@@ -17,9 +17,6 @@
   A disputed byte is confirmed if its latest reading was heard twice, or any reading three times.
 - **Is a partial bulletin ever given up?** The spec only says that it's carried forward, so never, and no
   command drops one.
-- **Should unreadable parts of the log be set aside?** They're dropped. If bytes are inserted or removed,
-  as by an editor or by joining two logs, all that follows is unreadable, and the next `receive` cuts it
-  off with only a warning.
 - **Should `receive` go ahead of readers?** It waits until there are none, so readers that keep
   overlapping can hold it up for as long as they do.
 
@@ -36,6 +33,7 @@
 8. A bulletin is sealed once the copy of one of the 16 relays most recently heard for it is complete and
    matches its checksum, whatever the other relays sent. Cleaning changes none of those copies.
 9. Trouble with one bulletin's sealed file never costs a piece, or another bulletin's seal.
+10. No unreadable byte leaves the log until it's safe in another file, even through a crash.
 
 ## Other rules that a user would notice
 
@@ -52,8 +50,9 @@
 - A bulletin with no holes that isn't sealed is listed as `unverified`. If a crash came between logging
   and sealing, the next `receive` or `clean` seals it.
 - Torn or damaged bytes in the log are reported on standard error and skipped, with no change to the
-  exit code. Their pieces count as never heard. Cleaning drops them, and so does `receive` if they're
-  at the end.
+  exit code. Their pieces count as never heard.
+- A `receive` that cuts off an unreadable end and then cleans makes two files, with the end in the first.
+  A command that fails after it has saved unreadable bytes may leave them in the log, to be saved again.
 - A sealed file that no longer verifies is reported, and never printed. Its bulletin counts as unsealed,
   so it's requested and sealed again.
 - `receive` and `clean` only look at the sealed files of bulletins that have pieces in the log, so they

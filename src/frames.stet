@@ -78,7 +78,13 @@ fn payload_at(log: [u8], position: Size) -> [u8]? {
 }
 
 // `end` is where the last whole frame ends, and `unreadable` counts the bytes that are in no frame.
-pub data Scan { payloads: List<[u8]> = [], end: Size = 0, unreadable: Size = 0 }
+// `skipped` has those of them that come before `end`, in order.
+pub data Scan {
+  payloads: List<[u8]> = [],
+  end: Size = 0,
+  unreadable: Size = 0,
+  skipped: List<u8> = [],
+}
 
 // Finds every whole frame, including those that follow damage.
 pub fn scan(log: [u8]) -> Scan {
@@ -86,6 +92,10 @@ pub fn scan(log: [u8]) -> Scan {
   claim terminates
 
   claim result.end <= log.size
+
+  // Up to the end of the last frame, as many bytes are skipped as are in no frame.
+  claim result.payloads.sum(payload => header_size + payload.size) + result.skipped.size
+    == result.end
 
   // What was written is read back, whatever follows it.
   claim every written: List<List<u8>> {
@@ -106,6 +116,8 @@ pub fn scan(log: [u8]) -> Scan {
   var found = Scan {}, position: Size = 0
   while position < log.size {
     invariant found.end <= position <= log.size
+    invariant found.payloads.sum(payload => header_size + payload.size) + found.skipped.size
+      == found.end
 
     // The scan is at the next frame that was written, or has found them all and gone on.
     invariant every written: List<List<u8>> {
@@ -121,6 +133,7 @@ pub fn scan(log: [u8]) -> Scan {
     }
 
     if payload_at(log, position) is some(payload) {
+      found.skipped.extend(log[found.end..position])
       found.payloads.push(payload)
       position += header_size + payload.size
       found.end = position

@@ -744,7 +744,7 @@ test "what follows an inserted byte is saved before it's cut off the log" with s
     expect run_command("receive", input: line(4, " ")) == CommandResult {
       stdout: "logged 1 piece\n",
       stderr: "bulletins: skipped {rest.size + 1} torn or damaged bytes of the log\n"
-        + "bulletins: saved unreadable bytes of the log in \"store/unreadable-1\"\n",
+        + "bulletins: saved unreadable bytes of the log in store/unreadable-1\n",
     }
 
     expect bytes_in("unreadable-1") == concat(["#", rest])
@@ -762,5 +762,71 @@ test "unreadable bytes are saved beside those that were saved before" with scena
     expect output_of("cut kept store/unreadable-2")
       == "LOCAL kept@9-10f64d95 0 6e6f742061206c6f67\n"
     expect read_file("store/unreadable-1") == "older"
+  })
+}
+
+// Logs three pieces, damages the second and adds a torn end. Returns the second's frame.
+fn damage_middle_and_end() -> List<u8> {
+  _ = output_of("receive", line(0, "g") + line(1, "a") + line(2, "l"))
+  var log = bytes_in("pieces.log")
+  frame_size = log.size / 3
+  log[frame_size + 20] ^= 1
+  write_file("store/pieces.log", concat([log, "torn"]))
+  log[frame_size..2 * frame_size]
+}
+
+test "receive saves only the end that it cuts off, and cleaning saves the rest" with scenarios {
+  with_tool(() => {
+    middle = damage_middle_and_end()
+    write_file("store/unreadable-2/a folder", "")
+    write_file("store/unreadable-4", "older")
+    _ = run_command("list")
+    expect read_file("store/unreadable-1") is none
+
+    expect run_command("receive back").stderr.ends_with("in store/unreadable-1\n")
+    expect not run_command("receive").stderr.contains("saved")
+    expect run_command("clean").stderr.ends_with("in store/unreadable-3\n")
+    _ = output_of("clean")
+    expect [1, 3, 4].map(number => bytes_in("unreadable-{number}"))
+      == [copy "torn".bytes, middle, copy "older".bytes]
+  })
+}
+
+test "the log is left as it is if its unreadable bytes can't be saved" with scenarios {
+  arguments = each("clean", "receive back")
+  with_tool(() => {
+    _ = output_of("receive front")
+    log = concat([bytes_in("pieces.log"), "#".repeat(10_000)])
+    write_file("store/pieces.log", log)
+    main_host().edit_disk((edit disk) => disk.free_bytes = 5000)
+    ran = run_command(arguments)
+    expect ran.exit_code == 3 and ran.stdout == ""
+    expect bytes_in("pieces.log") == log and read_file("store/unreadable-1") is none
+
+    main_host().edit_disk((edit disk) => disk.free_bytes = 50_000)
+    expect run_command(arguments).exit_code == 0
+    expect read_file("store/unreadable-1") == "#".repeat(10_000)
+  })
+}
+
+test "however a run is stopped, unreadable bytes end up in a file of their own" with scenarios {
+  arguments = each("clean", "receive back")
+  with_tool(() => {
+    middle = damage_middle_and_end()
+    simulate(() => _ = run_command(arguments))
+    expect run_command("clean").exit_code == 0
+
+    power_loss()
+    saved = [1, 2, 3].filter_map(number => read_file_bytes("store/unreadable-{number}"))
+    expect saved.any(content => content.starts_with(middle))
+    expect saved.any(content => content.ends_with("torn"))
+  })
+}
+
+test "two commands at once save the unreadable bytes just once" with scenarios {
+  other = each(Concurrent.all)
+  with_tool(() => {
+    _ = damage_middle_and_end()
+    check_concurrent("receive back", other.arguments)
   })
 }

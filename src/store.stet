@@ -5,6 +5,8 @@
 //   when that file is there and verifies, so the log needn't record it.
 // - appending is there from the start of an append until the log is synced, and has the size that
 //   the log had before.
+// - unreadable-1, unreadable-2 and so on have bytes that were taken out of the log because they
+//   were in no frame. They're only for the user.
 import bytes
 import io
 import ./bulletins { Bulletin }
@@ -22,12 +24,19 @@ pub type Store {
   pub readonly bad_files: Map<Id, io.Error> = Map(),
   // Where the log's last whole frame ends.
   log_end: Size = 0,
+  // The log's unreadable bytes, from before that point and after it.
+  skipped: List<u8> = [],
+  torn_end: List<u8> = [],
 }
   claim every id, bulletin in @unsealed { bulletin.id == id }
   // Nothing but sealing lets go of a bulletin, or of any of its pieces.
   claim every method except [seal, seal_finished] { keeps_all(old @unsealed, @unsealed) }
   claim every method {
     every id, _ in old @bad_files { @bad_files.has(id) }
+  }
+  // Unreadable bytes are only forgotten once a file has been saved for them.
+  claim every method except [read_log] {
+    (@skipped == old @skipped and @torn_end == old @torn_end) or io.save_new returned _
   }
 
 pub type State = sealed(Verified) | unsealed(Bulletin)
@@ -83,6 +92,11 @@ spec fn keeps_all(was: Map<Id, Bulletin>, now: Map<Id, Bulletin>) -> Bool {
   }
 }
 
+// There are no such bytes, or they've been saved durably as a new file.
+spec fn are_set_aside(unreadable: [u8]) -> Bool {
+  unreadable.is_empty() or any io.save_new(_, saved, _) returned _ { saved == unreadable }
+}
+
 pub fn create_if_missing(folder: Path) { io.make_folders("{folder}/sealed") }
 
 pub fn open(folder: Path, access: Access) -> Store {
@@ -102,6 +116,8 @@ pub fn open(folder: Path, access: Access) -> Store {
 fn Store.log_path(self) -> Path { "{@folder}/pieces.log" }
 
 fn Store.marker_path(self) -> Path { "{@folder}/appending" }
+
+fn Store.unreadable_path(self, number: Int) -> Path { "{@folder}/unreadable-{number}" }
 
 fn Store.sealed_folder(self) -> Path { "{@folder}/sealed" }
 
@@ -130,6 +146,11 @@ fn Store.read_log(edit self) -> List<Piece> {
     }
   }
 
+  // Whatever isn't in a frame is kept, to be set aside.
+  claim every frames.scan(log) returned found {
+    @skipped == found.skipped and @torn_end == log[found.end..] and @log_end == found.end
+  }
+
   log = io.read(@log_path()) catch io.Error { reason: :missing, .. } { return [] }
   found = frames.scan(log)
   if found.unreadable > 0 {
@@ -137,6 +158,8 @@ fn Store.read_log(edit self) -> List<Piece> {
   }
 
   @log_end = found.end
+  @skipped = found.skipped
+  @torn_end = log[found.end..]
   found.payloads.map(payload => bytes.try_decode<Piece>(payload) else fail UnknownRecord {})
 }
 
@@ -252,6 +275,7 @@ fn Store.add_to_log(edit self, heard: [Piece]) {
     log.size == old @log_end and is_log_of(added, log.size, heard)
   }
 
+  claim before io.Appender.cut_to(_, size) { size == old @log_end and are_set_aside(old @torn_end) }
   claim if succeeds { io.Appender.add returned _ }
   claim after io.Appender.add returned _ { io.Appender.sync called }
 
@@ -259,10 +283,25 @@ fn Store.add_to_log(edit self, heard: [Piece]) {
   add_records(edit writer, heard)
 
   var log = io.open_appender(@log_path())
+  @set_aside(@torn_end)
   log.cut_to(@log_end)
+  @torn_end = []
   log.add(writer.bytes)
   log.sync()
   @log_end = log.size
+}
+
+// Saves bytes that are about to leave the log, if there are any, under the first name that's free.
+fn Store.set_aside(self, unreadable: [u8]) {
+  claim if succeeds { are_set_aside(unreadable) }
+  claim never uses files except [files.read, io.save_new]
+
+  if unreadable.is_empty() { return }
+
+  var number = 1
+  while io.exists(@unreadable_path(number)) { number += 1 }
+  io.save_new(@unreadable_path(number), unreadable)
+  Log.line("bulletins: saved unreadable bytes of the log in {@unreadable_path(number).display()}")
 }
 
 // What `add_to_log` adds to a log makes a log of the earlier pieces and then the new ones.
@@ -372,6 +411,7 @@ fn Store.carried_log(self) -> List<u8> {
 
 fn Store.replace_log(edit self, log: [u8]) -> Cleaning {
   proved require carries_all(log, @unsealed)
+  claim if succeeds { @log_end == result.after }
   claim before io.save(path, saved, durable) {
     path == (old self).log_path() and saved == log and durable
   }
@@ -379,11 +419,15 @@ fn Store.replace_log(edit self, log: [u8]) -> Cleaning {
   // A run that was killed may have left a sealed file whose name isn't durable yet. Its pieces
   // mustn't be dropped until it is.
   claim before io.save(_, _, _) { io.sync((old self).sealed_folder()) returned _ }
+  claim before io.save(_, _, _) { are_set_aside(old @skipped + old @torn_end) }
 
   before = io.stat(@log_path())?.size else 0
   io.sync(@sealed_folder())
+  @set_aside(@skipped + @torn_end)
   io.save(@log_path(), log)
   @log_end = log.size
+  @skipped = []
+  @torn_end = []
   Cleaning { before, after: log.size }
 }
 

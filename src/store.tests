@@ -233,7 +233,8 @@ fn change_log(change: Change) {
     :clean => _ = store.clean()
     :append_and_clean_if_due => {
       store.append(List.filled(20, piece))
-      expect store.clean_if_due(0) is not none
+      cleaning = store.clean_if_due(0)
+      expect cleaning is not none
     }
   }
 }
