@@ -830,3 +830,27 @@ test "two commands at once save the unreadable bytes just once" with scenarios {
     check_concurrent("receive back", other.arguments)
   })
 }
+
+test "a command that names one bulletin says nothing of another's sealed file" with scenarios {
+  is_link = each(false, true)
+  with_tool(() => {
+    _ = output_of("receive", line(0, truth) + line_of("wx", "73", 0, "7"))
+    _ = output_of("receive", "W1AW {world} 0 776f726c64\n")
+
+    // The link can't be read, as it leaves the store. The damaged file can't be saved over.
+    on_the_machine(() => {
+      file: Path = "store/sealed/{id}"
+      io.remove(file)
+      if is_link {
+        file_details.make_symlink("../../front", file)
+      } else {
+        io.save(file, "gale warming")
+        file_details.chmod(file, 0o444)
+      }
+    })
+
+    expect run_command("receive").exit_code == 3
+    expect output_of("read b.txt") == "world" and output_of("show b.txt") == "{world} sealed\n"
+    expect output_of("request wx@2-6e0ed3dd") == "wx@2-6e0ed3dd 1-1\n"
+  })
+}
