@@ -54,7 +54,7 @@
 - A `receive` that cuts off an unreadable end and then cleans makes two files, with the end in the first.
   A command that fails after it has saved unreadable bytes may leave them in the log, to be saved again.
 - A sealed file that no longer verifies is reported, and never printed. Its bulletin counts as unsealed,
-  so it's requested and sealed again.
+  so it's requested and sealed again. A command that names another bulletin doesn't look at it.
 - `receive` and `clean` only look at the sealed files of bulletins that have pieces in the log, so they
   don't notice trouble with any other.
 - If a disk fails just as a sealed file gets its name, that's reported as a failure to save, and the

@@ -77,7 +77,7 @@ fn summary(state: State) -> Text {
 }
 
 pub fn show(folder: Path, name_or_id: Str) -> Text {
-  opened = store.open(folder, :reading)
+  opened = store.open(folder, :reading_only(name_or_id))
   id = find(opened, name_or_id)
   state = opened.state(id)
   var text = "{id.text()} {summary(state)}\n"
@@ -100,7 +100,7 @@ pub fn show(folder: Path, name_or_id: Str) -> Text {
 pub fn request(folder: Path, name_or_id: Str?, max_ranges: MaxRanges, edit report: Report) {
   claim before repeats.request_for(_, allowed) { allowed == max_ranges }
 
-  opened = store.open(folder, :reading)
+  opened = store.open(folder, if name_or_id is some(name) { :reading_only(name) } else { :reading })
   ids: List<Id> = if name_or_id is some(name) { [find(opened, name)] } else { opened.ids() }
   for id in ids {
     if state_or_report(opened, id, edit report) is some(:unsealed(bulletin)) {
@@ -110,15 +110,14 @@ pub fn request(folder: Path, name_or_id: Str?, max_ranges: MaxRanges, edit repor
 }
 
 pub fn read(folder: Path, name_or_id: Str) -> List<u8> {
-  opened = store.open(folder, :reading)
+  opened = store.open(folder, :reading_only(name_or_id))
   id = find(opened, name_or_id)
   :sealed(verified) = opened.state(id) else fail Refusal { message: "{id.text()} isn't sealed" }
   verified.content
 }
 
 fn find(opened: Store, name_or_id: Str) -> Id {
-  named = identity.parse(name_or_id)
-  match opened.ids().filter(id => id.name == name_or_id or id == named) {
+  match opened.ids().filter(id => id.is_called(name_or_id)) {
     [id] => id
     [] => fail Refusal { message: "no bulletin is called {name_or_id}" }
     several => {

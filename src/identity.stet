@@ -30,6 +30,10 @@ pub spec fn Id.matches(self, content: [u8]) -> Bool {
 
 pub fn Id.text(self) -> Text { "{@name}@{@size}-{Int(@checksum).hex(8)}" }
 
+pub fn Id.is_called(self, name_or_id: Str) -> Bool {
+  @name == name_or_id or self == parse(name_or_id)
+}
+
 pub fn parse(text: Str) -> Id? {
   (name, rest) = text.cut('@')
   (decimal, some(hex)) = (try rest).cut('-') else return none

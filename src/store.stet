@@ -41,8 +41,13 @@ pub type Store {
 
 pub type State = sealed(Verified) | unsealed(Bulletin)
 
-// Readers can share a store, but a writer waits until it's alone.
-pub type Access = reading | writing
+// Readers can share a store, but a writer waits until it's alone. A reader that names a bulletin
+// takes in no other's pieces, so that it doesn't touch their sealed files.
+pub type Access = reading | reading_only(name_or_id: Text) | writing
+
+fn Access.covers(self, id: Id) -> Bool {
+  if self is :reading_only(name_or_id) { id.is_called(name_or_id) } else { true }
+}
 
 // The log has a record that's whole but isn't a piece. It can't be skipped as damage, since
 // cleaning would then destroy it.
@@ -103,13 +108,20 @@ pub fn open(folder: Path, access: Access) -> Store {
   claim before Store.read_log { io.lock returned _ }
   claim if succeeds {
     any Store.read_log returned logged {
-      every piece in logged { holds(result.unsealed, piece) or was_found_sealed(piece.id) }
+      every piece in logged {
+        if access.covers(piece.id) { holds(result.unsealed, piece) or was_found_sealed(piece.id) }
+      }
     }
   }
 
-  lock = io.lock("{folder}/", shared: access is :reading)
+  // Only a store with every piece gets the lock that it takes to change the log.
+  claim before io.lock(_, _, shared) { shared or access is :writing }
+
+  lock = io.lock("{folder}/", shared: access is not :writing)
   var store = Store { folder, lock }
-  store.take_in(store.read_log())
+  var heard = store.read_log()
+  heard.retain(piece => access.covers(piece.id))
+  store.take_in(heard)
   store
 }
 
