@@ -2,23 +2,7 @@
 
 ## Open questions about the spec
 
-- **Which checksum, and who announces it?** The spec doesn't say. Here it's CRC-32, and every piece
-  carries its bulletin's name, size and checksum. A CRC doesn't stop a forger, and each wrong
-  combination that's tried has about one chance in four billion of matching it. Files that end in
-  their own CRC-32, low byte first, all have the same one, so a new edition with the same name and size
-  is taken for the sealed one and dropped. A hash such as SHA-256 would mend all three, but would change
-  what senders transmit.
-- **What if pieces disagree about the size or the checksum?** They're taken for different bulletins
-  that share a name, so one garbled header can't spoil the real bulletin. It does leave a second one,
-  which is requested forever, and then `read` needs the whole id. `read` could prefer the sealed one.
-- **What's requested when nothing is missing, and the checksum still fails?** The wrong byte may be
-  one that nobody disputes, so asking only for disputed bytes could go on forever. Once every
-  dispute is confirmed, or if there's none, the whole bulletin is requested, as an exception to rule 5.
-  A disputed byte is confirmed if its latest reading was heard twice, or any reading three times.
-- **Is a partial bulletin ever given up?** The spec only says that it's carried forward, so never, and no
-  command drops one.
-- **Should `receive` go ahead of readers?** It waits until there are none, so readers that keep
-  overlapping can hold it up for as long as they do.
+None.
 
 ## Rules that must always hold
 
@@ -28,6 +12,8 @@
 3. A sealed bulletin stays as it was sealed, whatever is heard later.
 4. A repeat request covers every missing or disputed byte, in no more ranges than are allowed.
 5. A request bridges received bytes only when it must, and then the smallest stretches first.
+   The exception is a bulletin that fails its checksum with no byte missing and every dispute confirmed,
+   which is requested whole.
 6. The number of combinations that are tried is bounded, however many pieces disagree.
 7. A bulletin whose requests are answered correctly ends up sealed.
 8. A bulletin is sealed once the copy of one of the 16 relays most recently heard for it is complete and
