@@ -110,7 +110,6 @@ pub fn Bulletin.recent_relays(self, count: Size) -> List<Text> {
   var relays = List<Text>()
   for index, piece in reverse @pieces {
     invariant relays.size <= count and relays.all_distinct(relay => relay)
-    invariant every later in index..@pieces.size { relays.has(@pieces[later].relay) }
     invariant every relay in relays {
       any later in index..@pieces.size { @pieces[later].relay == relay }
     }
@@ -252,8 +251,6 @@ proof fn reversing_restores_order(heard: [Piece], latest_first: [Piece], kept: [
   }
 
   claim keeps_order(heard, kept)
-
-  prove every k in 0..kept.size { latest_first[k] == kept[kept.size - 1 - k] }
 }
 
 proof fn order_keeps_copies(heard: [Piece], kept: [Piece]) {

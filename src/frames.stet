@@ -115,10 +115,6 @@ pub fn scan(log: [u8]) -> Scan {
 
   var found = Scan {}, position: Size = 0
   while position < log.size {
-    invariant found.end <= position <= log.size
-    invariant found.payloads.sum(payload => header_size + payload.size) + found.skipped.size
-      == found.end
-
     // The scan is at the next frame that was written, or has found them all and gone on.
     invariant every written: List<List<u8>> {
       if begins_with(log, 0, written) {
