@@ -34,9 +34,10 @@ pub type Store {
   claim every method {
     every id, _ in old @bad_files { @bad_files.has(id) }
   }
-  // Unreadable bytes are only forgotten once a file has been saved for them.
+  // Unreadable bytes are only forgotten once they've been set aside.
   claim every method except [read_log] {
-    (@skipped == old @skipped and @torn_end == old @torn_end) or io.save_new returned _
+    are_set_aside(old @skipped + old @torn_end)
+      or (@skipped == old @skipped and (@torn_end == old @torn_end or are_set_aside(old @torn_end)))
   }
 
 pub type State = sealed(Verified) | unsealed(Bulletin)
@@ -44,10 +45,6 @@ pub type State = sealed(Verified) | unsealed(Bulletin)
 // Readers can share a store, but a writer waits until it's alone. A reader that names a bulletin
 // takes in no other's pieces, so that it doesn't touch their sealed files.
 pub type Access = reading | reading_only(name_or_id: Text) | writing
-
-fn Access.covers(self, id: Id) -> Bool {
-  if self is :reading_only(name_or_id) { id.is_called(name_or_id) } else { true }
-}
 
 // The log has a record that's whole but isn't a piece. It can't be skipped as damage, since
 // cleaning would then destroy it.
@@ -109,7 +106,9 @@ pub fn open(folder: Path, access: Access) -> Store {
   claim if succeeds {
     any Store.read_log returned logged {
       every piece in logged {
-        if access.covers(piece.id) { holds(result.unsealed, piece) or was_found_sealed(piece.id) }
+        holds(result.unsealed, piece)
+          or was_found_sealed(piece.id)
+          or (access is :reading_only(name_or_id) and not piece.id.is_called(name_or_id))
       }
     }
   }
@@ -120,7 +119,7 @@ pub fn open(folder: Path, access: Access) -> Store {
   lock = io.lock("{folder}/", shared: access is not :writing)
   var store = Store { folder, lock }
   var heard = store.read_log()
-  heard.retain(piece => access.covers(piece.id))
+  if access is :reading_only(name_or_id) { heard.retain(piece => piece.id.is_called(name_or_id)) }
   store.take_in(heard)
   store
 }
