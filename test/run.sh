@@ -20,3 +20,16 @@ for job in $jobs; do wait "$job"; done
 
 test "$(cat report? | grep -c '^sealed numbers@')" = 1
 "$PROGRAM" read numbers | cmp - numbers
+
+# A byte is inserted in a log of 99 pieces. What's cut off is enough to mend the log by hand.
+"$PROGRAM" cut numbers numbers --piece-size 240 | head -n 99 | "$PROGRAM" --store torn receive
+"$PROGRAM" --store torn show numbers > shown
+cp torn/pieces.log whole
+{ head -c 400 whole; printf '#'; tail -c +401 whole; } > torn/pieces.log
+"$PROGRAM" --store torn receive < /dev/null 2> warnings
+grep -q 'torn/unreadable-1' warnings
+
+cat torn/pieces.log torn/unreadable-1 > joined
+{ head -c 400 joined; tail -c +402 joined; } > torn/pieces.log
+cmp torn/pieces.log whole
+"$PROGRAM" --store torn show numbers | cmp - shown
