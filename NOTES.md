@@ -8,41 +8,52 @@ None.
 
 1. A bulletin is sealed only when every byte has been heard and its checksum matches.
 2. A piece that was reported as logged is never lost before its bulletin is sealed, whether to a
-   crash, a power cut, a piece that disagrees with it, or cleaning.
+   crash, a power cut, a piece that disagrees with it, or cleaning. Nor is a block's latest sum.
 3. A sealed bulletin stays as it was sealed, whatever is heard later.
-4. A repeat request covers every missing or disputed byte, in no more ranges than are allowed.
+4. A repeat request covers every missing or disputed byte, and every byte of a bad block, in no more
+   ranges than are allowed. No byte of a good block counts as disputed.
 5. A request bridges received bytes only when it must, and then the smallest stretches first.
-   The exception is a bulletin that fails its checksum with no byte missing and every dispute confirmed,
-   which is requested whole.
-6. The number of combinations that are tried is bounded, however many pieces disagree.
-7. A bulletin whose requests are answered correctly ends up sealed.
+   The exception is a bulletin that fails its checksum with no byte missing, every dispute confirmed and
+   every byte of every bad block heard three times. It's requested whole, unless its sums are requested.
+6. The number of combinations that are tried is bounded, however many pieces disagree. Judging a block
+   adds at most 256.
+7. Whatever sums are heard, a bulletin whose requests are answered correctly ends up sealed.
 8. A bulletin is sealed once the copy of one of the 16 relays most recently heard for it is complete and
    matches its checksum, whatever the other relays sent. Cleaning changes none of those copies.
-9. Trouble with one bulletin's sealed file never costs a piece, or another bulletin's seal.
+9. Trouble with one bulletin's sealed file never costs a piece, a sum, or another bulletin's seal.
 10. No unreadable byte leaves the log until it's safe in another file, even through a crash.
+11. A bulletin is sealed once every block's matching bytes are right. No sum stops a seal.
+12. Cleaning changes no block's verdict and no request.
 
 ## Other rules that a user would notice
 
 - A name has 1 to 200 letters, digits, `.`, `_` or `-`, and begins with a letter or a digit, since it
   becomes part of a file's name. A bulletin and a piece have at least one byte.
 - `receive` reports a bad line and logs the rest. It ignores blank lines, and only it creates a store.
-- A `receive` that fails may have logged some of its pieces. It's safe to run again.
+- A `receive` that fails may have logged some of its pieces and sums. It's safe to run again.
 - Each hearing of a piece is a vote, even from the same relay. Between equal votes, the later wins.
-- A byte stays disputed until its bulletin is sealed, however far one reading is outvoted.
+- A byte stays disputed until its bulletin is sealed, however far one reading is outvoted, except while
+  its block is good.
+- The good blocks' matching bytes are tried last, so sums never change the content of a bulletin that
+  would be sealed without them.
+- If different bytes match one block's sum, the latest come first, then the copy of the relay that was
+  heard most recently, and then the lowest choice of values.
+- `logged N sums` counts a block each time that a line gives it. Cleaning drops a line of sums once later
+  lines have replaced all of it.
 - Of two received stretches of one size, a request bridges the later first.
-- Pieces of a sealed bulletin are still logged, and are dropped at the next cleaning.
+- Pieces and sums of a sealed bulletin are still logged, and are dropped at the next cleaning.
 - `receive` cleans the log by itself when it's at least 1 MiB and cleaning would halve it. It also
   does so, without saying, before it adds to pieces that a failed or killed `receive` left there.
 - A bulletin with no holes that isn't sealed is listed as `unverified`. If a crash came between logging
   and sealing, the next `receive` or `clean` seals it.
 - Torn or damaged bytes in the log are reported on standard error and skipped, with no change to the
-  exit code. Their pieces count as never heard.
+  exit code. Their pieces and sums count as never heard.
 - A `receive` that cuts off an unreadable end and then cleans makes two files, with the end in the first.
   A command that fails after it has saved unreadable bytes may leave them in the log, to be saved again.
 - A sealed file that no longer verifies is reported, and never printed. Its bulletin counts as unsealed,
   so it's requested and sealed again. A command that names another bulletin doesn't look at it.
-- `receive` and `clean` only look at the sealed files of bulletins that have pieces in the log, so they
-  don't notice trouble with any other.
+- `receive` and `clean` only look at the sealed files of bulletins that have pieces or sums in the log,
+  so they don't notice trouble with any other.
 - If a disk fails just as a sealed file gets its name, that's reported as a failure to save, and the
   pieces are kept. The file may be whole all the same, and the next command then finds it sealed.
 - To be rid of a sealed bulletin, run `clean` and then delete its file.
