@@ -1,9 +1,13 @@
-// The sender's side: cuts a file into pieces, to broadcast it or to answer a repeat request.
+// The sender's side: cuts a file into pieces, to broadcast it or to answer a repeat request,
+// or gives its blocks' sums.
 import cli
 import ./commands { Refusal }
 import ./identity { Id, Name }
 import ./pieces { Piece, Relay }
 import ./spans { Span }
+import ./sums { Sums }
+
+const sums_per_line = 64
 
 pub type PieceSize = Int where it >= 1
 
@@ -11,17 +15,20 @@ pub data Options {
   relay: Relay = "LOCAL",       // who the pieces say they're from
   piece_size: PieceSize = 256,  // the most bytes in a piece
   only: Text?,                  // cut just these ranges, as a request lists them
-}
+  sums: Bool,                   // print the sums of the file's blocks in place of its pieces
+} where not sums or only is none, "--sums can't be used with --only"
 
 pub Options is cli.Cli {
   relay as "--relay CALL", piece_size as "--piece-size N", only as "--only RANGES"
 }
 
-// Returns a line for each piece.
+// Returns a line for each piece, or for each run of sums.
 pub fn cut(name: Name, content: [u8], options: Options) -> Text {
   if content.is_empty() { fail Refusal { message: "a bulletin can't be empty" } }
 
   id = Id.of(name, content)
+  if options.sums { return lines_of_sums(options.relay, id, content) }
+
   var lines = ""
   for range in chosen_ranges(options.only, id.size) {
     var offset = range.start
@@ -29,6 +36,16 @@ pub fn cut(name: Name, content: [u8], options: Options) -> Text {
       lines.add("{Piece { relay: options.relay, id, offset, bytes }.line()}\n")
       offset += bytes.size
     }
+  }
+
+  lines
+}
+
+fn lines_of_sums(relay: Relay, id: Id, content: [u8]) -> Text {
+  var lines = "", first_block: Size = 0
+  for checksums in sums.of(content).chunks(sums_per_line) {
+    lines.add("{Sums { relay, id, first_block, checksums }.line()}\n")
+    first_block += checksums.size
   }
 
   lines

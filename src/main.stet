@@ -23,7 +23,7 @@ type Command =
   | request(bulletin: Text?, RequestOptions)
   | read(bulletin: Text)  // print a sealed bulletin
   | clean                 // rewrite the log with only the pieces of unsealed bulletins
-  // print a file as pieces, to broadcast it or to answer a request
+  // print a file as pieces or as sums, to broadcast it or to answer a request
   | cut(name: Name, file: cli.File, cutting.Options)
 
 data RequestOptions {

@@ -854,3 +854,43 @@ test "a command that names one bulletin says nothing of another's sealed file" w
     expect output_of("request wx@2-6e0ed3dd") == "wx@2-6e0ed3dd 1-1\n"
   })
 }
+
+const forecast_id = "wx.txt@600-62b5196b"
+
+// This has two whole blocks, and one of 88 bytes.
+fn forecast() -> Text {
+  areas =
+    List.filled_by(22, i => "Area {(i + 1).zero_pad(2)}: wind SW {2 + (i + 1) % 7}, sea ok.\n")
+  "{areas.join("")[..599]}\n"
+}
+
+const forecast_sums = "W1AW wx.txt@600-62b5196b sums 0 0b0453bf77e15ccbbc5d232d\n"
+
+test "a file's sums are cut in place of its pieces" with scenarios {
+  with_tool(() => {
+    write_file("wx.txt", forecast())
+    expect output_of("cut wx.txt wx.txt --sums --relay W1AW") == forecast_sums
+    expect output_of("cut wx.txt wx.txt --sums --relay W1AW --piece-size 7") == forecast_sums
+
+    ran = run_command("cut wx.txt wx.txt --sums --only 0-255")
+    expect ran.exit_code == 2 and ran.stdout == ""
+    expect ran.stderr.contains("--sums can't be used with --only")
+
+    write_file("empty", "")
+    expect run_command("cut wx empty --sums") == refusal("a bulletin can't be empty")
+  })
+}
+
+test "sums are cut 64 to a line, with the rest on the last" with scenarios {
+  with_tool(() => {
+    zeros = List.filled(128 * 256 + 1, u8(0))
+    full_line = "0d968558".repeat(64)
+    for (content, rest) in [(zeros[..128 * 256], false), (zeros[..], true)] {
+      write_file("zeros", content)
+      start = "LOCAL {Id.of("zeros", content).text()} sums"
+      last_line = if rest { "{start} 32768 d202ef8d\n" } else { "" }
+      expect output_of("cut zeros zeros --sums")
+        == "{start} 0 {full_line}\n{start} 16384 {full_line}\n{last_line}"
+    }
+  })
+}
