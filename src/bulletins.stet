@@ -1,7 +1,9 @@
-// A bulletin that isn't sealed yet: the pieces that were heard, and the map of its holes.
+// A bulletin that isn't sealed yet: the pieces and sums that were heard, and the map of its holes.
 import ./identity { Id }
 import ./pieces { Piece }
+import ./records { Record }
 import ./spans { Span, covers, uncovered }
+import ./sums { Sums }
 
 pub spec fn was_heard(heard: [Piece], at: Int) -> Bool {
   any piece in heard { piece.has(at) }
@@ -69,33 +71,42 @@ pub spec fn is_confirmed(heard: [Piece], at: Int) -> Bool {
   }
 }
 
-// The pieces are in the order that they were heard.
+// The pieces and the sums are in the order that they were heard.
 pub type Bulletin {
   pub readonly id: Id,
   pub readonly pieces: List<Piece>,
+  pub readonly sums: List<Sums>,
   pub readonly holes: List<Span>,
 }
   claim every piece in @pieces { piece.id == @id }
+  claim every line in @sums { line.id == @id }
   // The holes are exactly the bytes that are in no piece.
   claim every at: Int {
     covers(@holes, at) == (0 <= at < @id.size and not was_heard(@pieces, at))
   }
 
-pub fn Bulletin.new(id: Id, take heard: List<Piece>) -> Bulletin {
-  require heard.all(piece => piece.id == id)
-  claim result.id == id and result.pieces == old heard
+pub fn Bulletin.new(id: Id, take heard: List<Piece>, take lines: List<Sums> = []) -> Bulletin {
+  require heard.all(piece => piece.id == id), lines.all(line => line.id == id)
+  claim result.id == id and result.pieces == old heard and result.sums == old lines
 
   holes = uncovered(Span { start: 0, end: id.size }, heard.map(piece => piece.span()))
-  Bulletin { id, pieces: heard, holes }
+  Bulletin { id, pieces: heard, sums: lines, holes }
 }
 
-pub fn Bulletin.add(edit self, take more: List<Piece>) {
-  require more.all(piece => piece.id == @id)
-  claim @pieces == old @pieces + old more
+pub fn Bulletin.add(edit self, take more: List<Piece>, take lines: List<Sums> = []) {
+  require more.all(piece => piece.id == @id), lines.all(line => line.id == @id)
+  claim @pieces == old @pieces + old more and @sums == old @sums + old lines
 
   var heard = replace(edit @pieces, [])
   heard.append(more)
-  self = Bulletin.new(@id, heard)
+  self = Bulletin.new(@id, heard, replace(edit @sums, []) + lines)
+}
+
+pub spec fn Bulletin.has(self, record: Record) -> Bool {
+  match record {
+    :piece(piece) => @pieces.has(piece)
+    :sums(line) => @sums.has(line)
+  }
 }
 
 pub fn Bulletin.missing_size(self) -> Int { @holes.sum(hole => hole.size()) }

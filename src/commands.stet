@@ -2,12 +2,13 @@
 // that a slow reader never holds the store's lock.
 import io
 import ./identity { Id }
-import ./pieces { Piece }
+import ./records { Record }
 import ./repeats
 import ./request as planning { MaxRanges }
 import ./sections
 import ./spans
 import ./store { Cleaning, State, Store }
+import ./sums
 
 // The store works, but can't do what was asked.
 pub data Refusal { message: Text }
@@ -20,23 +21,31 @@ pub data Report { text: Text = "", bad_files: List<io.Error> = [] }
 // A smaller log is quick to read, and isn't worth cleaning unasked.
 const min_size_to_clean = 1 << 20
 
-pub fn receive(folder: Path, take heard: List<Piece>, edit report: Report) {
-  // Pieces are reported only once they're in the log.
+pub fn receive(folder: Path, take heard: List<Record>, edit report: Report) {
+  // Records are reported only once they're in the log.
   claim report.text == old report.text or store.Store.append returned _
   claim before store.Store.append(_, logged) { logged == old heard }
   claim before store.Store.seal_finished { store.Store.append returned _ }
   claim if succeeds { store.Store.seal_finished returned _ }
 
-  count = heard.size
+  receipt = receipt_for(heard)
   store.create_if_missing(folder)
   var opened = store.open(folder, :writing)
   report.bad_files = opened.bad_files.values()  // These are named even if the append fails.
   opened.append(heard)
-  report.text.add("logged {count.with_noun("piece", "pieces")}\n")
+  report.text.add(receipt)
   seal_finished(edit opened, edit report)
   if opened.clean_if_due(min_size_to_clean) is some(cleaning) {
     report.text.add(describe(cleaning))
   }
+}
+
+fn receipt_for(heard: [Record]) -> Text {
+  piece_count = heard.count(record => record is :piece(_))
+  sum_count = heard.sum(record => if record is :sums(line) { line.checksums.size } else { 0 })
+  var text = "logged {piece_count.with_noun("piece", "pieces")}\n"
+  if sum_count > 0 { text.add("logged {sum_count.with_noun("sum", "sums")}\n") }
+  text
 }
 
 pub fn clean(folder: Path, edit report: Report) {
@@ -86,6 +95,9 @@ pub fn show(folder: Path, name_or_id: Str) -> Text {
   disputed = repeats.disputed_spans(sections.of(bulletin.pieces))
   if not bulletin.holes.is_empty() { text.add("missing {spans.format(bulletin.holes)}\n") }
   if not disputed.is_empty() { text.add("disputed {spans.format(disputed)}\n") }
+
+  summed = sums.latest(bulletin.sums).size
+  if summed > 0 { text.add("sums {summed}/{sums.block_count(id)}\n") }
 
   var piece_counts = Map<Text, Int>()
   for piece in bulletin.pieces { piece_counts.get_or_insert(piece.relay, 0) += piece.times }

@@ -5,7 +5,7 @@ import system
 import ./commands { Refusal, Report }
 import ./cutting
 import ./identity { Name }
-import ./pieces { Piece }
+import ./records { Record }
 import ./request { MaxRanges }
 import ./store { UnknownRecord }
 
@@ -16,13 +16,13 @@ data Options {
 }
 
 type Command =
-  | receive(file: cli.File?)  // log the pieces in a file or standard input, and seal what verifies
+  | receive(file: cli.File?)  // log the pieces and sums in a file or stdin, and seal what verifies
   | list                      // print a line on each bulletin
-  | show(bulletin: Text)      // print a bulletin's holes, disputes and relays
+  | show(bulletin: Text)      // print a bulletin's holes, disputes, sums and relays
   // print a repeat request for one bulletin, or for each
   | request(bulletin: Text?, RequestOptions)
   | read(bulletin: Text)  // print a sealed bulletin
-  | clean                 // rewrite the log with only the pieces of unsealed bulletins
+  | clean                 // rewrite the log with only the pieces and sums of unsealed bulletins
   // print a file as pieces or as sums, to broadcast it or to answer a request
   | cut(name: Name, file: cli.File, cutting.Options)
 
@@ -58,14 +58,14 @@ fn report_error(exit_code: u8, message: Str) -> u8 {
   io.report(exit_code, "bulletins: {system.unquoted_line(message)}")
 }
 
-// One bad line shouldn't cost the pieces around it, so it's reported, and the rest are logged.
+// One bad line shouldn't cost the lines around it, so it's reported, and the rest are logged.
 fn receive(folder: Path, file: cli.File?) -> u8 {
-  var heard = List<Piece>(), line_number = 0, exit_code: u8 = 0
+  var heard = List<Record>(), line_number = 0, exit_code: u8 = 0
   io.reader_or_stdin(file?.path()).each_line(line => {
     line_number += 1
     if line.trim().is_empty() { return }
 
-    heard.push(pieces.parse(line)) catch e {
+    heard.push(records.parse(line)) catch e {
       exit_code = report_error(refused, "line {line_number}: {e.message}")
     }
   })

@@ -9,6 +9,7 @@ import server/scenarios {
 import ./frames
 import ./identity { Id }
 import ./model { Model }
+import ./pieces { Piece }
 import ./samples { piece_of }
 
 const truth = "gale warning"
@@ -892,5 +893,75 @@ test "sums are cut 64 to a line, with the rest on the last" with scenarios {
       expect output_of("cut zeros zeros --sums")
         == "{start} 0 {full_line}\n{start} 16384 {full_line}\n{last_line}"
     }
+  })
+}
+
+test "a bulletin with only sums is partial, and its relay hasn't been heard" with scenarios {
+  with_tool(() => {
+    expect output_of("receive", "W1AW {forecast_id} sums 256 77e15ccbbc5d232d")
+      == "logged 0 pieces\nlogged 2 sums\n"
+    expect output_of("receive", "W1AW {forecast_id} sums 512 00000000")
+      == "logged 0 pieces\nlogged 1 sum\n"
+    for _ in 0..2 {
+      expect output_of("show wx.txt")
+        == "{forecast_id} partial, 600 missing, 0 disputed\nmissing 0-599\nsums 2/3\n"
+      expect output_of("request") == "{forecast_id} 0-599\n"
+      _ = output_of("clean")
+    }
+  })
+}
+
+test "none of a bad line of sums is kept" with scenarios {
+  with_tool(() => {
+    expect run_command("receive", input: "W1AW {forecast_id} sums 512 bc5d232d00000000")
+      == CommandResult {
+        ..refusal("line 1: the sums go past the last block of their bulletin"),
+        stdout: "logged 0 pieces\n",
+      }
+
+    expect output_of("list") == ""
+  })
+}
+
+test "sums outlast a bad sealed file, and go once the bulletin is sealed" with scenarios {
+  with_tool(() => {
+    main_host().edit_disk((edit disk) => disk.denied = ["store/sealed/{forecast_id}"])
+    ran = run_command("receive", input: forecast_sums)
+    expect ran.exit_code == 3 and ran.stdout == "logged 0 pieces\nlogged 3 sums\n"
+    expect run_command("clean").exit_code == 3
+
+    main_host().edit_disk((edit disk) => disk.denied = [])
+    expect output_of("show wx.txt").ends_with("sums 3/3\n")
+    expect output_of("receive", line_of("wx.txt", forecast(), 0, forecast())).contains("sealed")
+    _ = output_of("receive", forecast_sums)
+    expect output_of("show wx.txt") == "{forecast_id} sealed\n"
+    expect output_of("clean").ends_with(" to 0 bytes\n")
+  })
+}
+
+test "whatever fails, sums that were reported survive a cleaning and a power cut" with scenarios {
+  with_tool(() => {
+    hear_a_mixture()
+    var report = ""
+    simulate(() => {
+      report = run_command("receive", input: forecast_sums).stdout
+      _ = run_command("clean")
+    })
+
+    if report == "" {
+      expect run_command("receive", input: forecast_sums).exit_code == 0
+    }
+
+    power_loss()
+    expect run_command("show wx.txt").stdout.ends_with("sums 3/3\n")
+  })
+}
+
+test "sums that arrive during another command act as if they took turns" with scenarios {
+  other = each(Concurrent.all)
+  with_tool(() => {
+    _ = output_of("receive", "W1AW {forecast_id} sums 0 00000000")
+    write_file("sums", forecast_sums)
+    check_concurrent("receive sums", other.arguments, reads: ["list", "show wx.txt"])
   })
 }

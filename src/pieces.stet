@@ -41,13 +41,17 @@ pub spec fn Piece.says(self, span: Span, given: [u8]) -> Bool {
 
 pub fn Piece.line(self) -> Text { "{@relay} {@id.text()} {@offset} {codec.hex(@bytes)}" }
 
-pub table LineError | message: Str {
-  not_a_piece       | "expected RELAY NAME@SIZE-CHECKSUM OFFSET HEX"
-  bad_relay         | "the relay isn't printable ASCII"
-  bad_id            | "the bulletin isn't a valid NAME@SIZE-CHECKSUM"
-  bad_offset        | "the offset isn't a valid number"
-  bad_bytes         | "the bytes aren't pairs of hex digits"
-  past_the_end      | "the piece goes past the end of its bulletin"
+pub table LineError   | message: Str {
+  not_a_piece         | "expected RELAY NAME@SIZE-CHECKSUM OFFSET HEX"
+  bad_relay           | "the relay isn't printable ASCII"
+  bad_id              | "the bulletin isn't a valid NAME@SIZE-CHECKSUM"
+  bad_offset          | "the offset isn't a valid number"
+  bad_bytes           | "the bytes aren't pairs of hex digits"
+  past_the_end        | "the piece goes past the end of its bulletin"
+  not_sums            | "expected RELAY NAME@SIZE-CHECKSUM sums OFFSET HEX"
+  inside_a_block      | "the offset doesn't begin a block"
+  bad_sums            | "the sums aren't eight hex digits each"
+  past_the_last_block | "the sums go past the last block of their bulletin"
 }
 
 pub fn parse(line: [u8]) -> Piece {

@@ -2,10 +2,15 @@
 import ./bulletins { Bulletin }
 import ./identity { Id }
 import ./pieces { Piece }
+import ./records { Record }
 
 // A piece of the bulletin whose true content is `truth`. The bytes needn't agree with it.
 pub fn piece_of(truth: [u8], offset: Size, bytes: [u8]) -> Piece {
   Piece { relay: "RELAY", id: Id.of("wx", truth), offset, bytes }
+}
+
+pub fn record_of(truth: [u8], offset: Size, bytes: [u8]) -> Record {
+  :piece(piece_of(truth, offset, bytes))
 }
 
 // The bulletin after these texts were heard, each at its offset.

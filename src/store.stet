@@ -1,24 +1,25 @@
 // Keeps bulletins in a folder.
 //
-// - pieces.log has a frame for each piece, in the order that they were heard.
+// - pieces.log has a frame for each piece or line of sums, in the order that they were heard.
 // - sealed/ has a plain file for each sealed bulletin, named by its id. A bulletin is sealed just
 //   when that file is there and verifies, so the log needn't record it.
 // - appending is there from the start of an append until the log is synced, and has the size that
 //   the log had before.
 // - unreadable-1, unreadable-2 and so on have bytes that were taken out of the log because they
 //   were in no frame. They're only for the user.
-import bytes
 import io
 import ./bulletins { Bulletin }
 import ./frames
 import ./identity { Id }
 import ./pieces { Piece }
+import ./records { Record }
+import ./sums { Sums, is_latest_sum }
 import ./verifying { Verified }
 
 pub type Store {
   folder: Path,
   lock: io.Lock,
-  // Every bulletin that has pieces in the log, unless it's known to be sealed.
+  // Every bulletin that has records in the log, unless it's known to be sealed.
   unsealed: Map<Id, Bulletin> = Map(),
   // Those of them whose sealed files couldn't be read or saved, and why.
   pub readonly bad_files: Map<Id, io.Error> = Map(),
@@ -29,7 +30,7 @@ pub type Store {
   torn_end: List<u8> = [],
 }
   claim every id, bulletin in @unsealed { bulletin.id == id }
-  // Nothing but sealing lets go of a bulletin, or of any of its pieces.
+  // Nothing but sealing lets go of a bulletin, or of any of its pieces or sums.
   claim every method except [seal, seal_finished] { keeps_all(old @unsealed, @unsealed) }
   claim every method {
     every id, _ in old @bad_files { @bad_files.has(id) }
@@ -43,10 +44,10 @@ pub type Store {
 pub type State = sealed(Verified) | unsealed(Bulletin)
 
 // Readers can share a store, but a writer waits until it's alone. A reader that names a bulletin
-// takes in no other's pieces, so that it doesn't touch their sealed files.
+// takes in no other's records, so that it doesn't touch their sealed files.
 pub type Access = reading | reading_only(name_or_id: Text) | writing
 
-// The log has a record that's whole but isn't a piece. It can't be skipped as damage, since
+// The log has a record that's whole but isn't a piece or sums. It can't be skipped as damage, since
 // cleaning would then destroy it.
 pub type UnknownRecord {}
 
@@ -54,32 +55,41 @@ pub UnknownRecord is Shown {
   fn text(self) -> LogLine { "the log has a record that this version can't read" }
 }
 
-// The payloads in which the pieces are logged.
-spec fn records(pieces: [Piece]) -> [List<u8>] { pieces.map(piece => bytes.written(piece)) }
+spec fn payloads(logged: [Record]) -> [List<u8>] { logged.map(record => record.payload()) }
 
-// The bytes, which are at `start` in the log, have a frame for each of the pieces and nothing else.
-spec fn is_log_of(log: [u8], start: Int, pieces: [Piece]) -> Bool {
-  frames.begins_with(log, start, records(pieces))
-    and log.size == frames.framed_size(records(pieces))
+// The bytes, which are at `start` in the log, have a frame for each of the records and nothing
+// else.
+spec fn is_log_of(log: [u8], start: Int, logged: [Record]) -> Bool {
+  frames.begins_with(log, start, payloads(logged))
+    and log.size == frames.framed_size(payloads(logged))
 }
 
-// One of the pieces is like each piece of the bulletin.
-spec fn carries(pieces: [Piece], bulletin: Bulletin) -> Bool {
-  every piece in bulletin.pieces {
-    any kept in pieces { kept.is_like(piece) }
-  }
+// One of the records is like each piece of the bulletin, and one gives each block's latest sum.
+spec fn carries(logged: [Record], bulletin: Bulletin) -> Bool {
+  (every piece in bulletin.pieces {
+    any record in logged { record is :piece(kept) and kept.is_like(piece) }
+  })
+    and every block: Int {
+      every sum: u32 {
+        if is_latest_sum(bulletin.sums, block, sum) {
+          any record in logged {
+            record is :sums(kept) and kept.id == bulletin.id and kept.gives(block, sum)
+          }
+        }
+      }
+    }
 }
 
-// The log is whole, and has every piece of every unsealed bulletin.
+// The log is whole, and carries every unsealed bulletin.
 spec fn carries_all(log: [u8], unsealed: Map<Id, Bulletin>) -> Bool {
-  any pieces: List<Piece> {
-    is_log_of(log, 0, pieces) and every _, bulletin in unsealed { carries(pieces, bulletin) }
+  any logged: List<Record> {
+    is_log_of(log, 0, logged) and every _, bulletin in unsealed { carries(logged, bulletin) }
   }
 }
 
-// The piece is among those of its bulletin.
-spec fn holds(unsealed: Map<Id, Bulletin>, piece: Piece) -> Bool {
-  unsealed.get(piece.id) is some(bulletin) and bulletin.pieces.has(piece)
+// The record is among those of its bulletin.
+spec fn holds(unsealed: Map<Id, Bulletin>, record: Record) -> Bool {
+  unsealed.get(record.id()) is some(bulletin) and bulletin.has(record)
 }
 
 // A sealed file for the bulletin was read, and it verified.
@@ -87,10 +97,12 @@ spec fn was_found_sealed(id: Id) -> Bool {
   any Store.read_sealed returned some(verified) { verified.id == id }
 }
 
-// No bulletin has gone, and each has at most gained pieces.
+// No bulletin has gone, and each has at most gained pieces and sums.
 spec fn keeps_all(was: Map<Id, Bulletin>, now: Map<Id, Bulletin>) -> Bool {
   every id, bulletin in was {
-    now.get(id) is some(kept) and bulletin.pieces.is_prefix_of(kept.pieces)
+    now.get(id) is some(kept)
+      and bulletin.pieces.is_prefix_of(kept.pieces)
+      and bulletin.sums.is_prefix_of(kept.sums)
   }
 }
 
@@ -105,21 +117,24 @@ pub fn open(folder: Path, access: Access) -> Store {
   claim before Store.read_log { io.lock returned _ }
   claim if succeeds {
     any Store.read_log returned logged {
-      every piece in logged {
-        holds(result.unsealed, piece)
-          or was_found_sealed(piece.id)
-          or (access is :reading_only(name_or_id) and not piece.id.is_called(name_or_id))
+      every record in logged {
+        holds(result.unsealed, record)
+          or was_found_sealed(record.id())
+          or (access is :reading_only(name_or_id) and not record.id().is_called(name_or_id))
       }
     }
   }
 
-  // Only a store with every piece gets the lock that it takes to change the log.
+  // Only a store with every record gets the lock that it takes to change the log.
   claim before io.lock(_, _, shared) { shared or access is :writing }
 
   lock = io.lock("{folder}/", shared: access is not :writing)
   var store = Store { folder, lock }
   var heard = store.read_log()
-  if access is :reading_only(name_or_id) { heard.retain(piece => piece.id.is_called(name_or_id)) }
+  if access is :reading_only(name_or_id) {
+    heard.retain(record => record.id().is_called(name_or_id))
+  }
+
   store.take_in(heard)
   store
 }
@@ -134,7 +149,7 @@ fn Store.sealed_folder(self) -> Path { "{@folder}/sealed" }
 
 fn Store.sealed_path(self, id: Id) -> Path { "{@sealed_folder()}/{id.text()}" }
 
-fn Store.read_log(edit self) -> List<Piece> {
+fn Store.read_log(edit self) -> List<Record> {
   // Only a log that's missing counts as empty.
   claim if succeeds {
     io.read(@log_path()) returned _
@@ -142,17 +157,17 @@ fn Store.read_log(edit self) -> List<Piece> {
   }
 
   // An undamaged log reads back exactly.
-  claim every logged: List<Piece> {
+  claim every logged: List<Record> {
     every io.read(_, _) returned log {
       if is_log_of(log, 0, logged) { succeeds and result == logged and @log_end == log.size }
     }
   }
 
-  // A torn or damaged end costs none of the pieces before it, and only that end is cut off.
-  claim every logged: List<Piece> {
+  // A torn or damaged end costs none of the records before it, and only that end is cut off.
+  claim every logged: List<Record> {
     every io.read(_, _) returned log {
-      if succeeds and frames.begins_with(log, 0, records(logged)) {
-        logged.is_prefix_of(result) and @log_end >= frames.framed_size(records(logged))
+      if succeeds and frames.begins_with(log, 0, payloads(logged)) {
+        logged.is_prefix_of(result) and @log_end >= frames.framed_size(payloads(logged))
       }
     }
   }
@@ -171,14 +186,24 @@ fn Store.read_log(edit self) -> List<Piece> {
   @log_end = found.end
   @skipped = found.skipped
   @torn_end = log[found.end..]
-  found.payloads.map(payload => bytes.try_decode<Piece>(payload) else fail UnknownRecord {})
+  found.payloads.map(payload => records.decode(payload) else fail UnknownRecord {})
 }
 
-fn Store.take_in(edit self, take heard: List<Piece>) {
-  // No trouble with a sealed file costs a piece.
-  claim every piece in old heard { holds(@unsealed, piece) or was_found_sealed(piece.id) }
+// What some records say of one bulletin.
+data Group { pieces: List<Piece> = [], sums: List<Sums> = [] }
 
-  // Later pieces don't reopen a sealed bulletin, or one that may be sealed.
+spec fn Group.has(self, record: Record) -> Bool {
+  match record {
+    :piece(piece) => @pieces.has(piece)
+    :sums(line) => @sums.has(line)
+  }
+}
+
+fn Store.take_in(edit self, take heard: List<Record>) {
+  // No trouble with a sealed file costs a record.
+  claim every record in old heard { holds(@unsealed, record) or was_found_sealed(record.id()) }
+
+  // Later records don't reopen a sealed bulletin, or one that may be sealed.
   claim every id, _ in @unsealed {
     (old @unsealed).has(id) or Store.read_sealed(_, id) returned none or @bad_files.has(id)
   }
@@ -187,29 +212,34 @@ fn Store.take_in(edit self, take heard: List<Piece>) {
     (old @bad_files).has(id) or Store.read_sealed(_, id) failed _
   }
 
-  var by_id = Map<Id, List<Piece>>()
-  for done, piece in take heard {
+  var by_id = Map<Id, Group>()
+  for done, record in take heard {
     invariant every i in 0..done {
-      by_id.get((old heard)[i].id) is some(group) and group.has((old heard)[i])
+      by_id.get((old heard)[i].id()) is some(group) and group.has((old heard)[i])
     }
 
-    by_id.get_or_insert(piece.id, []).push(piece)
+    match take record {
+      :piece(piece) => by_id.get_or_insert(piece.id, Group {}).pieces.push(piece)
+      :sums(line) => by_id.get_or_insert(line.id, Group {}).sums.push(line)
+    }
   }
 
   spec groups = by_id.entry_list()
   spec var seen = 0
   for id, group in take by_id {
     invariant every i in 0..seen {
-      (key, pieces) = (groups[i].key, groups[i].value)
+      (key, taken) = (groups[i].key, groups[i].value)
       was_found_sealed(key)
-        or (@unsealed.get(key) is some(kept) and every piece in pieces { kept.pieces.has(piece) })
+        or (@unsealed.get(key) is some(kept)
+          and (every piece in taken.pieces { kept.pieces.has(piece) })
+          and every line in taken.sums { kept.sums.has(line) })
     }
 
     spec seen += 1
 
     if edit @unsealed.get(id) is some(bulletin) {
       // allow(slow-guard): adding visits each of these pieces anyway
-      bulletin.add(group)
+      bulletin.add(group.pieces, group.sums)
       continue
     }
 
@@ -218,7 +248,7 @@ fn Store.take_in(edit self, take heard: List<Piece>) {
       none
     }
 
-    if sealed is none { @unsealed[id] = Bulletin.new(id, group) }
+    if sealed is none { @unsealed[id] = Bulletin.new(id, group.pieces, group.sums) }
   }
 }
 
@@ -243,14 +273,14 @@ fn Store.read_sealed(self, id: Id) -> Verified? {
   verified
 }
 
-// Once this returns, the pieces survive a crash or a power cut.
-pub fn Store.append(edit self, take heard: List<Piece>) {
+// Once this returns, the records survive a crash or a power cut.
+pub fn Store.append(edit self, take heard: List<Record>) {
   claim if succeeds { Store.add_to_log(_, old heard) returned _ }
   claim if succeeds {
-    every piece in old heard { holds(@unsealed, piece) or was_found_sealed(piece.id) }
+    every record in old heard { holds(@unsealed, record) or was_found_sealed(record.id()) }
   }
 
-  // The pieces go at the end of the log that was read, or of the one that has just replaced it.
+  // The records go at the end of the log that was read, or of the one that has just replaced it.
   claim before Store.add_to_log(store, _) {
     store.log_end == old @log_end
       or any Store.clean returned cleaning { store.log_end == cleaning.after }
@@ -279,7 +309,7 @@ fn Store.is_log_in_doubt(self) -> Bool {
   size_before.to_int() != @log_end
 }
 
-fn Store.add_to_log(edit self, heard: [Piece]) {
+fn Store.add_to_log(edit self, heard: [Record]) {
   claim if succeeds { io.Appender.sync returned _ }
 
   claim before io.Appender.add(log, added) {
@@ -315,19 +345,19 @@ fn Store.set_aside(self, unreadable: [u8]) {
   Log.line("bulletins: saved unreadable bytes of the log in {@unreadable_path(number).display()}")
 }
 
-// What `add_to_log` adds to a log makes a log of the earlier pieces and then the new ones.
-pub proof fn appending_extends_a_log(log: [u8], logged: [Piece], added: [u8], heard: [Piece]) {
+// What `add_to_log` adds to a log makes a log of the earlier records and then the new ones.
+pub proof fn appending_extends_a_log(log: [u8], logged: [Record], added: [u8], heard: [Record]) {
   require is_log_of(log, 0, logged), is_log_of(added, log.size, heard)
   claim is_log_of(log + added, 0, logged + heard)
 
-  frames.joined(log, records(logged), added, records(heard))
+  frames.joined(log, payloads(logged), added, payloads(heard))
 }
 
-fn add_records(edit writer: frames.Writer, pieces: [Piece]) {
+fn add_records(edit writer: frames.Writer, added: [Record]) {
   claim writer.start == old writer.start
-  claim writer.payloads == old writer.payloads + records(pieces)
+  claim writer.payloads == old writer.payloads + payloads(added)
 
-  for piece in pieces { writer.add(bytes.encode(piece)) }
+  for record in added { writer.add(record.encode()) }
 }
 
 // Seals every bulletin that verifies, including any that a crash stopped short of sealing, and
@@ -392,7 +422,7 @@ fn Store.seal(edit self, verified: Verified) {
 // The log's size before and after it was cleaned.
 pub data Cleaning { before: Size, after: Size }
 
-// Replaces the log with one that only carries forward the pieces of unsealed bulletins.
+// Replaces the log with one that only carries forward the records of unsealed bulletins.
 pub fn Store.clean(edit self) -> Cleaning { @replace_log(@carried_log()) }
 
 // Cleans a log of at least `min_size` bytes, if that would halve it.
@@ -407,17 +437,26 @@ fn Store.carried_log(self) -> List<u8> {
   claim carries_all(result, @unsealed)
 
   var writer = frames.Writer(0)
-  spec var carried = List<Piece>()
+  spec var carried = List<Record>()
   for _, bulletin in @unsealed {
-    invariant writer.start == 0 and writer.payloads == records(carried)
+    invariant writer.start == 0 and writer.payloads == payloads(carried)
     invariant every id, done in @unsealed { _rest.has(id) or carries(carried, done) }
 
-    pieces = bulletin.distinct_pieces()
-    add_records(edit writer, pieces)
-    spec carried += pieces
+    kept = records_to_carry(bulletin)
+    add_records(edit writer, kept)
+    spec carried += kept
   }
 
   writer.bytes
+}
+
+fn records_to_carry(bulletin: Bulletin) -> List<Record> {
+  claim carries(result, bulletin)
+
+  var kept = List<Record>()
+  for piece in take bulletin.distinct_pieces() { kept.push(:piece(piece)) }
+  for line in take sums.still_needed(bulletin.sums) { kept.push(:sums(line)) }
+  kept
 }
 
 fn Store.replace_log(edit self, log: [u8]) -> Cleaning {
@@ -427,7 +466,7 @@ fn Store.replace_log(edit self, log: [u8]) -> Cleaning {
     path == (old self).log_path() and saved == log and durable
   }
 
-  // A run that was killed may have left a sealed file whose name isn't durable yet. Its pieces
+  // A run that was killed may have left a sealed file whose name isn't durable yet. Its records
   // mustn't be dropped until it is.
   claim before io.save(_, _, _) { io.sync((old self).sealed_folder()) returned _ }
   claim before io.save(_, _, _) { are_set_aside(old @skipped + old @torn_end) }

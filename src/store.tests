@@ -1,7 +1,7 @@
 import file_details
 import random
 import system { FakeDisk }
-import ./samples { piece_of }
+import ./samples { piece_of, record_of }
 import ./spans
 
 with Fs, Disk, FileInfo, FileControl = FakeDisk.new()
@@ -14,7 +14,7 @@ fn sealed_file() -> Path { "s/sealed/{Id.of("wx", truth).text()}" }
 fn hear(offset: Size, text: Str) -> Int {
   create_if_missing("s")
   var store = open("s", :writing), sealed_count = 0
-  store.append([piece_of(truth, offset, text)])
+  store.append([record_of(truth, offset, text)])
   store.seal_finished(_ => sealed_count += 1)
   sealed_count
 }
@@ -93,12 +93,13 @@ test "a log is due for cleaning once it's large enough, and half of it is waste"
   var store = open("s", :writing)
   expect store.clean_if_due(0) is none
 
-  store.append([piece_of(truth, 0, "ga"), piece_of(truth, 0, "ga")])
+  store.append([record_of(truth, 0, "ga"), record_of(truth, 0, "ga")])
   expect store.clean_if_due(store.log_end + 1) is none
   expect store.clean_if_due(store.log_end) is not none
 
-  store.append([piece_of(truth, 2, "le")])
-  expect store.read_log().map(piece => piece.times) == [3, 1]
+  store.append([record_of(truth, 2, "le")])
+  expect store.read_log()
+    == [:piece(Piece { ..piece_of(truth, 0, "ga"), times: 3 }), record_of(truth, 2, "le")]
 }
 
 test "a log is due for cleaning at exactly half waste, and not before" {
@@ -117,7 +118,7 @@ test "a piece isn't logged on top of bytes that a failed sync left behind" {
   var store = open("s", :writing)
   Disk.failing_syncs = 1
   Disk.truncate_and_reopen.answer_next(:failed(:other))
-  expect store.append([piece_of(truth, 2, "le")]) fails io.Error { .. }
+  expect store.append([record_of(truth, 2, "le")]) fails io.Error { .. }
   _ = take store
   Disk.lose_added_bytes()
   expect Disk.has_lost_writes()
@@ -137,7 +138,7 @@ test "however many of the disk's calls fail, a piece that was logged survives a 
     var store = open("s", :writing)
     Disk.failing_calls = [rng.below(60)] + List.filled_by(rng.below(4), _ => rng.below(3))
     {
-      store.append([piece_of(truth, offset, truth[offset..offset + 1])])
+      store.append([record_of(truth, offset, truth[offset..offset + 1])])
       logged.push(offset)
       if rng.below(4) == 0 { _ = store.clean() }
     } catch io.Error(_) {}
@@ -156,7 +157,7 @@ test "the log is only rewritten after an append that left frames in it" {
   for _ in 0..2 { _ = hear(0, "ga") }
   var store = open("s", :writing)
   Disk.failing_syncs = 1
-  expect store.append([piece_of(truth, 2, "le")]) fails io.Error { .. }
+  expect store.append([record_of(truth, 2, "le")]) fails io.Error { .. }
   _ = take store
 
   _ = hear(0, "ga")
@@ -167,7 +168,7 @@ test "the log is only rewritten after an append that left frames in it" {
 test "whichever call fails while two bulletins are sealed, it costs no piece and at most one seal" {
   create_if_missing("s")
   var store = open("s", :writing), sealed_count = 0
-  store.append([piece_of(truth, 0, truth), piece_of("73", 0, "73")])
+  store.append([record_of(truth, 0, truth), record_of("73", 0, "73")])
   Disk.failing_calls = [each(0..60)]
   store.seal_finished(_ => sealed_count += 1)
   Disk.failing_calls = []
@@ -223,7 +224,7 @@ type Change = append | append_in_doubt | clean | append_and_clean_if_due
 
 fn change_log(change: Change) {
   var store = open("s", :writing)
-  piece = piece_of(truth, 11, "g")
+  piece = record_of(truth, 11, "g")
   match change {
     :append => store.append([piece])
     :append_in_doubt => {

@@ -1,8 +1,9 @@
 // The checksums of a bulletin's blocks, which tell where it's wrong.
+import bytes { Bytes }
 import codec
 import crc
 import ./identity { Id }
-import ./pieces { Relay }
+import ./pieces { LineError, Relay }
 
 pub const block_size = 256
 
@@ -13,12 +14,84 @@ pub fn block_count(id: Id) -> Size { id.size.ceil_div(block_size) }
 pub data Sums { relay: Relay, id: Id, first_block: Size, checksums: List<u32> }
   where checksums.size > 0, first_block + checksums.size <= block_count(id)
 
+pub Sums is Bytes { is_saved = true }
+
 // The sum of each block of the content, in order.
 pub fn of(content: [u8]) -> List<u32> {
   content.chunks(block_size).map(block => crc.crc32(0, block))
 }
 
+pub spec fn Sums.has(self, block: Int) -> Bool {
+  @first_block <= block < @first_block + @checksums.size
+}
+
+pub spec fn Sums.gives(self, block: Int, sum: u32) -> Bool {
+  @has(block) and @checksums[block - @first_block] == sum
+}
+
+// The last line that has the block gives it this sum.
+pub spec fn is_latest_sum(heard: [Sums], block: Int, sum: u32) -> Bool {
+  any index in 0..heard.size {
+    heard[index].gives(block, sum)
+      and every later in index + 1..heard.size { not heard[later].has(block) }
+  }
+}
+
+// The sum that counts for each block that has one.
+pub fn latest(heard: [Sums]) -> Map<Size, u32> {
+  claim every block: Size {
+    every sum: u32 {
+      (result.get(block) == sum) == is_latest_sum(heard, block, sum)
+    }
+  }
+
+  var by_block = Map<Size, u32>()
+  for line in heard {
+    for at, sum in line.checksums { by_block[line.first_block + at] = sum }
+  }
+
+  by_block
+}
+
+// The lines, without those that later ones have wholly replaced.
+pub fn still_needed(heard: [Sums]) -> List<Sums> {
+  claim every line in result { heard.has(line) }
+  claim every block: Int {
+    every sum: u32 {
+      is_latest_sum(result, block, sum) == is_latest_sum(heard, block, sum)
+    }
+  }
+
+  var latest_first = List<Sums>(), given = Set<Size>()
+  for line in reverse heard {
+    count_before = given.size
+    for at in 0..line.checksums.size { given.add(line.first_block + at) }
+    if given.size > count_before { latest_first.push(line) }
+  }
+
+  latest_first.reverse()
+  latest_first
+}
+
 pub fn Sums.line(self) -> Text {
   hex = @checksums.map(checksum => codec.hex(checksum.be_bytes())).join("")
   "{@relay} {@id.text()} sums {@first_block * block_size} {hex}"
+}
+
+pub fn parse(line: [u8]) -> Sums {
+  text = line.utf8() else fail LineError.not_sums
+  [relay_word, id_word, "sums", offset_word, hex] = text.words().list() else fail LineError.not_sums
+  relay = Relay.of(relay_word) else fail LineError.bad_relay
+  id = identity.parse(id_word) else fail LineError.bad_id
+  offset = offset_word.parse_digits(10) else fail LineError.bad_offset
+  if offset % block_size != 0 { fail LineError.inside_a_block }
+
+  decoded = codec.from_hex(hex) else fail LineError.bad_sums
+  var checksums = List<u32>()
+  for sum in decoded.chunks(4) { checksums.push(sum.be32(0) else fail LineError.bad_sums) }
+
+  first_block = offset / block_size
+  if first_block + checksums.size > block_count(id) { fail LineError.past_the_last_block }
+
+  Sums { relay, id, first_block, checksums }
 }
