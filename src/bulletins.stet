@@ -5,6 +5,9 @@ import ./records { Record }
 import ./spans { Span, covers, uncovered }
 import ./sums { Sums }
 
+// How many relays have their own copies tried.
+pub const max_relays = 16
+
 pub spec fn was_heard(heard: [Piece], at: Int) -> Bool {
   any piece in heard { piece.has(at) }
 }

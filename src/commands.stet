@@ -1,6 +1,7 @@
 // What each command does with the store. They return their output and leave main to print it, so
 // that a slow reader never holds the store's lock.
 import io
+import ./blocks
 import ./identity { Id }
 import ./records { Record }
 import ./repeats
@@ -95,6 +96,9 @@ pub fn show(folder: Path, name_or_id: Str) -> Text {
   disputed = repeats.disputed_spans(sections.of(bulletin.pieces))
   if not bulletin.holes.is_empty() { text.add("missing {spans.format(bulletin.holes)}\n") }
   if not disputed.is_empty() { text.add("disputed {spans.format(disputed)}\n") }
+
+  bad = blocks.bad_spans(bulletin, blocks.judge(bulletin))
+  if not bad.is_empty() { text.add("bad {spans.format(bad)}\n") }
 
   summed = sums.latest(bulletin.sums).size
   if summed > 0 { text.add("sums {summed}/{sums.block_count(id)}\n") }

@@ -18,7 +18,7 @@ data Options {
 type Command =
   | receive(file: cli.File?)  // log the pieces and sums in a file or stdin, and seal what verifies
   | list                      // print a line on each bulletin
-  | show(bulletin: Text)      // print a bulletin's holes, disputes, sums and relays
+  | show(bulletin: Text)      // print a bulletin's holes, disputes, blocks and relays
   // print a repeat request for one bulletin, or for each
   | request(bulletin: Text?, RequestOptions)
   | read(bulletin: Text)  // print a sealed bulletin

@@ -965,3 +965,24 @@ test "sums that arrive during another command act as if they took turns" with sc
     check_concurrent("receive sums", other.arguments, reads: ["list", "show wx.txt"])
   })
 }
+
+// A line for the whole forecast, with a wrong byte at each of these offsets.
+fn garbled_forecast(relay: Str, wrong: [Int]) -> Text {
+  var content = forecast().into_bytes()
+  for at in wrong { content[at] ^= 1 }
+  "{relay} {forecast_id} 0 {codec.hex(content)}\n"
+}
+
+test "bad blocks are shown, with neighbors joined" with scenarios {
+  (wrong, shown) = each(([0, 599], "0-255,512-599"), ([256, 512], "256-599"))
+  with_tool(() => {
+    _ = output_of("receive", forecast_sums + garbled_forecast("N0CALL", wrong))
+    expect output_of("show wx.txt") == """
+      {forecast_id} unverified, 0 missing, 0 disputed
+      bad {shown}
+      sums 3/3
+      from N0CALL: 1 piece
+
+      """
+  })
+}

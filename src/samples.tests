@@ -3,6 +3,7 @@ import ./bulletins { Bulletin }
 import ./identity { Id }
 import ./pieces { Piece }
 import ./records { Record }
+import ./sums { Sums }
 
 // A piece of the bulletin whose true content is `truth`. The bytes needn't agree with it.
 pub fn piece_of(truth: [u8], offset: Size, bytes: [u8]) -> Piece {
@@ -11,6 +12,11 @@ pub fn piece_of(truth: [u8], offset: Size, bytes: [u8]) -> Piece {
 
 pub fn record_of(truth: [u8], offset: Size, bytes: [u8]) -> Record {
   :piece(piece_of(truth, offset, bytes))
+}
+
+// The right sums of all of its blocks.
+pub fn sums_of(truth: [u8]) -> Sums {
+  Sums { relay: "SUMMER", id: Id.of("wx", truth), first_block: 0, checksums: sums.of(truth) }
 }
 
 // The bulletin after these texts were heard, each at its offset.

@@ -4,11 +4,16 @@ import codec
 import crc
 import ./identity { Id }
 import ./pieces { LineError, Relay }
+import ./spans { Span }
 
 pub const block_size = 256
 
 // The last block may be short.
 pub fn block_count(id: Id) -> Size { id.size.ceil_div(block_size) }
+
+pub fn block_span(id: Id, block: Size) -> Span {
+  Span { start: block * block_size, end: min((block + 1) * block_size, id.size) }
+}
 
 // The sums of consecutive blocks, as one line gives them. Blocks are numbered from 0.
 pub data Sums { relay: Relay, id: Id, first_block: Size, checksums: List<u32> }

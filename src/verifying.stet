@@ -1,6 +1,8 @@
 // Decides whether a bulletin may be sealed, and with what content.
 import crc
-import ./bulletins { Bulletin, is_copy_of, is_latest, is_latest_from, is_recent, was_heard }
+import ./bulletins {
+  Bulletin, is_copy_of, is_latest, is_latest_from, is_recent, max_relays, was_heard,
+}
 import ./combinations
 import ./identity { Id }
 import ./pieces { Piece }
@@ -10,9 +12,6 @@ import ./spans
 // Each of the two searches tries this many. A wrong combination matches a CRC-32 once in 2^32
 // tries, so together they accept a wrong one about once in a million times that they run out.
 pub const max_combinations = 2048
-
-// How many relays have their own copies tried.
-const max_relays = 16
 
 // Only this module can make one, and nothing else can be sealed.
 pub type Verified { pub readonly id: Id, pub readonly content: List<u8> }
