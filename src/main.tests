@@ -986,3 +986,51 @@ test "bad blocks are shown, with neighbors joined" with scenarios {
       """
   })
 }
+
+test "three blocks of eight disputed bytes are sealed by their sums" with scenarios {
+  wrong_bytes = [
+    (0, "61"),
+    (3, "41"),
+    (6, "11"),
+    (9, "57"),
+    (12, "44"),
+    (15, "77"),
+    (18, "0c"),
+    (21, "45"),
+    (256, "00"),
+    (259, "1a"),
+    (262, "49"),
+    (265, "00"),
+    (268, "00"),
+    (271, "00"),
+    (274, "41"),
+    (277, "4b"),
+    (512, "00"),
+    (515, "4e"),
+    (518, "73"),
+    (521, "17"),
+    (524, "53"),
+    (527, "00"),
+    (530, "0e"),
+    (533, "52"),
+  ]
+  lines = garbled_forecast("W1AW", [])
+    + wrong_bytes.map(((at, hex)) => "W1AW {forecast_id} {at} {hex}\n").join("")
+  with_tool(() => {
+    expect output_of("receive", lines + forecast_sums)
+      == "logged 25 pieces\nlogged 3 sums\nsealed {forecast_id}\n"
+    expect output_of("read wx.txt") == forecast()
+
+    expect output_of("--store other receive", lines) == "logged 25 pieces\n"
+    expect output_of("--store other receive", forecast_sums)
+      == "logged 0 pieces\nlogged 3 sums\nsealed {forecast_id}\n"
+  })
+}
+
+test "a sum that matches the wrong bytes doesn't stop a seal" with scenarios {
+  with_tool(() => {
+    lines = "W1AW {hello} 0 68656c6c6f\nW1AW {hello} 0 6a\nN0BAD {hello} sums 0 4cd0f5e6\n"
+    expect output_of("receive", lines) == "logged 2 pieces\nlogged 1 sum\nsealed {hello}\n"
+    expect output_of("read a.txt") == "hello"
+  })
+}

@@ -1,5 +1,6 @@
 // Decides whether a bulletin may be sealed, and with what content.
 import crc
+import ./blocks
 import ./bulletins {
   Bulletin, is_copy_of, is_latest, is_latest_from, is_recent, max_relays, was_heard,
 }
@@ -8,6 +9,7 @@ import ./identity { Id }
 import ./pieces { Piece }
 import ./sections { Section }
 import ./spans
+import ./sums
 
 // Each of the two searches tries this many. A wrong combination matches a CRC-32 once in 2^32
 // tries, so together they accept a wrong one about once in a million times that they run out.
@@ -76,7 +78,22 @@ pub fn assemble(bulletin: Bulletin) -> Verified? {
     }
   }
 
-  none
+  // This comes last, so that no sum changes what would be sealed without it.
+  verify(bulletin.id, try with_good_blocks(bulletin, latest))
+}
+
+// Lays each good block's matching bytes over the latest bytes, unless no block has a verdict.
+fn with_good_blocks(bulletin: Bulletin, take latest: List<u8>) -> List<u8>? {
+  verdicts = blocks.judge(bulletin)
+  if verdicts.is_empty() { return none }
+
+  for block, verdict in verdicts {
+    :good(matching) = verdict else continue
+    span = sums.block_span(bulletin.id, block)
+    latest[span.start..span.end].copy_from(matching)
+  }
+
+  latest
 }
 
 fn latest_bytes(bulletin: Bulletin) -> List<u8> {

@@ -1,6 +1,6 @@
 import random
 import ./model { Hearing }
-import ./samples { bulletin_of, piece_of }
+import ./samples { bulletin_of, piece_of, sums_of }
 
 fn is_recovered(truth: Str, heard: [(Size, Str)]) -> Bool {
   verified = assemble(bulletin_of(truth, heard)) else return false
@@ -153,5 +153,42 @@ test "a relay's copy doesn't win over the votes, even if it has the checksum" {
     Piece { ..piece_of(truth, 0, "pale aagujfd"), relay: "FORGER" },
     Piece { ..piece_of(truth, 0, "#"), relay: "NOISY" },
   ])
+  expect assemble(bulletin)?.content == truth.bytes
+}
+
+// Each of the first two blocks has eight tied bytes, which together are too many for the searches.
+fn with_sixteen_ties(truth: Str) -> Bulletin {
+  var heard: List<(Size, Str)> = [(0, truth)]
+  for at in 0..16 { heard.push((32 * at, "#")) }
+  bulletin_of(truth, heard)
+}
+
+test "the good blocks' matching bytes are tried, with the latest bytes elsewhere" {
+  truth = "a".repeat(600)
+  var bulletin = with_sixteen_ties(truth)
+  expect assemble(bulletin) is none
+
+  right = sums_of(truth)
+  last_sum: List<u32> = each([], [0])
+  bulletin.add([], [sums.Sums { ..right, checksums: right.checksums[..2] + last_sum }])
+  expect assemble(bulletin)?.content == truth.bytes
+}
+
+test "good blocks don't seal a bulletin whose own checksum fails" {
+  var bulletin = bulletin_of("gale warning", [(0, "gale warming")])
+  bulletin.add([], [sums.Sums { ..sums_of("gale warming"), id: bulletin.id }])
+  expect blocks.is_good(blocks.judge(bulletin), 0) and assemble(bulletin) is none
+}
+
+test "sums don't change what the searches seal, even if other bytes have the checksum" {
+  truth = "gale warning"
+  var bulletin = bulletin_of(truth, [(0, truth), (0, truth)])
+  bulletin.add(
+    [
+      Piece { ..piece_of(truth, 0, "pale aagujfd"), relay: "FORGER" },
+      Piece { ..piece_of(truth, 0, "#"), relay: "NOISY" },
+    ],
+    [sums_of(truth)],
+  )
   expect assemble(bulletin)?.content == truth.bytes
 }
