@@ -8,7 +8,8 @@ import ./sums { block_size }
 // A block with more combinations than this has none of them tried.
 const max_choices = 256
 
-pub type Verdict = good(matching: List<u8>) | bad
+// A bad block says whether every one of its bytes has been heard three times.
+pub type Verdict = good(matching: List<u8>) | bad(is_heard_thrice: Bool)
 
 // The verdicts are by the blocks' numbers.
 pub fn judge(bulletin: Bulletin) -> Map<Size, Verdict> {
@@ -29,15 +30,19 @@ pub fn judge(bulletin: Bulletin) -> Map<Size, Verdict> {
 }
 
 // Whether the byte is in a good block.
-pub fn is_good(verdicts: Map<Size, Verdict>, at: Size) -> Bool {
-  verdicts.get(at / block_size) is some(:good(_))
+pub fn is_good(verdicts: Map<Size, Verdict>, at: Int) -> Bool {
+  at >= 0 and verdicts.get(at / block_size) is some(:good(_))
+}
+
+pub spec fn is_bad(verdicts: Map<Size, Verdict>, at: Int) -> Bool {
+  at >= 0 and verdicts.get(at / block_size) is some(:bad(_))
 }
 
 // The bytes of the bad blocks, in order, with neighbors joined.
 pub fn bad_spans(bulletin: Bulletin, verdicts: Map<Size, Verdict>) -> List<Span> {
   var bad = List<Span>()
   for block, verdict in verdicts {
-    if verdict is :bad { bad.push(sums.block_span(bulletin.id, block)) }
+    if verdict is :bad(_) { bad.push(sums.block_span(bulletin.id, block)) }
   }
 
   whole = Span { start: 0, end: bulletin.id.size }
@@ -75,8 +80,23 @@ fn verdict_on(heard: [Piece], covering: [Size], span: Span, relays: [Text], sum:
     if crc.crc32(0, relay_copy) == sum { return :good(relay_copy) }
   }
 
-  disputes = few_disputes(heard, covering, span, latest) else return :bad
-  if choose(edit latest, disputes, sum) { :good(latest) } else { :bad }
+  if few_disputes(heard, covering, span, latest) is some(disputes) {
+    if choose(edit latest, disputes, sum) { return :good(latest) }
+  }
+
+  :bad(is_heard_thrice(heard, covering, span))
+}
+
+fn is_heard_thrice(heard: [Piece], covering: [Size], span: Span) -> Bool {
+  var counts = List.filled(span.size(), 0)
+  for index in covering {
+    piece = heard[index]
+    for at in max(span.start, piece.offset)..min(span.end, piece.span().end) {
+      counts[at - span.start] += piece.times
+    }
+  }
+
+  counts.all(count => count >= 3)
 }
 
 // Copies whatever the piece has of the span into `content`, which holds the span's bytes.

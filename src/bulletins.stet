@@ -26,6 +26,11 @@ pub spec fn times_heard(heard: [Piece], at: Int, value: u8) -> Int {
   heard.sum(piece => piece.votes_for(at, value))
 }
 
+// How often the byte was heard, with any values.
+pub spec fn hearings(heard: [Piece], at: Int) -> Int {
+  heard.sum(piece => if piece.has(at) { piece.times } else { 0 })
+}
+
 // The last piece that has the byte gives it this value.
 pub spec fn is_latest(heard: [Piece], at: Int, value: u8) -> Bool {
   any index in 0..heard.size {

@@ -81,7 +81,8 @@ fn state_or_report(opened: Store, id: Id, edit report: Report) -> State? {
 
 fn summary(state: State) -> Text {
   :unsealed(bulletin) = state else return "sealed"
-  disputed = repeats.disputed_spans(sections.of(bulletin.pieces)).sum(span => span.size())
+  verdicts = blocks.judge(bulletin)
+  disputed = repeats.disputed_spans(sections.of(bulletin.pieces), verdicts).sum(span => span.size())
   word = if bulletin.holes.is_empty() { "unverified" } else { "partial" }
   "{word}, {bulletin.missing_size()} missing, {disputed} disputed"
 }
@@ -93,11 +94,11 @@ pub fn show(folder: Path, name_or_id: Str) -> Text {
   var text = "{id.text()} {summary(state)}\n"
   :unsealed(bulletin) = state else return text
 
-  disputed = repeats.disputed_spans(sections.of(bulletin.pieces))
+  verdicts = blocks.judge(bulletin)
+  disputed = repeats.disputed_spans(sections.of(bulletin.pieces), verdicts)
+  bad = blocks.bad_spans(bulletin, verdicts)
   if not bulletin.holes.is_empty() { text.add("missing {spans.format(bulletin.holes)}\n") }
   if not disputed.is_empty() { text.add("disputed {spans.format(disputed)}\n") }
-
-  bad = blocks.bad_spans(bulletin, blocks.judge(bulletin))
   if not bad.is_empty() { text.add("bad {spans.format(bad)}\n") }
 
   summed = sums.latest(bulletin.sums).size

@@ -1,21 +1,22 @@
 // Works out which bytes of an unsealed bulletin have to be heard again.
+import ./blocks { Verdict }
 import ./bulletins { Bulletin, is_disputed, was_heard }
 import ./pieces { Piece }
 import ./request { MaxRanges }
 import ./sections { Section }
 import ./spans { Span, are_apart, covers }
 
-// The bytes on which two pieces disagree.
-pub fn disputed_spans(lined_up: [Section]) -> List<Span> {
+// The bytes on which two pieces disagree, outside the good blocks.
+pub fn disputed_spans(lined_up: [Section], verdicts: Map<Size, Verdict>) -> List<Span> {
   claim every section in lined_up {
     every at: Size {
-      if section.differs_at(at) { covers(result, at) }
+      if section.differs_at(at) and not blocks.is_good(verdicts, at) { covers(result, at) }
     }
   }
 
   claim every at: Int {
     if covers(result, at) {
-      any section in lined_up { section.differs_at(at) }
+      not blocks.is_good(verdicts, at) and any section in lined_up { section.differs_at(at) }
     }
   }
 
@@ -23,6 +24,7 @@ pub fn disputed_spans(lined_up: [Section]) -> List<Span> {
   for section in lined_up {
     offsets = section.disputed_offsets()
     for offset in offsets {
+      if blocks.is_good(verdicts, offset) { continue }
       if edit disputed.last() is some(run) and run.end == offset {
         run.end += 1
       } else {
@@ -36,16 +38,19 @@ pub fn disputed_spans(lined_up: [Section]) -> List<Span> {
 
 // Whether each disputed byte has been heard so often that asking for it again is unlikely to teach
 // anything.
-fn is_confirmed(section: Section) -> Bool {
+fn is_confirmed(section: Section, verdicts: Map<Size, Verdict>) -> Bool {
   claim every heard: List<Piece> {
     if section.tallies(heard) and section.traces(heard) {
       result == every at: Size {
-        if section.differs_at(at) { bulletins.is_confirmed(heard, at) }
+        if section.differs_at(at) and not blocks.is_good(verdicts, at) {
+          bulletins.is_confirmed(heard, at)
+        }
       }
     }
   }
 
-  section.disputed_offsets().all(offset => is_confirmed_at(section, offset))
+  section.disputed_offsets()
+    .all(offset => blocks.is_good(verdicts, offset) or is_confirmed_at(section, offset))
 }
 
 fn is_confirmed_at(section: Section, offset: Size) -> Bool {
@@ -73,38 +78,48 @@ fn is_confirmed_at(section: Section, offset: Size) -> Bool {
   confirmed
 }
 
-// No byte is missing, and every dispute is confirmed.
-spec fn has_nothing_to_ask(bulletin: Bulletin) -> Bool {
+// Two pieces disagree on the byte, and it isn't in a good block.
+spec fn is_in_doubt(bulletin: Bulletin, verdicts: Map<Size, Verdict>, at: Int) -> Bool {
+  is_disputed(bulletin.pieces, at) and not blocks.is_good(verdicts, at)
+}
+
+// No byte is missing, every dispute is confirmed, and every bad block was heard three times.
+spec fn has_nothing_to_ask(bulletin: Bulletin, verdicts: Map<Size, Verdict>) -> Bool {
   every at in 0..bulletin.id.size {
     was_heard(bulletin.pieces, at)
-      and (not is_disputed(bulletin.pieces, at) or bulletins.is_confirmed(bulletin.pieces, at))
+      and (not is_in_doubt(bulletin, verdicts, at) or bulletins.is_confirmed(bulletin.pieces, at))
+      and (not blocks.is_bad(verdicts, at) or bulletins.hearings(bulletin.pieces, at) >= 3)
   }
 }
 
-// The byte is missing or disputed.
-spec fn is_wanted(bulletin: Bulletin, at: Int) -> Bool {
+// The byte is missing, disputed or in a bad block.
+spec fn is_wanted(bulletin: Bulletin, verdicts: Map<Size, Verdict>, at: Int) -> Bool {
   0 <= at < bulletin.id.size
-    and (not was_heard(bulletin.pieces, at) or is_disputed(bulletin.pieces, at))
+    and (not was_heard(bulletin.pieces, at)
+      or is_in_doubt(bulletin, verdicts, at)
+      or blocks.is_bad(verdicts, at))
 }
 
 // The ranges to ask for, for a bulletin that didn't verify.
 pub fn request_for(bulletin: Bulletin, max_ranges: MaxRanges) -> List<Span> {
   claim result.size <= max_ranges and are_apart(result)
   claim every at in 0..bulletin.id.size {
-    if not was_heard(bulletin.pieces, at) or is_disputed(bulletin.pieces, at) { covers(result, at) }
+    if is_wanted(bulletin, blocks.judge(bulletin), at) { covers(result, at) }
   }
 
   // It's for the whole bulletin just when nothing else is left. Otherwise it asks for other bytes
   // only to bridge, only when it must, and the smallest stretches first.
-  claim if has_nothing_to_ask(bulletin) {
+  claim if has_nothing_to_ask(bulletin, blocks.judge(bulletin)) {
     result == [Span { start: 0, end: bulletin.id.size }]
   } else {
-    request.ends_are_wanted(result, at => is_wanted(bulletin, at))
-      and request.bridges_only_when_full(result, max_ranges, at => is_wanted(bulletin, at))
-      and request.bridges_the_smallest(result, at => is_wanted(bulletin, at))
+    judged = blocks.judge(bulletin)
+    request.ends_are_wanted(result, at => is_wanted(bulletin, judged, at))
+      and request.bridges_only_when_full(result, max_ranges, at => is_wanted(bulletin, judged, at))
+      and request.bridges_the_smallest(result, at => is_wanted(bulletin, judged, at))
   }
 
   lined_up = sections.of(bulletin.pieces)
+  verdicts = blocks.judge(bulletin)
 
   prove bulletin.holes.is_empty()
       == every at in 0..bulletin.id.size { was_heard(bulletin.pieces, at) } by {
@@ -116,11 +131,15 @@ pub fn request_for(bulletin: Bulletin, max_ranges: MaxRanges) -> List<Span> {
   }
 
   // The checksum fails though there's nothing left to ask about, so any byte may be the wrong one.
-  if bulletin.holes.is_empty() and lined_up.all(is_confirmed) {
+  // So may any sum.
+  if bulletin.holes.is_empty()
+      and lined_up.all(section => is_confirmed(section, verdicts))
+      and verdicts.all((_, verdict) => verdict is :good(_) | :bad(true)) {
     return [Span { start: 0, end: bulletin.id.size }]
   }
 
-  wanted = bulletin.holes + disputed_spans(lined_up)
-  prove every at: Int { covers(wanted, at) == is_wanted(bulletin, at) }
+  wanted =
+    bulletin.holes + disputed_spans(lined_up, verdicts) + blocks.bad_spans(bulletin, verdicts)
+  prove every at: Int { covers(wanted, at) == is_wanted(bulletin, verdicts, at) }
   request.plan(wanted, max_ranges)
 }

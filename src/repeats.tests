@@ -2,7 +2,7 @@ import random
 import ./identity { Id }
 import ./model { Model }
 import ./pieces { Piece }
-import ./samples { bulletin_of, piece_of }
+import ./samples { bulletin_of, piece_of, sums_of }
 import ./verifying
 
 fn request_after(heard: [(Size, Str)], max_ranges: MaxRanges) -> Text {
@@ -188,4 +188,30 @@ test "a bulletin is sealed even if every answer is as noisy as the broadcast" {
   }
 
   panic("not sealed after 20 requests")
+}
+
+// The bulletin has two whole blocks and one of 88 bytes, and its right sums have been heard.
+fn request_with_sums(heard: [(Size, Str)], max_ranges: MaxRanges) -> Text {
+  var bulletin = bulletin_of("a".repeat(600), heard)
+  bulletin.add([], [sums_of("a".repeat(600))])
+  spans.format(request_for(bulletin, max_ranges))
+}
+
+test "a request covers bad blocks, and leaves out the disputes in good ones" {
+  wrong = "a".repeat(300) + "#" + "a".repeat(289)
+  heard: List<(Size, Str)> = [(0, wrong), (7, "#"), (520, "#")]
+  expect request_with_sums(heard, 3) == "256-511,520-520,590-599"
+  expect request_with_sums(heard, 2) == "256-520,590-599"
+}
+
+test "a bulletin is asked for whole once every byte of its bad blocks was heard three times" {
+  wrong = "a".repeat(300) + "#" + "a".repeat(299)
+  heard: List<(Size, Str)> = [(0, wrong), (7, "#"), (256, wrong[256..512]), (256, wrong[256..511])]
+  expect request_with_sums(heard, 8) == "256-511"
+  expect request_with_sums(heard + [(511, "a")], 8) == "0-599"
+
+  // The third hearing may have any value, but a dispute still has to be confirmed.
+  expect request_with_sums(heard + [(511, "#")], 8) == "256-511"
+  expect request_with_sums(heard[..3] + [(256, wrong[256..510]), (511, "#"), (510, "a#")], 8)
+    == "0-599"
 }
