@@ -119,6 +119,9 @@ pub spec fn Bulletin.has(self, record: Record) -> Bool {
 
 pub fn Bulletin.missing_size(self) -> Int { @holes.sum(hole => hole.size()) }
 
+// Whether some block has no sum.
+pub fn Bulletin.lacks_sums(self) -> Bool { sums.latest(@sums).size < sums.block_count(@id) }
+
 // The `count` relays that were heard most recently, or all if there are fewer. The latest is first.
 pub fn Bulletin.recent_relays(self, count: Size) -> List<Text> {
   claim result.size <= count

@@ -2,6 +2,7 @@
 // that a slow reader never holds the store's lock.
 import io
 import ./blocks
+import ./bulletins { Bulletin }
 import ./identity { Id }
 import ./records { Record }
 import ./repeats
@@ -114,16 +115,31 @@ pub fn show(folder: Path, name_or_id: Str) -> Text {
 }
 
 // A line for the named bulletin, or for each one, unless it's sealed.
-pub fn request(folder: Path, name_or_id: Str?, max_ranges: MaxRanges, edit report: Report) {
-  claim before repeats.request_for(_, allowed) { allowed == max_ranges }
+pub fn request(
+  folder: Path,
+  name_or_id: Str?,
+  max_ranges: MaxRanges,
+  can_get_sums: Bool,
+  edit report: Report,
+) {
+  claim before repeats.request_for(_, allowed, _) { allowed == max_ranges }
 
   opened = store.open(folder, if name_or_id is some(name) { :reading_only(name) } else { :reading })
   ids: List<Id> = if name_or_id is some(name) { [find(opened, name)] } else { opened.ids() }
   for id in ids {
     if state_or_report(opened, id, edit report) is some(:unsealed(bulletin)) {
-      report.text.add("{id.text()} {spans.format(repeats.request_for(bulletin, max_ranges))}\n")
+      report.text.add(request_line(bulletin, max_ranges, can_get_sums))
     }
   }
+}
+
+fn request_line(bulletin: Bulletin, max_ranges: MaxRanges, can_get_sums: Bool) -> Text {
+  asks_for_sums = can_get_sums and bulletin.lacks_sums()
+  ranges = repeats.request_for(bulletin, max_ranges, asks_for_sums)
+  var line = bulletin.id.text()
+  if not ranges.is_empty() { line.add(" {spans.format(ranges)}") }
+  if asks_for_sums { line.add(" sums") }
+  "{line}\n"
 }
 
 pub fn read(folder: Path, name_or_id: Str) -> List<u8> {

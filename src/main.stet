@@ -28,6 +28,7 @@ type Command =
 
 data RequestOptions {
   ranges: MaxRanges = 8,  // the most ranges to ask for in one bulletin
+  sums: Bool,             // ask for sums too, where a block has none
 }
 
 Options is cli.Cli { store as "--store DIR", command as "COMMAND" }
@@ -97,9 +98,9 @@ fn run(options: Options) -> u8 {
     :receive(file) => return receive(folder, file)
     :list => return print_report((edit report) => commands.list(folder, edit report))
     :show(bulletin) => io.write_stdout(commands.show(folder, bulletin))
-    :request(bulletin, limit) => {
+    :request(bulletin, how) => {
       return print_report(
-        (edit report) => commands.request(folder, bulletin, limit.ranges, edit report)
+        (edit report) => commands.request(folder, bulletin, how.ranges, how.sums, edit report)
       )
     }
     :read(bulletin) => io.write_stdout(commands.read(folder, bulletin))

@@ -1034,3 +1034,50 @@ test "a sum that matches the wrong bytes doesn't stop a seal" with scenarios {
     expect output_of("read a.txt") == "hello"
   })
 }
+
+test "one wrong byte is found by the sums, and only its block is requested" with scenarios {
+  with_tool(() => {
+    expect output_of("receive", garbled_forecast("N0CALL", [300])) == "logged 1 piece\n"
+    expect output_of("request") == "{forecast_id} 0-599\n"
+    expect output_of("request --sums") == "{forecast_id} sums\n"
+
+    lines =
+      forecast_sums + "W1AW {forecast_id} sums 512 0000000000000000\nN0CALL {forecast_id} 10 68\n"
+    expect run_command("receive", input: lines) == CommandResult {
+      ..refusal("line 2: the sums go past the last block of their bulletin"),
+      stdout: "logged 1 piece\nlogged 3 sums\n",
+    }
+
+    expect output_of("show wx.txt") == """
+      {forecast_id} unverified, 0 missing, 0 disputed
+      bad 256-511
+      sums 3/3
+      from N0CALL: 2 pieces
+
+      """
+    expect output_of("list") == "{forecast_id} unverified, 0 missing, 0 disputed\n"
+    expect output_of("request --sums") == "{forecast_id} 256-511\n"
+
+    write_file("wx.txt", forecast())
+    expect output_of("receive", output_of("cut wx.txt wx.txt --only 256-511"))
+      == "logged 1 piece\nsealed {forecast_id}\n"
+  })
+}
+
+test "sums are requested after the ranges, for each bulletin that lacks one" with scenarios {
+  with_tool(() => {
+    _ = output_of(
+      "receive",
+      "W1AW {forecast_id} sums 0 0b0453bf77e15ccb\nW1AW {id} sums 0 4f3e0beb",
+    )
+    expect output_of("request --sums") == "{forecast_id} 0-599 sums\n{id} 0-11\n"
+
+    // A confirmed dispute is still asked for, since the whole bulletin isn't.
+    _ = output_of(
+      "receive",
+      garbled_forecast("A", [598, 599]) + garbled_forecast("A", [599]).repeat(2),
+    )
+    expect output_of("request wx.txt --sums") == "{forecast_id} 598-598 sums\n"
+    expect output_of("request wx.txt") == "{forecast_id} 0-599\n"
+  })
+}

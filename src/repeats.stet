@@ -100,8 +100,13 @@ spec fn is_wanted(bulletin: Bulletin, verdicts: Map<Size, Verdict>, at: Int) -> 
       or blocks.is_bad(verdicts, at))
 }
 
-// The ranges to ask for, for a bulletin that didn't verify.
-pub fn request_for(bulletin: Bulletin, max_ranges: MaxRanges) -> List<Span> {
+// The ranges to ask for, for a bulletin that didn't verify. There may be none if its sums are
+// asked for too.
+pub fn request_for(
+  bulletin: Bulletin,
+  max_ranges: MaxRanges,
+  asks_for_sums: Bool = false,
+) -> List<Span> {
   claim result.size <= max_ranges and are_apart(result)
   claim every at in 0..bulletin.id.size {
     if is_wanted(bulletin, blocks.judge(bulletin), at) { covers(result, at) }
@@ -109,7 +114,7 @@ pub fn request_for(bulletin: Bulletin, max_ranges: MaxRanges) -> List<Span> {
 
   // It's for the whole bulletin just when nothing else is left. Otherwise it asks for other bytes
   // only to bridge, only when it must, and the smallest stretches first.
-  claim if has_nothing_to_ask(bulletin, blocks.judge(bulletin)) {
+  claim if not asks_for_sums and has_nothing_to_ask(bulletin, blocks.judge(bulletin)) {
     result == [Span { start: 0, end: bulletin.id.size }]
   } else {
     judged = blocks.judge(bulletin)
@@ -132,7 +137,8 @@ pub fn request_for(bulletin: Bulletin, max_ranges: MaxRanges) -> List<Span> {
 
   // The checksum fails though there's nothing left to ask about, so any byte may be the wrong one.
   // So may any sum.
-  if bulletin.holes.is_empty()
+  if not asks_for_sums
+      and bulletin.holes.is_empty()
       and lined_up.all(section => is_confirmed(section, verdicts))
       and verdicts.all((_, verdict) => verdict is :good(_) | :bad(true)) {
     return [Span { start: 0, end: bulletin.id.size }]
