@@ -1,6 +1,10 @@
+import random
 import ./identity { Id }
+import ./model { Judged, Model }
 import ./pieces { Relay }
-import ./samples { piece_of, sums_of }
+import ./samples { bulletin_of, hear, noisy_record, piece_of, sums_of }
+import ./repeats
+import ./verifying
 
 // It has two whole blocks, and one of 88 bytes.
 const truth = "a".repeat(600)
@@ -74,4 +78,43 @@ test "a bulletin that's said to be huge takes no memory for its blocks" {
   line = sums.Sums { relay: "A", id, first_block: (1 << 48) - 2, checksums: [1, 2] }
   bulletin = Bulletin.new(id, [last], [line])
   expect bad_spans(bulletin, judge(bulletin)) == [last.span()]
+}
+
+fn expect_to_match(bulletin: Bulletin, model: Model) {
+  verdicts = judge(bulletin)
+  for block, expected in model.verdicts() {
+    found: Judged = match verdicts.get(block) {
+      none => :unjudged
+      some(:good(matching)) => :good(matching)
+      some(:bad(_)) => :bad
+    }
+
+    expect found == expected
+  }
+
+  expect spans.format(repeats.request_for(bulletin, 3)) == model.request(3)
+}
+
+test "verdicts, requests and seals are a plain model's, before and after cleaning" {
+  var rng = random.new(each(0..300))
+  content = List.filled_by(250 + rng.below(600), _ => u8(rng.below(256)))
+  var bulletin = bulletin_of(content, []), model = Model.new(content)
+  relay_count = [1, 3, 60][rng.below(3)]
+  for _ in 0..3 {
+    for _ in 0..rng.below(14) {
+      record = noisy_record(edit rng, edit model, content, relay_count)
+      hear(edit bulletin, record)
+    }
+
+    expect_to_match(bulletin, model)
+    sealed = verifying.assemble(bulletin)?.content
+    if model.is_mended_by_sums() { expect sealed == content }
+    if verifying.assemble(Bulletin.new(bulletin.id, bulletin.pieces)) is some(without_sums) {
+      expect sealed == without_sums.content
+    }
+
+    bulletin =
+      Bulletin.new(bulletin.id, bulletin.distinct_pieces(), sums.still_needed(bulletin.sums))
+    expect_to_match(bulletin, model)
+  }
 }

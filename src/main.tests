@@ -10,7 +10,7 @@ import ./frames
 import ./identity { Id }
 import ./model { Model }
 import ./pieces { Piece }
-import ./samples { piece_of }
+import ./samples { noisy_record, piece_of }
 
 const truth = "gale warning"
 const id = "wx@12-4f3e0beb"
@@ -1079,5 +1079,48 @@ test "sums are requested after the ranges, for each bulletin that lacks one" wit
     )
     expect output_of("request wx.txt --sums") == "{forecast_id} 598-598 sums\n"
     expect output_of("request wx.txt") == "{forecast_id} 0-599\n"
+  })
+}
+
+test "the commands agree with a plain model of sums, through cleanings and power cuts"
+    with scenarios {
+  var rng = random.new(each(0..30))
+  content = List.filled_by(500 + rng.below(300), _ => u8(rng.below(256)))
+  name = Id.of("wx", content).text()
+
+  // Nobody sends one of the bytes right, so it isn't sealed until that's requested.
+  var heard = copy content
+  heard[rng.below(heard.size - 1) / 16 * 16 + 1] ^= 0x80
+  with_tool(() => {
+    var model = Model.new(content)
+    for _ in 0..4 {
+      var lines = ""
+      for _ in 0..1 + rng.below(6) {
+        line = match noisy_record(edit rng, edit model, heard, 3) {
+          :piece(piece) => piece.line()
+          :sums(given) => given.line()
+        }
+
+        lines.add("{line.replace(Id.of("wx", heard).text(), name)}\n")
+      }
+
+      _ = output_of("receive", lines)
+      if rng.below(2) == 0 { _ = output_of("clean") }
+      if rng.below(3) == 0 { power_loss() }
+      expect output_of("show wx").cut_text("from ").0
+        == "{name} {model.unsealed_summary()}\n{model.details()}"
+      expect output_of("request --ranges 2") == "{name} {model.request(2)}\n"
+      expect output_of("request --sums") == "{name} {model.request(8, true)}\n"
+    }
+
+    write_file("original", content)
+    for _ in 0..6 {
+      for word in output_of("request --sums").words().list().filter(word => word != name) {
+        option = if word == "sums" { "--sums" } else { "--only {word}" }
+        _ = output_of("receive", output_of("cut wx original {option}"))
+      }
+    }
+
+    expect read_file_bytes("store/sealed/{name}") == content
   })
 }

@@ -2,7 +2,8 @@ import random
 import ./identity { Id }
 import ./model { Model }
 import ./pieces { Piece }
-import ./samples { bulletin_of, piece_of, sums_of }
+import ./samples { bulletin_of, hear, noisy_record, piece_of, sums_of }
+import ./sums
 import ./verifying
 
 fn request_after(heard: [(Size, Str)], max_ranges: MaxRanges) -> Text {
@@ -214,4 +215,39 @@ test "a bulletin is asked for whole once every byte of its bad blocks was heard 
   expect request_with_sums(heard + [(511, "#")], 8) == "256-511"
   expect request_with_sums(heard[..3] + [(256, wrong[256..510]), (511, "#"), (510, "a#")], 8)
     == "0-599"
+}
+
+// After each answer, every block may get a new sum: the right one, a wrong one, or that of the
+// wrong bytes that were first heard.
+test "whatever sums are heard, correct answers seal a bulletin" {
+  var rng = random.new(each(0..300))
+  truth = List.filled_by(1 + rng.below(1000), _ => u8(rng.below(256)))
+  wrong = truth.map(byte => if rng.below(100) == 0 { ~byte } else { byte })
+  var bulletin = bulletin_of(truth, []), model = Model.new(truth)
+  bulletin.add([piece_of(truth, 0, wrong[..1 + rng.below(truth.size)])])
+  for _ in 0..rng.below(6) {
+    hear(edit bulletin, noisy_record(edit rng, edit model, truth, 3))
+  }
+
+  (max_ranges, can_get_sums) = (1 + rng.below(4), rng.below(2) == 0)
+  for _ in 0..=8 {
+    for first_block, right in sums.of(truth) {
+      sum = [right, ~right, sums.of(wrong)[first_block]].get(rng.below(5)) else continue
+      bulletin.add([], [sums.Sums { ..sums_of(truth), first_block, checksums: [sum] }])
+    }
+
+    if verifying.assemble(bulletin) is some(verified) {
+      expect verified.content == truth
+      return
+    }
+
+    asks_for_sums = can_get_sums and bulletin.lacks_sums()
+    for range in request_for(bulletin, max_ranges, asks_for_sums) {
+      bulletin.add([piece_of(truth, range.start, truth[range.start..range.end])])
+    }
+
+    if asks_for_sums { bulletin.add([], [sums_of(truth)]) }
+  }
+
+  panic("not sealed after eight requests")
 }
