@@ -8,7 +8,7 @@ import ./records { Record }
 import ./repeats
 import ./request as planning { MaxRanges }
 import ./sections
-import ./spans
+import ./spans { Span }
 import ./store { Cleaning, State, Store }
 import ./sums
 
@@ -82,22 +82,24 @@ fn state_or_report(opened: Store, id: Id, edit report: Report) -> State? {
 
 fn summary(state: State) -> Text {
   :unsealed(bulletin) = state else return "sealed"
-  verdicts = blocks.judge(bulletin)
-  disputed = repeats.disputed_spans(sections.of(bulletin.pieces), verdicts).sum(span => span.size())
+  disputed = repeats.disputed_spans(sections.of(bulletin.pieces), blocks.judge(bulletin))
+  unsealed_summary(bulletin, disputed)
+}
+
+fn unsealed_summary(bulletin: Bulletin, disputed: [Span]) -> Text {
   word = if bulletin.holes.is_empty() { "unverified" } else { "partial" }
-  "{word}, {bulletin.missing_size()} missing, {disputed} disputed"
+  "{word}, {bulletin.missing_size()} missing, {disputed.sum(span => span.size())} disputed"
 }
 
 pub fn show(folder: Path, name_or_id: Str) -> Text {
   opened = store.open(folder, :reading_only(name_or_id))
   id = find(opened, name_or_id)
-  state = opened.state(id)
-  var text = "{id.text()} {summary(state)}\n"
-  :unsealed(bulletin) = state else return text
+  :unsealed(bulletin) = opened.state(id) else return "{id.text()} sealed\n"
 
   verdicts = blocks.judge(bulletin)
   disputed = repeats.disputed_spans(sections.of(bulletin.pieces), verdicts)
   bad = blocks.bad_spans(bulletin, verdicts)
+  var text = "{id.text()} {unsealed_summary(bulletin, disputed)}\n"
   if not bulletin.holes.is_empty() { text.add("missing {spans.format(bulletin.holes)}\n") }
   if not disputed.is_empty() { text.add("disputed {spans.format(disputed)}\n") }
   if not bad.is_empty() { text.add("bad {spans.format(bad)}\n") }
