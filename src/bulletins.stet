@@ -129,12 +129,17 @@ pub fn Bulletin.recent_relays(self, count: Size) -> List<Text> {
     if is_recent(@pieces, relay, count) { result.has(relay) }
   }
 
+  claim every relay in result { is_recent(@pieces, relay, count) }
+
   var relays = List<Text>()
   for index, piece in reverse @pieces {
     invariant relays.size <= count and relays.all_distinct(relay => relay)
     invariant every relay in relays {
       any later in index..@pieces.size { @pieces[later].relay == relay }
     }
+
+    invariant every later in index..@pieces.size { relays.has(@pieces[later].relay) }
+    invariant every relay in relays { is_recent(@pieces, relay, count) }
 
     if relays.has(piece.relay) { continue }
     if relays.size == count {

@@ -140,7 +140,7 @@ pub fn request_for(
   if not asks_for_sums
       and bulletin.holes.is_empty()
       and lined_up.all(section => is_confirmed(section, verdicts))
-      and verdicts.all((_, verdict) => verdict is :good(_) | :bad(true)) {
+      and blocks.are_bad_ones_heard_thrice(verdicts) {
     return [Span { start: 0, end: bulletin.id.size }]
   }
 

@@ -34,6 +34,10 @@ pub spec fn Sums.gives(self, block: Int, sum: u32) -> Bool {
   @has(block) and @checksums[block - @first_block] == sum
 }
 
+pub spec fn has_sum(heard: [Sums], block: Int) -> Bool {
+  any line in heard { line.has(block) }
+}
+
 // The last line that has the block gives it this sum.
 pub spec fn is_latest_sum(heard: [Sums], block: Int, sum: u32) -> Bool {
   any index in 0..heard.size {
@@ -50,9 +54,31 @@ pub fn latest(heard: [Sums]) -> Map<Size, u32> {
     }
   }
 
+  claim every block: Size { result.has(block) == has_sum(heard, block) }
+
   var by_block = Map<Size, u32>()
-  for line in heard {
-    for at, sum in line.checksums { by_block[line.first_block + at] = sum }
+  for index, line in heard {
+    invariant every block: Size {
+      every sum: u32 {
+        (by_block.get(block) == sum) == is_latest_sum(heard[..index], block, sum)
+      }
+    }
+
+    spec before = by_block
+    for at, sum in line.checksums {
+      invariant every block: Size {
+        by_block.get(block)
+          == if line.first_block <= block < line.first_block + at {
+            line.checksums.get(block - line.first_block)
+          } else {
+            before.get(block)
+          }
+      }
+
+      by_block[line.first_block + at] = sum
+    }
+
+    proof one_more_line(heard[..index + 1])
   }
 
   by_block
@@ -68,14 +94,84 @@ pub fn still_needed(heard: [Sums]) -> List<Sums> {
   }
 
   var latest_first = List<Sums>(), given = Set<Size>()
-  for line in reverse heard {
-    count_before = given.size
-    for at in 0..line.checksums.size { given.add(line.first_block + at) }
-    if given.size > count_before { latest_first.push(line) }
+  spec var kept = List<Sums>()
+  for index, line in reverse heard {
+    invariant kept.size == latest_first.size
+      and every k in 0..kept.size { kept[k] == latest_first[kept.size - 1 - k] }
+    invariant every block: Size {
+      if given.has(block) { has_sum(heard[index..], block) }
+    }
+
+    invariant are_alike(kept, heard[index..])
+
+    spec before = given
+    var is_needed = false
+    for at in 0..line.checksums.size {
+      invariant every block: Size {
+        if given.has(block) {
+          before.has(block) or line.first_block <= block < line.first_block + at
+        }
+      }
+
+      invariant is_needed
+        or every block in line.first_block..line.first_block + at { before.has(block) }
+
+      if not given.has(line.first_block + at) { is_needed = true }
+      given.add(line.first_block + at)
+    }
+
+    proof one_earlier_line(line, heard[index + 1..])
+    proof one_earlier_line(line, kept)
+    prove heard[index..] == [line] + heard[index + 1..]
+    if is_needed {
+      latest_first.push(line)
+      spec kept = [line] + kept
+    }
   }
 
   latest_first.reverse()
+  prove latest_first == kept
   latest_first
+}
+
+// The same blocks have sums, and the same sums count.
+spec fn are_alike(a: [Sums], b: [Sums]) -> Bool {
+  every block: Int {
+    has_sum(a, block) == has_sum(b, block)
+      and every sum: u32 { is_latest_sum(a, block, sum) == is_latest_sum(b, block, sum) }
+  }
+}
+
+proof fn one_more_line(heard: [Sums]) {
+  require heard.size > 0
+  claim every block: Int {
+    every sum: u32 {
+      last = heard[heard.size - 1]
+      is_latest_sum(heard, block, sum)
+        == if last.has(block) {
+          last.gives(block, sum)
+        } else {
+          is_latest_sum(heard[..heard.size - 1], block, sum)
+        }
+    }
+  }
+}
+
+proof fn one_earlier_line(first: Sums, rest: [Sums]) {
+  claim every block: Int {
+    has_sum([first] + rest, block) == (first.has(block) or has_sum(rest, block))
+  }
+
+  claim every block: Int {
+    every sum: u32 {
+      is_latest_sum([first] + rest, block, sum)
+        == if has_sum(rest, block) {
+          is_latest_sum(rest, block, sum)
+        } else {
+          first.gives(block, sum)
+        }
+    }
+  }
 }
 
 pub fn Sums.line(self) -> Text {

@@ -1,6 +1,6 @@
 // Decides whether a bulletin may be sealed, and with what content.
 import crc
-import ./blocks
+import ./blocks { Verdict }
 import ./bulletins {
   Bulletin, is_copy_of, is_latest, is_latest_from, is_recent, max_relays, was_heard,
 }
@@ -9,7 +9,7 @@ import ./identity { Id }
 import ./pieces { Piece }
 import ./sections { Section }
 import ./spans
-import ./sums
+import ./sums { block_size }
 
 // Each of the two searches tries this many. A wrong combination matches a CRC-32 once in 2^32
 // tries, so together they accept a wrong one about once in a million times that they run out.
@@ -26,6 +26,23 @@ pub fn verify(id: Id, take content: List<u8>) -> Verified? {
 
   if content.size != id.size or crc.crc32(0, content) != id.checksum { return none }
   Verified { id, content }
+}
+
+// The content has each good block's matching bytes, and the latest bytes elsewhere.
+spec fn is_mended(bulletin: Bulletin, verdicts: Map<Size, Verdict>, content: [u8]) -> Bool {
+  every at in 0..bulletin.id.size {
+    if verdicts.get(at / block_size) is some(:good(matching)) {
+      matching.get(at % block_size) == content.get(at)
+    } else {
+      content.get(at) is some(value) and is_latest(bulletin.pieces, at, value)
+    }
+  }
+}
+
+spec fn has_right_copy(bulletin: Bulletin, relay: Str) -> Bool {
+  any truth: List<u8> {
+    is_copy_of(bulletin.pieces, relay, truth) and bulletin.id.matches(truth)
+  }
 }
 
 // Puts the pieces together, if they cover the bulletin and some combination of them verifies.
@@ -54,6 +71,16 @@ pub fn assemble(bulletin: Bulletin) -> Verified? {
     }
   }
 
+  // With no holes, it's sealed if the good blocks' matching bytes are right, and the latest
+  // elsewhere.
+  claim every truth: List<u8> {
+    if bulletin.holes.is_empty()
+        and bulletin.id.matches(truth)
+        and is_mended(bulletin, blocks.judge(bulletin), truth) {
+      result is not none
+    }
+  }
+
   claim combinations.search.calls.size <= 2
   claim before combinations.search(_, _, _, limit) { limit <= 2048 }
   claim relay_copy.calls.size <= 16
@@ -72,24 +99,50 @@ pub fn assemble(bulletin: Bulletin) -> Verified? {
   }
 
   // These get past a relay whose copy has more errors than a search can mend.
-  for relay in bulletin.recent_relays(max_relays) {
-    if verify(bulletin.id, relay_copy(bulletin, relay, latest)) is some(verified) {
-      return verified
+  relays = bulletin.recent_relays(max_relays)
+  for done, relay in relays {
+    invariant every i in 0..done { not has_right_copy(bulletin, relays[i]) }
+
+    its_copy = relay_copy(bulletin, relay, latest)
+    prove every truth: List<u8> {
+      if is_copy_of(bulletin.pieces, relay, truth) and truth.size == its_copy.size {
+        truth == its_copy
+      }
     }
+
+    if verify(bulletin.id, its_copy) is some(verified) { return verified }
   }
 
   // This comes last, so that no sum changes what would be sealed without it.
-  verify(bulletin.id, try with_good_blocks(bulletin, latest))
-}
-
-// Lays each good block's matching bytes over the latest bytes, unless no block has a verdict.
-fn with_good_blocks(bulletin: Bulletin, take latest: List<u8>) -> List<u8>? {
   verdicts = blocks.judge(bulletin)
   if verdicts.is_empty() { return none }
+  verify(bulletin.id, with_good_blocks(bulletin.id, verdicts, latest))
+}
+
+// Lays each good block's matching bytes over the latest bytes.
+fn with_good_blocks(id: Id, verdicts: Map<Size, Verdict>, take latest: List<u8>) -> List<u8> {
+  require latest.size == id.size
+  claim result.size == id.size
+  claim every at in 0..id.size {
+    if verdicts.get(at / block_size) is some(:good(matching)) {
+      result[at] == matching.get(at % block_size)
+    } else {
+      result[at] == (old latest)[at]
+    }
+  }
 
   for block, verdict in verdicts {
+    invariant latest.size == id.size
+    invariant every at in 0..id.size {
+      if not _rest.has(at / block_size) and verdicts.get(at / block_size) is some(:good(matching)) {
+        latest[at] == matching.get(at % block_size)
+      } else {
+        latest[at] == (old latest)[at]
+      }
+    }
+
     :good(matching) = verdict else continue
-    span = sums.block_span(bulletin.id, block)
+    span = sums.block_span(id, block)
     latest[span.start..span.end].copy_from(matching)
   }
 
