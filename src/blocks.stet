@@ -1,7 +1,7 @@
 // Judges each block that has a sum and no missing byte, by what was heard of it.
 import crc
 import ./bulletins {
-  Bulletin, hearings, is_latest, is_latest_from, is_recent, max_relays, was_heard,
+  Bulletin, hearings, is_latest, is_latest_from, is_recent, keeps_order, max_relays, was_heard,
 }
 import ./pieces { Piece }
 import ./spans { Span, covers }
@@ -146,6 +146,65 @@ pub fn judge(bulletin: Bulletin) -> Map<Size, Verdict> {
   }
 
   verdicts
+}
+
+// Cleaning keeps each block's latest sum, and `distinct_pieces` keeps the order both ways, so it
+// changes no verdict.
+pub proof fn cleaning_keeps_verdicts(
+  heard: [Piece],
+  kept: [Piece],
+  span: Span,
+  sum: u32,
+  before: Verdict?,
+  after: Verdict?,
+) {
+  require keeps_order(heard, kept), keeps_order(kept, heard)
+  require is_verdict_on(heard, span, sum, before), is_verdict_on(kept, span, sum, after)
+  claim (before is none) == (after is none)
+  claim (before is some(:good(_))) == (after is some(:good(_)))
+
+  order_keeps_versions(heard, kept, span)
+  order_keeps_versions(kept, heard, span)
+}
+
+proof fn order_keeps_versions(heard: [Piece], kept: [Piece], span: Span) {
+  require keeps_order(heard, kept), keeps_order(kept, heard)
+  claim if is_whole(heard, span) { is_whole(kept, span) }
+  claim every bytes: List<u8> {
+    if is_version(heard, span, bytes) { is_version(kept, span, bytes) }
+  }
+
+  bulletins.order_keeps_copies(heard, kept)
+  prove every at: Int {
+    every value: u8 { was_given(heard, at, value) == was_given(kept, at, value) }
+  }
+
+  same_values_count_alike(heard, kept, span.start, span.end)
+  prove every relay: Text {
+    every bytes: List<u8> {
+      if are_in_copy(heard, relay, span.start, bytes) {
+        are_in_copy(kept, relay, span.start, bytes)
+      }
+    }
+  }
+}
+
+proof fn same_values_count_alike(heard: [Piece], kept: [Piece], start: Int, end: Int) {
+  require every at: Int {
+    every value: u8 { was_given(heard, at, value) == was_given(kept, at, value) }
+  }
+
+  claim choice_count(heard, start, end) == choice_count(kept, start, end)
+  decreases max(end - start, 0)
+
+  if start < end {
+    same_values_count_alike(heard, kept, start, end - 1)
+    count_same(
+      range_list(0, 256),
+      value => was_given(heard, end - 1, u8.wrap(value)),
+      value => was_given(kept, end - 1, u8.wrap(value)),
+    )
+  }
 }
 
 // Whether the byte is in a good block.

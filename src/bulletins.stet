@@ -186,6 +186,7 @@ pub fn Bulletin.distinct_pieces(self) -> List<Piece> {
   }
 
   claim keeps_copies(@pieces, result)
+  claim keeps_order(@pieces, result) and keeps_order(result, @pieces)
 
   var times = Map<(Str, Size, [u8]), Size>()
   for index, piece in @pieces {
@@ -226,6 +227,14 @@ pub fn Bulletin.distinct_pieces(self) -> List<Piece> {
       }
     }
 
+    invariant every k in 0..latest_first.size {
+      any i in index..@pieces.size {
+        latest_first[k].is_like(@pieces[i]) and every j in i + 1..@pieces.size {
+          any m in 0..k { latest_first[m].is_like(@pieces[j]) }
+        }
+      }
+    }
+
     invariant every kept in latest_first { is_heard_after(@pieces, index - 1, kept) }
 
     invariant every kept in latest_first {
@@ -248,6 +257,7 @@ pub fn Bulletin.distinct_pieces(self) -> List<Piece> {
   spec before_reversing = latest_first
   latest_first.reverse()
   proof reversing_restores_order(@pieces, before_reversing, latest_first)
+  proof reversing_adds_no_order(@pieces, before_reversing, latest_first)
   proof order_keeps_copies(@pieces, latest_first)
   latest_first
 }
@@ -258,7 +268,7 @@ spec fn is_heard_after(heard: [Piece], index: Int, piece: Piece) -> Bool {
 }
 
 // Each piece is kept, and is only followed by pieces that followed it before.
-spec fn keeps_order(heard: [Piece], kept: [Piece]) -> Bool {
+pub spec fn keeps_order(heard: [Piece], kept: [Piece]) -> Bool {
   every i in 0..heard.size {
     any k in 0..kept.size {
       kept[k].is_like(heard[i])
@@ -280,7 +290,27 @@ proof fn reversing_restores_order(heard: [Piece], latest_first: [Piece], kept: [
   claim keeps_order(heard, kept)
 }
 
-proof fn order_keeps_copies(heard: [Piece], kept: [Piece]) {
+proof fn reversing_adds_no_order(heard: [Piece], latest_first: [Piece], kept: [Piece]) {
+  require kept.size == latest_first.size
+  require every k in 0..kept.size { kept[k] == latest_first[kept.size - 1 - k] }
+  require every k in 0..latest_first.size {
+    any i in 0..heard.size {
+      latest_first[k].is_like(heard[i]) and every j in i + 1..heard.size {
+        any m in 0..k { latest_first[m].is_like(heard[j]) }
+      }
+    }
+  }
+
+  claim keeps_order(kept, heard)
+
+  prove every k in 0..kept.size {
+    every m in 0..kept.size - 1 - k { is_heard_after(kept, k, latest_first[m]) }
+  } by {
+    prove latest_first[m] == kept[kept.size - 1 - m]
+  }
+}
+
+pub proof fn order_keeps_copies(heard: [Piece], kept: [Piece]) {
   require keeps_order(heard, kept)
   require every piece in kept {
     any original in heard { piece.is_like(original) }
@@ -294,7 +324,7 @@ proof fn order_keeps_copies(heard: [Piece], kept: [Piece]) {
 
   claim keeps_copies(heard, kept)
 
-  prove every relay: Text {
+  claim every relay: Text {
     every at: Int {
       every value: u8 {
         if is_latest_from(heard, relay, at, value) { is_latest_from(kept, relay, at, value) }
@@ -304,7 +334,7 @@ proof fn order_keeps_copies(heard: [Piece], kept: [Piece]) {
 }
 
 // Each recent relay is still recent, and every relay has the same copy.
-spec fn keeps_copies(heard: [Piece], kept: [Piece]) -> Bool {
+pub spec fn keeps_copies(heard: [Piece], kept: [Piece]) -> Bool {
   every relay: Text {
     (every count: Int {
       if is_recent(heard, relay, count) { is_recent(kept, relay, count) }
