@@ -175,9 +175,6 @@ proof fn order_keeps_versions(heard: [Piece], kept: [Piece], span: Span) {
   }
 
   bulletins.order_keeps_copies(heard, kept)
-  prove every at: Int {
-    every value: u8 { was_given(heard, at, value) == was_given(kept, at, value) }
-  }
 
   same_values_count_alike(heard, kept, span.start, span.end)
   prove every relay: Text {
@@ -344,7 +341,6 @@ fn latest_bytes(heard: [Piece], covering: [Size], span: Span) -> List<u8> {
 
   var content = List.filled(span.size(), u8(0))
   for done, index in covering {
-    invariant content.size == span.size()
     invariant every at in span.start..span.end {
       (every i in 0..done { not heard[covering[i]].has(at) }) or any i in 0..done {
         heard[covering[i]].gives(at, content[at - span.start])
@@ -391,9 +387,7 @@ fn matching_copy(
     every relay in relays { has_no_match(heard, relay, span, sum) }
   }
 
-  for done, relay in relays {
-    invariant every i in 0..done { has_no_match(heard, relays[i], span, sum) }
-
+  for relay in relays {
     content = relay_copy(heard, covering, span, latest, relay)
     if crc.crc32(0, content) == sum { return content }
     proof has_one_copy(heard, relay, span.start, content)
@@ -424,7 +418,6 @@ fn relay_copy(heard: [Piece], covering: [Size], span: Span, latest: [u8], relay:
 
   var content = copy latest
   for done, index in covering {
-    invariant content.size == span.size()
     invariant every at in span.start..span.end {
       (content[at - span.start] == latest[at - span.start] and every i in 0..done {
         not (heard[covering[i]].relay == relay and heard[covering[i]].has(at))
@@ -513,7 +506,6 @@ fn few_disputes(heard: [Piece], covering: [Size], span: Span, latest: [u8]) -> L
   for position in 0..span.size() {
     invariant combinations == choice_count(heard, span.start, span.start + position)
       and combinations <= 256
-    invariant are_in_order(disputes)
     invariant every dispute in disputes {
       dispute.position < position and every value: u8 {
         dispute.values.has(value) == was_given(heard, span.start + dispute.position, value)
@@ -551,11 +543,6 @@ proof fn counts_values(heard: [Piece], at: Int, values: [u8]) {
   claim value_count(heard, at) == values.size
 
   counts_members(values)
-  count_same(
-    range_list(0, 256),
-    value => was_given(heard, at, u8.wrap(value)),
-    value => values.has(u8.wrap(value)),
-  )
 }
 
 proof fn counts_members(values: [u8]) {
@@ -584,7 +571,6 @@ proof fn choices_only_grow(heard: [Piece], start: Int, middle: Int, end: Int) {
       if was_given(heard, end - 1, value) { value_count(heard, end - 1) >= 1 }
     } by {
       prove range_list(0, 256)[Int(value)] == value
-      count_range(range_list(0, 256), other => was_given(heard, end - 1, u8.wrap(other)))
     }
 
     prove every piece in heard {
@@ -614,12 +600,6 @@ fn differences(heard: [Piece], covering: [Size], span: Span, latest: [u8]) -> Li
 
     piece = heard[index]
     for at in max(span.start, piece.offset)..min(span.end, piece.span().end) {
-      invariant every i in 0..done {
-        is_marked(differs, heard[covering[i]], span, latest, span.end)
-      }
-
-      invariant is_marked(differs, piece, span, latest, at)
-
       if piece.bytes[at - piece.offset] != latest[at - span.start] {
         differs[at - span.start] = true
       }
@@ -683,11 +663,6 @@ fn choose(edit content: [u8], disputes: [Dispute], sum: u32) -> Bool {
     }
 
     content[first.position] = value
-    prove every bytes: List<u8> {
-      if is_choice(bytes, old content, disputes) and bytes[first.position] == value {
-        is_choice(bytes, content, disputes[1..])
-      }
-    }
 
     if choose(edit content, disputes[1..], sum) { return true }
   }
@@ -701,27 +676,14 @@ fn is_heard_thrice(heard: [Piece], covering: [Size], span: Span) -> Bool {
 
   var counts = List.filled(span.size(), 0)
   for done, index in covering {
-    invariant counts.size == span.size()
     invariant every at in span.start..span.end {
       counts[at - span.start] == hearings_among(heard, covering[..done], at)
     }
 
     piece = heard[index]
-    spec before = counts
     for at in max(span.start, piece.offset)..min(span.end, piece.span().end) {
-      invariant counts.size == span.size()
-      invariant every other in span.start..span.end {
-        counts[other - span.start]
-          == before[other - span.start]
-            + if other < at and piece.has(other) { piece.times } else { 0 }
-      }
-
       counts[at - span.start] += piece.times
     }
-  }
-
-  prove every position in 0..counts.size {
-    counts[position] == hearings(heard, span.start + position)
   }
 
   counts.all(count => count >= 3)

@@ -139,7 +139,6 @@ pub fn Bulletin.recent_relays(self, count: Size) -> List<Text> {
     }
 
     invariant every later in index..@pieces.size { relays.has(@pieces[later].relay) }
-    invariant every relay in relays { is_recent(@pieces, relay, count) }
 
     if relays.has(piece.relay) { continue }
     if relays.size == count {
@@ -302,12 +301,6 @@ proof fn reversing_adds_no_order(heard: [Piece], latest_first: [Piece], kept: [P
   }
 
   claim keeps_order(kept, heard)
-
-  prove every k in 0..kept.size {
-    every m in 0..kept.size - 1 - k { is_heard_after(kept, k, latest_first[m]) }
-  } by {
-    prove latest_first[m] == kept[kept.size - 1 - m]
-  }
 }
 
 pub proof fn order_keeps_copies(heard: [Piece], kept: [Piece]) {

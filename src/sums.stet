@@ -57,13 +57,7 @@ pub fn latest(heard: [Sums]) -> Map<Size, u32> {
   claim every block: Size { result.has(block) == has_sum(heard, block) }
 
   var by_block = Map<Size, u32>()
-  for index, line in heard {
-    invariant every block: Size {
-      every sum: u32 {
-        (by_block.get(block) == sum) == is_latest_sum(heard[..index], block, sum)
-      }
-    }
-
+  for line in heard {
     spec before = by_block
     for at, sum in line.checksums {
       invariant every block: Size {
@@ -77,8 +71,6 @@ pub fn latest(heard: [Sums]) -> Map<Size, u32> {
 
       by_block[line.first_block + at] = sum
     }
-
-    proof one_more_line(heard[..index + 1])
   }
 
   by_block
@@ -139,21 +131,6 @@ spec fn are_alike(a: [Sums], b: [Sums]) -> Bool {
   every block: Int {
     has_sum(a, block) == has_sum(b, block)
       and every sum: u32 { is_latest_sum(a, block, sum) == is_latest_sum(b, block, sum) }
-  }
-}
-
-proof fn one_more_line(heard: [Sums]) {
-  require heard.size > 0
-  claim every block: Int {
-    every sum: u32 {
-      last = heard[heard.size - 1]
-      is_latest_sum(heard, block, sum)
-        == if last.has(block) {
-          last.gives(block, sum)
-        } else {
-          is_latest_sum(heard[..heard.size - 1], block, sum)
-        }
-    }
   }
 }
 

@@ -132,7 +132,6 @@ fn with_good_blocks(id: Id, verdicts: Map<Size, Verdict>, take latest: List<u8>)
   }
 
   for block, verdict in verdicts {
-    invariant latest.size == id.size
     invariant every at in 0..id.size {
       if not _rest.has(at / block_size) and verdicts.get(at / block_size) is some(:good(matching)) {
         latest[at] == matching.get(at % block_size)
