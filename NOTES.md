@@ -38,8 +38,8 @@ None.
   would be sealed without them.
 - If different bytes match one block's sum, the latest come first, then the copy of the relay that was
   heard most recently, and then the lowest choice of values.
-- `logged N sums` counts a block each time that a line gives it. Cleaning drops a line of sums once later
-  lines have replaced all of it.
+- `logged N sums` counts a block each time that a line gives it, and has commas from 1,000, as the count
+  of pieces does. Cleaning drops a line of sums once later lines have replaced all of it.
 - Of two received stretches of one size, a request bridges the later first.
 - Pieces and sums of a sealed bulletin are still logged, and are dropped at the next cleaning.
 - `receive` cleans the log by itself when it's at least 1 MiB and cleaning would halve it. It also
