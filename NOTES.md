@@ -2,13 +2,17 @@
 
 ## Open questions about the spec
 
-None.
+- Should `dismiss` also free the bulletin's space? The ticket doesn't say, and rule 2 forbids it. So its
+  pieces and sums stay in the log, and count again if it comes back.
+- Should a dismissal stop a seal that's already due? A bulletin can verify and yet be unsealed, after a
+  crash, a failed save or damage to its file. Rules 8 and 11 outrank the ticket there: it can be dismissed,
+  but the next `receive` or `clean` seals it, and it's then listed and read like any sealed bulletin.
 
 ## Rules that must always hold
 
 1. A bulletin is sealed only when every byte has been heard and its checksum matches.
 2. A piece that was reported as logged is never lost before its bulletin is sealed, whether to a
-   crash, a power cut, a piece that disagrees with it, or cleaning. Nor is a block's latest sum.
+   crash, a power cut, a piece that disagrees with it, a dismissal, or cleaning. Nor is a block's latest sum.
 3. A sealed bulletin stays as it was sealed, whatever is heard later.
 4. A repeat request covers every missing or disputed byte, and every byte of a bad block, in no more
    ranges than are allowed. No byte of a good block counts as disputed.
@@ -24,6 +28,9 @@ None.
 10. No unreadable byte leaves the log until it's safe in another file, even through a crash.
 11. A bulletin is sealed once every block's matching bytes are right. No sum stops a seal.
 12. Cleaning changes no block's verdict and no request.
+13. Once `dismissed` is printed, that bulletin isn't requested until it's heard again, even after a crash
+    or a cleaning.
+14. Dismissing one bulletin changes no other's request or seal.
 
 ## Other rules that a user would notice
 
@@ -31,6 +38,9 @@ None.
   becomes part of a file's name. A bulletin and a piece have at least one byte.
 - `receive` reports a bad line and logs the rest. It ignores blank lines, and only it creates a store.
 - A `receive` that fails may have logged some of its pieces and sums. It's safe to run again.
+- A `dismiss` that fails may have dismissed its bulletin, though a power cut could then bring it back.
+- `dismiss` seals nothing, and doesn't report trouble with the sealed file of a bulletin that it doesn't name.
+- A dismissal lasts until its bulletin is heard again, but only hides it while it's unsealed.
 - Each hearing of a piece is a vote, even from the same relay. Between equal votes, the later wins.
 - A byte stays disputed until its bulletin is sealed, however far one reading is outvoted, except while
   its block is good.
@@ -42,18 +52,19 @@ None.
   of pieces does. Cleaning drops a line of sums once later lines have replaced all of it.
 - Of two received stretches of one size, a request bridges the later first.
 - Pieces and sums of a sealed bulletin are still logged, and are dropped at the next cleaning.
-- `receive` cleans the log by itself when it's at least 1 MiB and cleaning would halve it. It also
-  does so, without saying, before it adds to pieces that a failed or killed `receive` left there.
+- `receive` cleans the log by itself when it's at least 1 MiB and cleaning would halve it. It and
+  `dismiss` also do so, without saying, before they add to what a failed or killed run left there.
 - A bulletin with no holes that isn't sealed is listed as `unverified`. If a crash came between logging
   and sealing, the next `receive` or `clean` seals it.
 - Torn or damaged bytes in the log are reported on standard error and skipped, with no change to the
-  exit code. Their pieces and sums count as never heard.
+  exit code. Their pieces and sums count as never heard, and their dismissals as never made.
 - A `receive` that cuts off an unreadable end and then cleans makes two files, with the end in the first.
   A command that fails after it has saved unreadable bytes may leave them in the log, to be saved again.
 - A sealed file that no longer verifies is reported, and never printed. Its bulletin counts as unsealed,
-  so it's requested and sealed again. A command that names another bulletin doesn't look at it.
-- `receive` and `clean` only look at the sealed files of bulletins that have pieces or sums in the log,
-  so they don't notice trouble with any other.
+  so it's requested and sealed again. A command that names another bulletin says nothing of it. Its
+  bulletin can be dismissed, which leaves the file there and stops the reports.
+- `receive` and `clean` only look at the sealed files of bulletins that have pieces, sums or a dismissal
+  in the log, so they don't notice trouble with any other.
 - If a disk fails just as a sealed file gets its name, that's reported as a failure to save, and the
   pieces are kept. The file may be whole all the same, and the next command then finds it sealed.
 - To be rid of a sealed bulletin, run `clean` and then delete its file.
