@@ -114,6 +114,7 @@ pub spec fn Bulletin.has(self, record: Record) -> Bool {
   match record {
     :piece(piece) => @pieces.has(piece)
     :sums(line) => @sums.has(line)
+    :dismissal(id) => id == @id
   }
 }
 

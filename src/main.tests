@@ -1099,6 +1099,7 @@ test "the commands agree with a plain model of sums, through cleanings and power
         line = match noisy_record(edit rng, edit model, heard, 3) {
           :piece(piece) => piece.line()
           :sums(given) => given.line()
+          :dismissal(_) => panic("a dismissal isn't heard")
         }
 
         lines.add("{line.replace(Id.of("wx", heard).text(), name)}\n")

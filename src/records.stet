@@ -1,10 +1,15 @@
-// What one line of input gives, and one frame of the log holds.
-import bytes
+// What one frame of the log holds: what a line of input gave, or a dismissal.
+import bytes { Bytes }
 import ./identity { Id }
 import ./pieces { Piece }
 import ./sums { Sums }
 
-pub type Record = piece(Piece) | sums(Sums)
+pub type Record = piece(Piece) | sums(Sums) | dismissal(Id)
+
+// How a dismissal is written in the log.
+data Dismissal { dismissed: Id }
+
+Dismissal is Bytes { is_saved = true }
 
 pub fn parse(line: [u8]) -> Record {
   is_sums = line.words().get(2) == "sums".bytes
@@ -15,6 +20,7 @@ pub fn Record.id(self) -> Id {
   match self {
     :piece(piece) => piece.id
     :sums(line) => line.id
+    :dismissal(id) => id
   }
 }
 
@@ -23,6 +29,7 @@ pub spec fn Record.payload(self) -> List<u8> {
   match self {
     :piece(piece) => bytes.written(piece)
     :sums(line) => bytes.written(line)
+    :dismissal(id) => bytes.written(Dismissal { dismissed: id })
   }
 }
 
@@ -33,6 +40,7 @@ pub fn Record.encode(self) -> List<u8> {
   match self {
     :piece(piece) => bytes.encode(piece)
     :sums(line) => bytes.encode(line)
+    :dismissal(id) => bytes.encode(Dismissal { dismissed: id })
   }
 }
 
@@ -42,5 +50,6 @@ pub fn decode(payload: [u8]) -> Record? {
   }
 
   if take bytes.try_decode<Piece>(payload) is some(piece) { return :piece(piece) }
-  :sums(try bytes.try_decode<Sums>(payload))
+  if take bytes.try_decode<Sums>(payload) is some(line) { return :sums(line) }
+  :dismissal((try bytes.try_decode<Dismissal>(payload)).dismissed)
 }

@@ -58,5 +58,6 @@ pub fn hear(edit bulletin: Bulletin, record: Record) {
   match record {
     :piece(piece) => bulletin.add([piece])
     :sums(line) => bulletin.add([], [line])
+    :dismissal(_) => panic("a dismissal isn't heard")
   }
 }

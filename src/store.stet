@@ -1,6 +1,7 @@
 // Keeps bulletins in a folder.
 //
-// - pieces.log has a frame for each piece or line of sums, in the order that they were heard.
+// - pieces.log has a frame for each piece, line of sums or dismissal, in the order that they came.
+//   A bulletin is dismissed just when its last record is a dismissal.
 // - sealed/ has a plain file for each sealed bulletin, named by its id. A bulletin is sealed just
 //   when that file is there and verifies, so the log needn't record it.
 // - appending is there from the start of an append until the log is synced, and has the size that
@@ -23,6 +24,9 @@ pub type Store {
   unsealed: Map<Id, Bulletin> = Map(),
   // Those of them whose sealed files couldn't be read or saved, and why.
   pub readonly bad_files: Map<Id, io.Error> = Map(),
+  // The bulletins that were dismissed and haven't been heard since. They keep their pieces and
+  // sums.
+  dismissed: Set<Id> = Set(),
   // Where the log's last whole frame ends.
   log_end: Size = 0,
   // The log's unreadable bytes, from before that point and after it.
@@ -47,7 +51,7 @@ pub type State = sealed(Verified) | unsealed(Bulletin)
 // takes in no other's records, so that it doesn't touch their sealed files.
 pub type Access = reading | reading_only(name_or_id: Text) | writing
 
-// The log has a record that's whole but isn't a piece or sums. It can't be skipped as damage, since
+// The log has a record that's whole but is of no known kind. It can't be skipped as damage, since
 // cleaning would then destroy it.
 pub type UnknownRecord {}
 
@@ -196,6 +200,7 @@ spec fn Group.has(self, record: Record) -> Bool {
   match record {
     :piece(piece) => @pieces.has(piece)
     :sums(line) => @sums.has(line)
+    :dismissal(_) => true
   }
 }
 
@@ -212,6 +217,8 @@ fn Store.take_in(edit self, take heard: List<Record>) {
     (old @bad_files).has(id) or Store.read_sealed(_, id) failed _
   }
 
+  @track_dismissals(heard)
+
   var by_id = Map<Id, Group>()
   for done, record in take heard {
     invariant every i in 0..done {
@@ -221,6 +228,8 @@ fn Store.take_in(edit self, take heard: List<Record>) {
     match take record {
       :piece(piece) => by_id.get_or_insert(piece.id, Group {}).pieces.push(piece)
       :sums(line) => by_id.get_or_insert(line.id, Group {}).sums.push(line)
+      // The bulletin may have no other record, and its sealed file still has to be looked at.
+      :dismissal(id) => _ = by_id.get_or_insert(id, Group {})
     }
   }
 
@@ -249,6 +258,16 @@ fn Store.take_in(edit self, take heard: List<Record>) {
     }
 
     if sealed is none { @unsealed[id] = Bulletin.new(id, group.pieces, group.sums) }
+  }
+}
+
+fn Store.track_dismissals(edit self, heard: [Record]) {
+  for record in heard {
+    match record {
+      :piece(piece) => _ = @dismissed.swap_remove(piece.id)
+      :sums(line) => _ = @dismissed.swap_remove(line.id)
+      :dismissal(id) => @dismissed.add(id)
+    }
   }
 }
 
@@ -422,7 +441,8 @@ fn Store.seal(edit self, verified: Verified) {
 // The log's size before and after it was cleaned.
 pub data Cleaning { before: Size, after: Size }
 
-// Replaces the log with one that only carries forward the records of unsealed bulletins.
+// Replaces the log with one that only carries forward the records of unsealed bulletins, and the
+// dismissals that still hold.
 pub fn Store.clean(edit self) -> Cleaning { @replace_log(@carried_log()) }
 
 // Cleans a log of at least `min_size` bytes, if that would halve it.
@@ -447,6 +467,8 @@ fn Store.carried_log(self) -> List<u8> {
     spec carried += kept
   }
 
+  // These come last, since a piece or a sum after one would undo it.
+  add_records(edit writer, @dismissed.keys().map(id => Record.dismissal(id)))
   writer.bytes
 }
 
@@ -481,14 +503,17 @@ fn Store.replace_log(edit self, log: [u8]) -> Cleaning {
   Cleaning { before, after: log.size }
 }
 
-// Every bulletin's id, in order.
+// A dismissal doesn't stop a seal that was already due, so it only hides what's still unsealed.
+fn Store.hides(self, id: Id) -> Bool { @dismissed.has(id) and @unsealed.has(id) }
+
+// Every bulletin's id, in order, but for those that a dismissal hides.
 pub fn Store.ids(self) -> List<Id> {
   var ids = Set.of(@unsealed.keys())
   for name in io.list_names(@sealed_folder()) {
     if identity.parse(name) is some(id) and id.text() == name { ids.add(id) }
   }
 
-  ids.keys().sorted_by(id => id.text())
+  ids.keys().filter(id => not @hides(id)).sorted_by(id => id.text())
 }
 
 // Fails if the bulletin's sealed file is bad.

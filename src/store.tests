@@ -1,7 +1,7 @@
 import file_details
 import random
 import system { FakeDisk }
-import ./samples { piece_of, record_of }
+import ./samples { piece_of, record_of, sums_of }
 import ./spans
 
 with Fs, Disk, FileInfo, FileControl = FakeDisk.new()
@@ -285,4 +285,60 @@ fn is_in_order_among(wanted: [u8], all: [u8]) -> Bool {
   }
 
   found == wanted.size
+}
+
+fn dismiss() {
+  var store = open("s", :writing)
+  store.append([:dismissal(Id.of("wx", truth))])
+}
+
+fn is_listed() -> Bool { open("s", :reading).ids().has(Id.of("wx", truth)) }
+
+test "a dismissed bulletin is hidden until it's heard again, and loses nothing" {
+  (is_cleaned, repeat) = (each(false, true), each(record_of(truth, 0, "ga"), :sums(sums_of(truth))))
+  _ = hear(0, "ga")
+  _ = hear(5, "warn")
+  for _ in 0..2 {
+    dismiss()
+    if is_cleaned { change_log(:clean) }
+    expect not is_listed()
+
+    var store = open("s", :writing)
+    store.append([repeat])
+    if is_cleaned { _ = store.clean() }
+    _ = take store
+    expect is_listed() and holes() == "2-4,9-11"
+  }
+}
+
+test "cleaning keeps only a dismissal that still holds, after the pieces" {
+  for _ in 0..2 {
+    _ = hear(0, "ga")
+    dismiss()
+  }
+
+  var store = open("s", :writing)
+  _ = store.clean()
+  piece = piece_of(truth, 0, "ga")
+  expect store.read_log() == [:piece(Piece { ..piece, times: 2 }), :dismissal(piece.id)]
+
+  store.append([:piece(piece)])
+  _ = store.clean()
+  expect store.read_log() == [:piece(Piece { ..piece, times: 3 })]
+}
+
+test "a dismissal doesn't stop a seal that was due, and holds again if that file is damaged" {
+  expect hear(0, truth) == 1
+  io.remove(sealed_file())
+  dismiss()
+  expect not is_listed()
+
+  var store = open("s", :writing)
+  store.seal_finished(_ => {})
+  _ = store.clean()
+  _ = take store
+  expect is_listed() and holes() == "sealed"
+
+  io.save(sealed_file(), "gale warming")
+  expect not is_listed()
 }
