@@ -151,6 +151,15 @@ pub fn read(folder: Path, name_or_id: Str) -> List<u8> {
   verified.content
 }
 
+pub fn dismiss(folder: Path, name_or_id: Str) -> Text {
+  var opened = store.open(folder, :writing)
+  id = find(opened, name_or_id)
+  if opened.state(id) is :sealed(_) { fail Refusal { message: "{id.text()} is sealed" } }
+
+  opened.append([:dismissal(id)])
+  "dismissed {id.text()}\n"
+}
+
 fn find(opened: Store, name_or_id: Str) -> Id {
   match opened.ids().filter(id => id.is_called(name_or_id)) {
     [id] => id

@@ -21,8 +21,9 @@ type Command =
   | show(bulletin: Text)      // print a bulletin's holes, disputes, blocks and relays
   // print a repeat request for one bulletin, or for each
   | request(bulletin: Text?, RequestOptions)
-  | read(bulletin: Text)  // print a sealed bulletin
-  | clean                 // rewrite the log with only the pieces and sums of unsealed bulletins
+  | read(bulletin: Text)     // print a sealed bulletin
+  | dismiss(bulletin: Text)  // stop listing and requesting a bulletin until it's heard again
+  | clean                    // rewrite the log with only the pieces and sums of unsealed bulletins
   // print a file as pieces or as sums, to broadcast it or to answer a request
   | cut(name: Name, file: cli.File, cutting.Options)
 
@@ -104,6 +105,7 @@ fn run(options: Options) -> u8 {
       )
     }
     :read(bulletin) => io.write_stdout(commands.read(folder, bulletin))
+    :dismiss(bulletin) => io.write_stdout(commands.dismiss(folder, bulletin))
     :clean => return print_report((edit report) => commands.clean(folder, edit report))
     :cut(name, file, how) => io.write_stdout(cutting.cut(name, io.read(file.path()), how))
   }

@@ -1125,3 +1125,72 @@ test "the commands agree with a plain model of sums, through cleanings and power
     expect read_file_bytes("store/sealed/{name}") == content
   })
 }
+
+test "a garbled header's bulletin is dismissed, and comes back with a repeat" with scenarios {
+  (real, garbled, tide) = ("wx.txt@11-0d4a1185", "wx.txt@11-0d4a1187", "tide.txt@10-09b8fdb8")
+  stray = "W1AW {garbled} 0 68656c6c6f\n"
+  with_tool(() => {
+    lines = "N0CALL {real} 0 68656c6c6f20776f726c64\n{stray}N0CALL {tide} 0 68696768\n"
+    expect output_of("receive", lines) == "logged 3 pieces\nsealed {real}\n"
+    expect run_command("dismiss wx.txt") == refusal("wx.txt could be any of {real}, {garbled}")
+    expect output_of("dismiss {garbled}") == "dismissed {garbled}\n"
+    expect output_of("request") == "{tide} 4-9\n"
+    expect output_of("read wx.txt") == "hello world"
+    expect run_command("dismiss wx.txt") == refusal("{real} is sealed")
+
+    expect output_of("receive", stray) == "logged 1 piece\n"
+    expect output_of("list") == """
+      {tide} partial, 6 missing, 0 disputed
+      {real} sealed
+      {garbled} partial, 6 missing, 0 disputed
+
+      """
+  })
+}
+
+// Every command refuses the bulletin, by its name or its id, and none prints a line for it.
+fn expect_to_be_unknown() {
+  for command in ["show", "read", "request", "dismiss"] {
+    for name in ["wx", id] {
+      expect run_command("{command} {name}") == refusal("no bulletin is called {name}")
+    }
+  }
+
+  for command in ["list", "request", "request --sums"] { expect output_of(command) == "" }
+}
+
+test "a dismissed bulletin is unknown, until a sum brings it back with its pieces" with scenarios {
+  is_cleaned = each(false, true)
+  with_tool(() => {
+    _ = output_of("receive")
+    expect_to_be_unknown()
+
+    _ = output_of("receive front")
+    expect output_of("dismiss wx") == "dismissed {id}\n"
+    if is_cleaned { _ = output_of("clean") }
+    expect run_command("receive", input: "W1AW {id} 12 23").exit_code == 1  // This isn't logged.
+    expect_to_be_unknown()
+
+    expect output_of("receive", "W1AW {id} sums 0 4f3e0beb") == "logged 0 pieces\nlogged 1 sum\n"
+    expect output_of("request --sums") == "{id} 8-11\n"
+    expect output_of("dismiss wx") == "dismissed {id}\n"
+    expect output_of("receive back") == "logged 1 piece\nsealed {id}\n"
+    expect output_of("read wx") == truth
+  })
+}
+
+test "dismiss fails as show does if there's no store, or its bulletin's file can't be read"
+    with scenarios {
+  with_tool(() => {
+    missing = run_command("show wx")
+    expect missing.exit_code == 3 and run_command("dismiss wx") == missing
+
+    _ = output_of("receive front")
+    main_host().edit_disk((edit disk) => disk.denied = ["store/sealed/{id}"])
+    denied = run_command("show wx")
+    expect denied.exit_code == 3 and run_command("dismiss wx") == denied
+
+    main_host().edit_disk((edit disk) => disk.denied = [])
+    expect output_of("request") == "{id} 8-11\n"
+  })
+}
