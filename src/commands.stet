@@ -152,7 +152,7 @@ pub fn read(folder: Path, name_or_id: Str) -> List<u8> {
 }
 
 pub fn dismiss(folder: Path, name_or_id: Str) -> Text {
-  var opened = store.open(folder, :writing)
+  var opened = store.open(folder, :writing_about(name_or_id))
   id = find(opened, name_or_id)
   if opened.state(id) is :sealed(_) { fail Refusal { message: "{id.text()} is sealed" } }
 

@@ -1194,3 +1194,37 @@ test "dismiss fails as show does if there's no store, or its bulletin's file can
     expect output_of("request") == "{id} 8-11\n"
   })
 }
+
+test "a bulletin whose sealed file is damaged is dismissed, and no longer reported" with scenarios {
+  with_tool(() => {
+    _ = output_of("receive", line(0, truth))
+    _ = output_of("clean")
+    write_file("store/sealed/{id}", "gale warming")
+    damage = "bulletins: the sealed copy of \"{id}\" is damaged\n"
+    expect run_command("dismiss wx") == CommandResult { stdout: "dismissed {id}\n", stderr: damage }
+    for _ in 0..2 {
+      expect_to_be_unknown()
+      _ = output_of("clean")
+    }
+
+    expect read_file("store/sealed/{id}") == "gale warming"
+    expect output_of("receive front") == "logged 1 piece\n"
+    expect run_command("request") == CommandResult { stdout: "{id} 8-11\n", stderr: damage }
+  })
+}
+
+test "dismiss says nothing of the other bulletins, and leaves them as they were" with scenarios {
+  is_log_in_doubt = each(false, true)
+  with_tool(() => {
+    _ = output_of("receive front")
+    _ = output_of("receive", "W1AW {hello} 0 68656c6c6f\nW1AW {world} 0 776f\n")
+    write_file("store/sealed/{hello}", "jello")
+    main_host().edit_disk((edit disk) => disk.denied = ["store/sealed/{world}"])
+    if is_log_in_doubt { write_file("store/appending", "0") }
+    expect output_of("dismiss wx") == "dismissed {id}\n"
+
+    main_host().edit_disk((edit disk) => disk.denied = [])
+    expect run_command("request").stdout == "{hello} 0-4\n{world} 2-4\n"
+    expect run_command("clean").stdout.starts_with("sealed {hello}\n")
+  })
+}

@@ -19,6 +19,7 @@ import ./verifying { Verified }
 
 pub type Store {
   folder: Path,
+  access: Access,
   lock: io.Lock,
   // Every bulletin that has records in the log, unless it's known to be sealed.
   unsealed: Map<Id, Bulletin> = Map(),
@@ -48,8 +49,13 @@ pub type Store {
 pub type State = sealed(Verified) | unsealed(Bulletin)
 
 // Readers can share a store, but a writer waits until it's alone. A reader that names a bulletin
-// takes in no other's records, so that it doesn't touch their sealed files.
-pub type Access = reading | reading_only(name_or_id: Text) | writing
+// takes in no other's records, so that it doesn't touch their sealed files. A writer that names one
+// needs them all, in case it has to clean the log, but says nothing of the others' files.
+pub type Access =
+  | reading
+  | reading_only(name_or_id: Text)
+  | writing
+  | writing_about(name_or_id: Text)
 
 // The log has a record that's whole but is of no known kind. It can't be skipped as damage, since
 // cleaning would then destroy it.
@@ -130,10 +136,10 @@ pub fn open(folder: Path, access: Access) -> Store {
   }
 
   // Only a store with every record gets the lock that it takes to change the log.
-  claim before io.lock(_, _, shared) { shared or access is :writing }
+  claim before io.lock(_, _, shared) { shared or access is :writing | :writing_about(_) }
 
-  lock = io.lock("{folder}/", shared: access is not :writing)
-  var store = Store { folder, lock }
+  lock = io.lock("{folder}/", shared: access is :reading | :reading_only(_))
+  var store = Store { folder, access, lock }
   var heard = store.read_log()
   if access is :reading_only(name_or_id) {
     heard.retain(record => record.id().is_called(name_or_id))
@@ -285,11 +291,16 @@ fn Store.read_sealed(self, id: Id) -> Verified? {
 
   content = io.read(@sealed_path(id)) catch io.Error { reason: :missing, .. } { return none }
   verified = verifying.verify(id, content)
-  if verified is none {
+  if verified is none and @is_of_interest(id) {
     Log.line("bulletins: the sealed copy of {id.text()} is damaged")
   }
 
   verified
+}
+
+fn Store.is_of_interest(self, id: Id) -> Bool {
+  if @access is :writing_about(name_or_id) and not id.is_called(name_or_id) { return false }
+  not @dismissed.has(id)
 }
 
 // Once this returns, the records survive a crash or a power cut.
