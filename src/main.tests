@@ -427,6 +427,7 @@ test "while the store is being read, other readers go on and writers wait" with 
   (arguments, is_writer) = each(
     ("receive back", true),
     ("clean", true),
+    ("dismiss wx", true),
     ("list", false),
     ("show wx", false),
     ("request", false),
@@ -1226,5 +1227,100 @@ test "dismiss says nothing of the other bulletins, and leaves them as they were"
     main_host().edit_disk((edit disk) => disk.denied = [])
     expect run_command("request").stdout == "{hello} 0-4\n{world} 2-4\n"
     expect run_command("clean").stdout.starts_with("sealed {hello}\n")
+  })
+}
+
+// Dismisses one of the broadcasts, by its name or its id, and checks the answer against the models.
+fn try_to_dismiss(edit rng: random.Rng, edit models: List<Model>) {
+  chosen = Broadcast.all[rng.below(models.size)]
+  word: Text = if rng.below(2) == 0 { chosen.title } else { chosen.id() }
+  meant = Broadcast.all.filter(sent => {
+    models[Int(sent)].is_known() and (sent.title == word or sent.id() == word)
+  })
+
+  ran = run_command("dismiss {word}")
+  match meant {
+    [] => expect ran == refusal("no bulletin is called {word}")
+    [sent] if models[Int(sent)].is_sealed() => expect ran == refusal("{sent.id()} is sealed")
+    [sent] => {
+      expect ran == CommandResult { stdout: "dismissed {sent.id()}\n" }
+      models[Int(sent)].dismiss()
+    }
+    else => {
+      expect ran == refusal("{word} could be any of {meant.map(sent => sent.id()).join(", ")}")
+    }
+  }
+}
+
+test "dismissals agree with a plain model, through cleanings and power cuts" with scenarios {
+  var rng = random.new(each(0..40))
+  with_tool(() => {
+    var models = Broadcast.all.map(sent => Model.new(sent.content))
+    for _ in 0..5 {
+      hear_a_burst(edit rng, edit models)
+      for _ in 0..rng.below(4) { try_to_dismiss(edit rng, edit models) }
+      if rng.below(2) == 0 { _ = output_of("clean") }
+      if rng.below(3) == 0 { power_loss() }
+      expect_store_to_match(models, 2)
+    }
+  })
+}
+
+test "whatever fails, a bulletin is dismissed whole or not at all" with scenarios {
+  with_tool(() => {
+    hear_a_mixture()
+    _ = output_of("receive", "W1AW {world} 0 776f")
+    check_all_or_nothing("dismiss wx", reads: ["list", "request", "read news"], ignored_files: [
+      "store/pieces.log",
+    ])
+  })
+}
+
+test "whatever fails, a dismissal that was reported survives a cleaning and a power cut"
+    with scenarios {
+  with_tool(() => {
+    _ = output_of("receive", line(0, "gale war") + "W1AW {world} 0 776f")
+    var report = ""
+    simulate(() => {
+      report = run_command("dismiss wx").stdout
+      _ = run_command("clean")
+    })
+
+    // A run that failed may have dismissed it too, but hasn't promised that this will last.
+    if report == "" {
+      expect run_command("receive front").exit_code == 0
+      expect run_command("dismiss wx").stdout == "dismissed {id}\n"
+    }
+
+    power_loss()
+    expect run_command("request").stdout == "{world} 2-4\n"
+    expect run_command("receive back").stdout == "logged 1 piece\nsealed {id}\n"
+  })
+}
+
+test "whatever fails, a piece that was reported brings its bulletin back for good" with scenarios {
+  with_tool(() => {
+    _ = output_of("receive front")
+    _ = output_of("dismiss wx")
+    var report = ""
+    simulate(() => {
+      report = run_command("receive", input: line(0, "g")).stdout
+      _ = run_command("clean")
+    })
+
+    if report == "" {
+      expect run_command("receive", input: line(0, "g")).exit_code == 0
+    }
+
+    power_loss()
+    expect run_command("request").stdout == "{id} 8-11\n"
+  })
+}
+
+test "a dismissal during another command acts as if they took turns" with scenarios {
+  other = each("dismiss wx", "receive front", "receive back", "clean", "request")
+  with_tool(() => {
+    _ = output_of("receive front")
+    check_concurrent("dismiss wx", other, reads: ["list", "show wx"])
   })
 }

@@ -4,12 +4,14 @@ import crc
 
 // `heard` has, for each byte, every value that was heard for it, in order, and `senders` who sent
 // each. `relays` has the sender of every piece, and `sums` each block's latest sum.
+// `is_dismissed` is true from a dismissal until the next piece or sum.
 pub type Model {
   truth: List<u8>,
   heard: List<List<u8>>,
   senders: List<List<Text>>,
   relays: List<Text> = [],
   sums: List<u32?>,
+  pub readonly is_dismissed: Bool = false,
 }
 
 pub fn Model.new(truth: [u8]) -> Model {
@@ -22,6 +24,7 @@ pub fn Model.new(truth: [u8]) -> Model {
 }
 
 pub fn Model.hear(edit self, offset: Size, bytes: [u8], relay: Str = "RELAY") {
+  @is_dismissed = false
   @relays.push(relay)
   for at, byte in bytes {
     @heard[offset + at].push(byte)
@@ -29,10 +32,16 @@ pub fn Model.hear(edit self, offset: Size, bytes: [u8], relay: Str = "RELAY") {
   }
 }
 
-pub fn Model.hear_sum(edit self, block: Size, sum: u32) { @sums[block] = sum }
+pub fn Model.hear_sum(edit self, block: Size, sum: u32) {
+  @is_dismissed = false
+  @sums[block] = sum
+}
+
+pub fn Model.dismiss(edit self) { @is_dismissed = true }
 
 pub fn Model.is_known(self) -> Bool {
-  @heard.any(values => not values.is_empty()) or @sums.any(sum => sum is not none)
+  not @is_dismissed
+    and (@heard.any(values => not values.is_empty()) or @sums.any(sum => sum is not none))
 }
 
 // Every version of the block that may match its sum. It has no missing byte.
