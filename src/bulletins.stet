@@ -103,6 +103,7 @@ pub fn Bulletin.new(id: Id, take heard: List<Piece>, take lines: List<Sums> = []
 
 pub fn Bulletin.add(edit self, take more: List<Piece>, take lines: List<Sums> = []) {
   require more.all(piece => piece.id == @id), lines.all(line => line.id == @id)
+  claim @id == old @id
   claim @pieces == old @pieces + old more and @sums == old @sums + old lines
 
   var heard = replace(edit @pieces, [])

@@ -49,7 +49,43 @@ pub fn decode(payload: [u8]) -> Record? {
     if payload == record.payload() { result == record }
   }
 
-  if take bytes.try_decode<Piece>(payload) is some(piece) { return :piece(piece) }
-  if take bytes.try_decode<Sums>(payload) is some(line) { return :sums(line) }
-  :dismissal((try bytes.try_decode<Dismissal>(payload)).dismissed)
+  if take piece_in(payload) is some(piece) { return :piece(piece) }
+  if take sums_in(payload) is some(line) { return :sums(line) }
+  :dismissal(try dismissal_in(payload))
+}
+
+fn piece_in(payload: [u8]) -> Piece? {
+  claim every piece: Piece {
+    if payload == bytes.written(piece) { result == piece }
+  }
+
+  claim every line: Sums {
+    if payload == bytes.written(line) { result is none }
+  }
+
+  claim every other: Dismissal {
+    if payload == bytes.written(other) { result is none }
+  }
+
+  bytes.try_decode<Piece>(payload)
+}
+
+fn sums_in(payload: [u8]) -> Sums? {
+  claim every line: Sums {
+    if payload == bytes.written(line) { result == line }
+  }
+
+  claim every other: Dismissal {
+    if payload == bytes.written(other) { result is none }
+  }
+
+  bytes.try_decode<Sums>(payload)
+}
+
+fn dismissal_in(payload: [u8]) -> Id? {
+  claim every id: Id {
+    if payload == bytes.written(Dismissal { dismissed: id }) { result == id }
+  }
+
+  bytes.try_decode<Dismissal>(payload)?.dismissed
 }

@@ -27,7 +27,7 @@ pub type Store {
   pub readonly bad_files: Map<Id, io.Error> = Map(),
   // The bulletins that were dismissed and haven't been heard since. They keep their pieces and
   // sums.
-  dismissed: Set<Id> = Set(),
+  pub readonly dismissed: Set<Id> = Set(),
   // Where the log's last whole frame ends.
   log_end: Size = 0,
   // The log's unreadable bytes, from before that point and after it.
@@ -40,6 +40,8 @@ pub type Store {
   claim every method {
     every id, _ in old @bad_files { @bad_files.has(id) }
   }
+  // Only a record dismisses a bulletin or brings it back.
+  claim every method except [append, take_in, track_dismissals] { @dismissed == old @dismissed }
   // Unreadable bytes are only forgotten once they've been set aside.
   claim every method except [read_log] {
     are_set_aside(old @skipped + old @torn_end)
@@ -90,10 +92,31 @@ spec fn carries(logged: [Record], bulletin: Bulletin) -> Bool {
     }
 }
 
-// The log is whole, and carries every unsealed bulletin.
-spec fn carries_all(log: [u8], unsealed: Map<Id, Bulletin>) -> Bool {
+spec fn mentions(logged: [Record], id: Id) -> Bool {
+  any record in logged { record.id() == id }
+}
+
+// The bulletin's last record is a dismissal.
+spec fn dismisses(logged: [Record], id: Id) -> Bool {
+  any index in 0..logged.size {
+    logged[index] == :dismissal(id)
+      and every later in index + 1..logged.size { logged[later].id() != id }
+  }
+}
+
+// Each bulletin that has one of the records goes by its last, and the others are as they were.
+spec fn follows(now: Set<Id>, was: Set<Id>, heard: [Record]) -> Bool {
+  every id: Id {
+    now.has(id) == if mentions(heard, id) { dismisses(heard, id) } else { was.has(id) }
+  }
+}
+
+// The log is whole, carries every unsealed bulletin, and dismisses just these.
+spec fn carries_all(log: [u8], unsealed: Map<Id, Bulletin>, dismissed: Set<Id>) -> Bool {
   any logged: List<Record> {
-    is_log_of(log, 0, logged) and every _, bulletin in unsealed { carries(logged, bulletin) }
+    is_log_of(log, 0, logged)
+      and (every _, bulletin in unsealed { carries(logged, bulletin) })
+      and every id: Id { dismisses(logged, id) == dismissed.has(id) }
   }
 }
 
@@ -131,6 +154,15 @@ pub fn open(folder: Path, access: Access) -> Store {
         holds(result.unsealed, record)
           or was_found_sealed(record.id())
           or (access is :reading_only(name_or_id) and not record.id().is_called(name_or_id))
+      }
+    }
+  }
+
+  claim if succeeds {
+    any Store.read_log returned logged {
+      every id: Id {
+        (access is :reading_only(name_or_id) and not id.is_called(name_or_id))
+          or result.dismissed.has(id) == dismisses(logged, id)
       }
     }
   }
@@ -223,6 +255,11 @@ fn Store.take_in(edit self, take heard: List<Record>) {
     (old @bad_files).has(id) or Store.read_sealed(_, id) failed _
   }
 
+  claim follows(@dismissed, old @dismissed, old heard)
+  claim every id: Id {
+    mentions(old heard, id) or @unsealed.get(id) == (old @unsealed).get(id)
+  }
+
   @track_dismissals(heard)
 
   var by_id = Map<Id, Group>()
@@ -230,6 +267,8 @@ fn Store.take_in(edit self, take heard: List<Record>) {
     invariant every i in 0..done {
       by_id.get((old heard)[i].id()) is some(group) and group.has((old heard)[i])
     }
+
+    invariant every id, _ in by_id { mentions(old heard, id) }
 
     match take record {
       :piece(piece) => by_id.get_or_insert(piece.id, Group {}).pieces.push(piece)
@@ -241,7 +280,13 @@ fn Store.take_in(edit self, take heard: List<Record>) {
 
   spec groups = by_id.entry_list()
   spec var seen = 0
+  prove every i in 0..groups.size { mentions(old heard, groups[i].key) }
   for id, group in take by_id {
+    invariant every key, bulletin in @unsealed { bulletin.id == key }
+    invariant every other: Id {
+      mentions(old heard, other) or @unsealed.get(other) == (old @unsealed).get(other)
+    }
+
     invariant every i in 0..seen {
       (key, taken) = (groups[i].key, groups[i].value)
       was_found_sealed(key)
@@ -268,7 +313,11 @@ fn Store.take_in(edit self, take heard: List<Record>) {
 }
 
 fn Store.track_dismissals(edit self, heard: [Record]) {
-  for record in heard {
+  claim follows(@dismissed, old @dismissed, heard)
+
+  for done, record in heard {
+    invariant follows(@dismissed, old @dismissed, heard[..done])
+
     match record {
       :piece(piece) => _ = @dismissed.swap_remove(piece.id)
       :sums(line) => _ = @dismissed.swap_remove(line.id)
@@ -308,6 +357,13 @@ pub fn Store.append(edit self, take heard: List<Record>) {
   claim if succeeds { Store.add_to_log(_, old heard) returned _ }
   claim if succeeds {
     every record in old heard { holds(@unsealed, record) or was_found_sealed(record.id()) }
+  }
+
+  claim if succeeds { follows(@dismissed, old @dismissed, old heard) }
+
+  // A bulletin that has none of the records is left as it was.
+  claim every id: Id {
+    mentions(old heard, id) or @unsealed.get(id) == (old @unsealed).get(id)
   }
 
   // The records go at the end of the log that was read, or of the one that has just replaced it.
@@ -465,13 +521,14 @@ pub fn Store.clean_if_due(edit self, min_size: Size) -> Cleaning? {
 }
 
 fn Store.carried_log(self) -> List<u8> {
-  claim carries_all(result, @unsealed)
+  claim carries_all(result, @unsealed, @dismissed)
 
   var writer = frames.Writer(0)
   spec var carried = List<Record>()
   for _, bulletin in @unsealed {
     invariant writer.start == 0 and writer.payloads == payloads(carried)
     invariant every id, done in @unsealed { _rest.has(id) or carries(carried, done) }
+    invariant every record in carried { record is not :dismissal(_) }
 
     kept = records_to_carry(bulletin)
     add_records(edit writer, kept)
@@ -479,12 +536,18 @@ fn Store.carried_log(self) -> List<u8> {
   }
 
   // These come last, since a piece or a sum after one would undo it.
-  add_records(edit writer, @dismissed.keys().map(id => Record.dismissal(id)))
+  dismissals = @dismissed.keys().map(id => Record.dismissal(id))
+  add_records(edit writer, dismissals)
+  spec logged = carried + dismissals
+  prove is_log_of(writer.bytes, 0, logged)
+  prove every _, bulletin in @unsealed { carries(logged, bulletin) }
+  prove every id: Id { dismisses(logged, id) == @dismissed.has(id) }
   writer.bytes
 }
 
 fn records_to_carry(bulletin: Bulletin) -> List<Record> {
   claim carries(result, bulletin)
+  claim every record in result { record is not :dismissal(_) }
 
   var kept = List<Record>()
   for piece in take bulletin.distinct_pieces() { kept.push(:piece(piece)) }
@@ -493,7 +556,7 @@ fn records_to_carry(bulletin: Bulletin) -> List<Record> {
 }
 
 fn Store.replace_log(edit self, log: [u8]) -> Cleaning {
-  proved require carries_all(log, @unsealed)
+  proved require carries_all(log, @unsealed, @dismissed)
   claim if succeeds { @log_end == result.after }
   claim before io.save(path, saved, durable) {
     path == (old self).log_path() and saved == log and durable
@@ -519,12 +582,19 @@ fn Store.hides(self, id: Id) -> Bool { @dismissed.has(id) and @unsealed.has(id) 
 
 // Every bulletin's id, in order, but for those that a dismissal hides.
 pub fn Store.ids(self) -> List<Id> {
+  claim if succeeds {
+    every id, _ in @unsealed { result.has(id) == not @dismissed.has(id) }
+  }
+
   var ids = Set.of(@unsealed.keys())
   for name in io.list_names(@sealed_folder()) {
+    invariant every id, _ in @unsealed { ids.has(id) }
+
     if identity.parse(name) is some(id) and id.text() == name { ids.add(id) }
   }
 
-  ids.keys().filter(id => not @hides(id)).sorted_by(id => id.text())
+  ids.retain(id => not @hides(id))
+  ids.keys().sorted_by(id => id.text())
 }
 
 // Fails if the bulletin's sealed file is bad.
