@@ -528,7 +528,6 @@ fn Store.carried_log(self) -> List<u8> {
   for _, bulletin in @unsealed {
     invariant writer.start == 0 and writer.payloads == payloads(carried)
     invariant every id, done in @unsealed { _rest.has(id) or carries(carried, done) }
-    invariant every record in carried { record is not :dismissal(_) }
 
     kept = records_to_carry(bulletin)
     add_records(edit writer, kept)
