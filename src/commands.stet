@@ -155,10 +155,11 @@ pub fn dismiss(folder: Path, name_or_id: Str) -> Text {
   // It's reported only once it's in the log, and nothing else is logged or sealed.
   claim if succeeds { store.Store.append returned _ }
   claim before store.Store.append(_, logged) {
-    any find returned id { logged == [Record.dismissal(id)] }
+    any find returned id {
+      logged == [Record.dismissal(id)] and store.Store.state(_, id) returned :unsealed(_)
+    }
   }
 
-  claim before store.Store.append { store.Store.state returned :unsealed(_) }
   claim store.Store.seal never called
 
   var opened = store.open(folder, :writing_about(name_or_id))

@@ -347,6 +347,7 @@ fn Store.read_sealed(self, id: Id) -> Verified? {
   verified
 }
 
+// Whether this command should report damage to the bulletin's sealed file.
 fn Store.is_of_interest(self, id: Id) -> Bool {
   if @access is :writing_about(name_or_id) and not id.is_called(name_or_id) { return false }
   not @dismissed.has(id)
