@@ -1324,3 +1324,18 @@ test "a dismissal during another command acts as if they took turns" with scenar
     check_concurrent("dismiss wx", other, reads: ["list", "show wx"])
   })
 }
+
+test "a store's path may end in /., even if receive has to create it" with scenarios {
+  (path, folder) = each(("store/.", "store"), ("a/b/.", "a/b"), ("a/./.", "a"), ("./.", "."))
+  with_tool(() => {
+    expect output_of("--store {path} receive front") == "logged 1 piece\n"
+    expect output_of("--store {path} clean").starts_with("cleaned the log")
+    for command in ["list", "show wx", "request"] {
+      expect output_of("--store {path} {command}") == output_of("--store {folder} {command}")
+    }
+
+    expect output_of("--store {path} dismiss wx") == "dismissed {id}\n"
+    expect output_of("--store {path} receive back") == "logged 1 piece\nsealed {id}\n"
+    for spelling in [path, folder] { expect output_of("--store {spelling} read wx") == truth }
+  })
+}
