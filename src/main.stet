@@ -39,7 +39,8 @@ RequestOptions is cli.Cli { ranges as "--ranges N" }
 claim never uses files except [
   files.read,
   store.create_if_missing,
-  io.lock,
+  io.Folder.open_to_edit,
+  io.Folder.lock,
   store.Store.append,
   store.Store.seal,
   store.Store.replace_log,
@@ -50,7 +51,7 @@ claim before store.Store.append { has_sole_lock() }
 claim before store.Store.seal { has_sole_lock() }
 claim before store.Store.replace_log { has_sole_lock() }
 
-spec fn has_sole_lock() -> Bool { last io.lock(_, _, shared) returned _ and not shared }
+spec fn has_sole_lock() -> Bool { last io.Folder.lock(_, _, shared) returned _ and not shared }
 
 const refused: u8 = 1
 const file_failed: u8 = 3

@@ -147,7 +147,7 @@ spec fn are_set_aside(unreadable: [u8]) -> Bool {
 pub fn create_if_missing(folder: Path) { io.make_folders("{folder}/sealed") }
 
 pub fn open(folder: Path, access: Access) -> Store {
-  claim before Store.read_log { io.lock returned _ }
+  claim before Store.read_log { io.Folder.lock returned _ }
   claim if succeeds {
     any Store.read_log returned logged {
       every record in logged {
@@ -168,9 +168,11 @@ pub fn open(folder: Path, access: Access) -> Store {
   }
 
   // Only a store with every record gets the lock that it takes to change the log.
-  claim before io.lock(_, _, shared) { shared or access is :writing | :writing_about(_) }
+  claim before io.Folder.lock(_, _, shared) { shared or access is :writing | :writing_about(_) }
 
-  lock = io.lock("{folder}/", shared: access is :reading | :reading_only(_))
+  is_reader = access is :reading | :reading_only(_)
+  held = if is_reader { io.Folder.open_to_read(folder) } else { io.Folder.open_to_edit(folder) }
+  lock = held.lock(shared: is_reader)
   var store = Store { folder, access, lock }
   var heard = store.read_log()
   if access is :reading_only(name_or_id) {
