@@ -1339,3 +1339,20 @@ test "a store's path may end in /., even if receive has to create it" with scena
     for spelling in [path, folder] { expect output_of("--store {spelling} read wx") == truth }
   })
 }
+
+test "a dismissed bulletin that's sealed again stays hidden throughout" with scenarios {
+  with_tool(() => {
+    _ = output_of("receive", line(0, truth))
+    write_file("store/sealed/{id}", "damaged")
+    expect run_command("dismiss wx").stdout == "dismissed {id}\n"
+    expect output_of("receive") == "logged 0 pieces\nsealed {id}\n"
+    expect_to_be_unknown()
+
+    _ = output_of("clean")
+    expect read_file("store/sealed/{id}") == truth
+    expect_to_be_unknown()
+
+    write_file("store/sealed/{id}", "damaged")
+    expect_to_be_unknown()
+  })
+}
