@@ -588,6 +588,10 @@ pub fn Store.ids(self) -> List<Id> {
     every id, _ in @unsealed { result.has(id) == not @dismissed.has(id) }
   }
 
+  claim if succeeds {
+    every id in result { not @dismissed.has(id) }
+  }
+
   var ids = Set.of(@unsealed.keys())
   for name in io.list_names(@sealed_folder()) {
     invariant every id, _ in @unsealed { ids.has(id) }
