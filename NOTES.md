@@ -2,11 +2,7 @@
 
 ## Open questions about the spec
 
-- Should `dismiss` also free the bulletin's space? The ticket doesn't say, and rule 2 forbids it. So its
-  pieces and sums stay in the log, and count again if it comes back.
-- Should a dismissal stop a seal that's already due? A bulletin can verify and yet be unsealed, after a
-  crash, a failed save or damage to its file. Rules 8 and 11 outrank the ticket there: it can be dismissed,
-  but the next `receive` or `clean` seals it, and it's then listed and read like any sealed bulletin.
+None.
 
 ## Rules that must always hold
 
@@ -28,8 +24,8 @@
 10. No unreadable byte leaves the log until it's safe in another file, even through a crash.
 11. A bulletin is sealed once every block's matching bytes are right. No sum stops a seal.
 12. Cleaning changes no block's verdict and no request.
-13. Once `dismissed` is printed, that bulletin isn't requested until it's heard again, even after a crash
-    or a cleaning.
+13. Once `dismissed` is printed, that bulletin isn't listed, requested or read until it's heard again, even
+    after a crash or a cleaning, and whether or not it's sealed.
 14. Dismissing one bulletin changes no other's request or seal.
 
 ## Other rules that a user would notice
@@ -40,7 +36,6 @@
 - A `receive` that fails may have logged some of its pieces and sums. It's safe to run again.
 - A `dismiss` that fails may have dismissed its bulletin, though a power cut could then bring it back.
 - `dismiss` seals nothing, and doesn't report trouble with the sealed file of a bulletin that it doesn't name.
-- A dismissal lasts until its bulletin is heard again, but only hides it while it's unsealed.
 - Each hearing of a piece is a vote, even from the same relay. Between equal votes, the later wins.
 - A byte stays disputed until its bulletin is sealed, however far one reading is outvoted, except while
   its block is good.

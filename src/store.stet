@@ -579,10 +579,7 @@ fn Store.replace_log(edit self, log: [u8]) -> Cleaning {
   Cleaning { before, after: log.size }
 }
 
-// A dismissal doesn't stop a seal that was already due, so it only hides what's still unsealed.
-fn Store.hides(self, id: Id) -> Bool { @dismissed.has(id) and @unsealed.has(id) }
-
-// Every bulletin's id, in order, but for those that a dismissal hides.
+// Every bulletin's id, in order, but for those that are dismissed.
 pub fn Store.ids(self) -> List<Id> {
   claim if succeeds {
     every id, _ in @unsealed { result.has(id) == not @dismissed.has(id) }
@@ -599,7 +596,7 @@ pub fn Store.ids(self) -> List<Id> {
     if identity.parse(name) is some(id) and id.text() == name { ids.add(id) }
   }
 
-  ids.retain(id => not @hides(id))
+  ids.retain(id => not @dismissed.has(id))
   ids.keys().sorted_by(id => id.text())
 }
 

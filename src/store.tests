@@ -327,7 +327,7 @@ test "cleaning keeps only a dismissal that still holds, after the pieces" {
   expect store.read_log() == [:piece(Piece { ..piece, times: 3 })]
 }
 
-test "a dismissal doesn't stop a seal that was due, and holds again if that file is damaged" {
+test "a dismissal doesn't stop a seal that was due, and holds whatever becomes of that file" {
   expect hear(0, truth) == 1
   io.remove(sealed_file())
   dismiss()
@@ -337,7 +337,7 @@ test "a dismissal doesn't stop a seal that was due, and holds again if that file
   store.seal_finished(_ => {})
   _ = store.clean()
   _ = take store
-  expect is_listed() and holes() == "sealed"
+  expect not is_listed() and holes() == "sealed"
 
   io.save(sealed_file(), "gale warming")
   expect not is_listed()
