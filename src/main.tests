@@ -1137,12 +1137,11 @@ test "a garbled header's bulletin is dismissed, and comes back with a repeat" wi
     expect output_of("dismiss {garbled}") == "dismissed {garbled}\n"
     expect output_of("request") == "{tide} 4-9\n"
     expect output_of("read wx.txt") == "hello world"
-    expect run_command("dismiss wx.txt") == refusal("{real} is sealed")
+    expect output_of("dismiss wx.txt") == "dismissed {real}\n"
 
     expect output_of("receive", stray) == "logged 1 piece\n"
     expect output_of("list") == """
       {tide} partial, 6 missing, 0 disputed
-      {real} sealed
       {garbled} partial, 6 missing, 0 disputed
 
       """
@@ -1354,5 +1353,31 @@ test "a dismissed bulletin that's sealed again stays hidden throughout" with sce
 
     write_file("store/sealed/{id}", "damaged")
     expect_to_be_unknown()
+  })
+}
+
+test "a bulletin that's sealed under a garbled name is dismissed, and comes back as it was"
+    with scenarios {
+  (garbled, real, wx) = ("zone3@12-a6d13ae7", "zone3@12-b0f734ab", "wx.txt@11-0d4a1185")
+  is_cleaned = each(false, true)
+  with_tool(() => {
+    lines = "N0CALL {garbled} 0 7a6f6e6520313a2063616c6d\n"
+      + "W1AW {real} 0 7a6f6e6520333a2067616c65\n"
+      + "W1AW {wx} 0 68656c6c6f20776f726c64\n"
+    expect output_of("receive", lines)
+      == "logged 3 pieces\nsealed {wx}\nsealed {garbled}\nsealed {real}\n"
+    expect run_command("read zone3") == refusal("zone3 could be any of {garbled}, {real}")
+    expect output_of("dismiss {garbled}") == "dismissed {garbled}\n"
+    expect output_of("--store store/. read zone3") == "zone 3: gale"
+
+    write_file("store/sealed/{wx}", "damaged")
+    dismissed = run_command("dismiss wx.txt")
+    expect dismissed.exit_code == 0 and dismissed.stdout == "dismissed {wx}\n"
+    expect output_of("receive") == "logged 0 pieces\nsealed {wx}\n"
+    if is_cleaned { _ = output_of("clean") }
+    expect output_of("list") == "{real} sealed\n"
+
+    expect output_of("receive", "N0BAD {garbled} 8 67616c65\n") == "logged 1 piece\n"
+    expect output_of("read {garbled}") == "zone 1: calm"
   })
 }
