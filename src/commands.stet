@@ -162,6 +162,9 @@ pub fn dismiss(folder: Path, name_or_id: Str) -> Text {
 
   claim store.Store.seal never called
 
+  // Whatever its state, a bulletin that's found and looked up goes on to be dismissed.
+  claim after store.Store.state returned _ { store.Store.append called }
+
   var opened = store.open(folder, :writing_about(name_or_id))
   id = find(opened, name_or_id)
   if opened.state(id) is :sealed(_) { fail Refusal { message: "{id.text()} is sealed" } }

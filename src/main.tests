@@ -351,7 +351,11 @@ fn expect_store_to_match(models: [Model], max_ranges: Int) {
   var listed = "", requested = ""
   for index, sent in Broadcast.all {
     model = models[index]
-    if not model.is_known() { continue }
+    if model.is_sealed() { expect read_file(sent.path()) == sent.content }
+    if not model.is_known() {
+      expect run_command("read {sent.id()}") == refusal("no bulletin is called {sent.id()}")
+      continue
+    }
 
     listed.add("{sent.id()} {model.summary()}\n")
     if model.is_sealed() {
@@ -1240,7 +1244,6 @@ fn try_to_dismiss(edit rng: random.Rng, edit models: List<Model>) {
   ran = run_command("dismiss {word}")
   match meant {
     [] => expect ran == refusal("no bulletin is called {word}")
-    [sent] if models[Int(sent)].is_sealed() => expect ran == refusal("{sent.id()} is sealed")
     [sent] => {
       expect ran == CommandResult { stdout: "dismissed {sent.id()}\n" }
       models[Int(sent)].dismiss()
@@ -1266,10 +1269,11 @@ test "dismissals agree with a plain model, through cleanings and power cuts" wit
 }
 
 test "whatever fails, a bulletin is dismissed whole or not at all" with scenarios {
+  name = each("wx", "news")
   with_tool(() => {
     hear_a_mixture()
     _ = output_of("receive", "W1AW {world} 0 776f")
-    check_all_or_nothing("dismiss wx", reads: ["list", "request", "read news"], ignored_files: [
+    check_all_or_nothing("dismiss {name}", reads: ["list", "request", "read news"], ignored_files: [
       "store/pieces.log",
     ])
   })
