@@ -26,7 +26,7 @@ None.
 12. Cleaning changes no block's verdict and no request.
 13. Once `dismissed` is printed, that bulletin isn't listed, requested or read until it's heard again, even
     after a crash or a cleaning, and whether or not it's sealed.
-14. Dismissing one bulletin changes no other's request or seal.
+14. Dismissing one bulletin changes no other's request or seal, and no sealed file.
 
 ## Other rules that a user would notice
 
@@ -62,4 +62,4 @@ None.
   in the log, so they don't notice trouble with any other.
 - If a disk fails just as a sealed file gets its name, that's reported as a failure to save, and the
   pieces are kept. The file may be whole all the same, and the next command then finds it sealed.
-- To be rid of a sealed bulletin, run `clean` and then delete its file.
+- To free a sealed bulletin's space, run `clean` and then delete its file.

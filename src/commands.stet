@@ -156,7 +156,7 @@ pub fn dismiss(folder: Path, name_or_id: Str) -> Text {
   claim if succeeds { store.Store.append returned _ }
   claim before store.Store.append(_, logged) {
     any find returned id {
-      logged == [Record.dismissal(id)] and store.Store.state(_, id) returned :unsealed(_)
+      logged == [Record.dismissal(id)] and store.Store.state(_, id) returned _
     }
   }
 
@@ -167,8 +167,7 @@ pub fn dismiss(folder: Path, name_or_id: Str) -> Text {
 
   var opened = store.open(folder, :writing_about(name_or_id))
   id = find(opened, name_or_id)
-  if opened.state(id) is :sealed(_) { fail Refusal { message: "{id.text()} is sealed" } }
-
+  _ = opened.state(id)  // This reports a sealed file that's damaged, and fails on one that's bad.
   opened.append([:dismissal(id)])
   "dismissed {id.text()}\n"
 }

@@ -22,7 +22,7 @@ type Command =
   // print a repeat request for one bulletin, or for each
   | request(bulletin: Text?, RequestOptions)
   | read(bulletin: Text)     // print a sealed bulletin
-  | dismiss(bulletin: Text)  // stop listing and requesting a bulletin until it's heard again
+  | dismiss(bulletin: Text)  // hide a bulletin, sealed or not, until it's heard again
   | clean                    // rewrite the log with only the pieces and sums of unsealed bulletins
   // print a file as pieces or as sums, to broadcast it or to answer a request
   | cut(name: Name, file: cli.File, cutting.Options)
