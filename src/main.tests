@@ -1385,3 +1385,34 @@ test "a bulletin that's sealed under a garbled name is dismissed, and comes back
     expect output_of("read {garbled}") == "zone 1: calm"
   })
 }
+
+// Each of these has the bytes of a record, of no known kind or a dismissal, where it would lie.
+test "a hostile piece that's torn or damaged only counts as never heard" with scenarios {
+  wx = "wx.txt@11-0d4a1185"
+  (first, hostile, command, answer) = each(
+    ("68656c6c6f20776f726c64", "0100000000000000c4268d3ca84da62d3f21", "read", "hello world"),
+    (
+      "68656c6c6f",
+      "1700000000000000686cff689da5040a81fc6583df3087abfcfa4677782e7478741b85114a0d0b21",
+      "request",
+      "{wx} 5-10\n",
+    ),
+  )
+  is_torn = each(false, true)
+  with_tool(() => {
+    _ = output_of("receive", "W1AW {wx} 0 {first}")
+    start = bytes_in("pieces.log").size
+    _ = output_of("receive", "N0BAD x@99-00000000 0 {hostile}")
+    var log = bytes_in("pieces.log")
+    if is_torn { _ = log.pop() } else { log[start] ^= 1 }
+    write_file("store/pieces.log", log)
+
+    expect run_command("{command} wx.txt") == CommandResult {
+      stdout: answer,
+      stderr: "bulletins: skipped {log.size - start} torn or damaged bytes of the log\n",
+    }
+
+    expect run_command("clean").exit_code == 0
+    expect output_of("{command} wx.txt") == answer
+  })
+}
