@@ -342,3 +342,70 @@ test "a dismissal doesn't stop a seal that was due, and holds whatever becomes o
   io.save(sealed_file(), "gale warming")
   expect not is_listed()
 }
+
+// Logs a piece with these bytes between two honest ones, and returns where its frame is.
+fn log_among_others(folder: Path, content: [u8], is_cleaned: Bool) -> spans.Span {
+  create_if_missing(folder)
+  var store = open(folder, :writing)
+  store.append([record_of(truth, 0, "gale")])
+  start = store.log_end
+  id = Id { name: "x", size: content.size, checksum: 0 }
+  hostile = Piece { relay: "N0BAD", id, offset: 0, bytes: content }
+  store.append([:piece(hostile)])
+  if is_cleaned { _ = store.clean() }
+  end = store.log_end
+  store.append([record_of(truth, 5, "warn")])
+  spans.Span { start, end }
+}
+
+// The sender has this program, and knows all that the station has heard. So it logs zeros in a
+// store of its own, to see what becomes of each byte. It then fills its piece with frames that make
+// up for that, one for each guess at how far into the frame the piece's bytes begin.
+fn forged_content(payload: [u8], is_cleaned: Bool) -> List<u8> {
+  (guesses, forged_size) = (100, 16 + payload.size)
+  var content = List.filled(guesses * forged_size, u8(0))
+  frame = log_among_others("rehearsal", content, is_cleaned)
+  rehearsed = io.read("rehearsal/pieces.log")
+  for guess in 0..guesses {
+    at = guess * forged_size
+    var writer = frames.Writer(frame.start + guess + at)
+    writer.add(payload)
+    for index, byte in writer.bytes { content[at + index] = byte ^ rehearsed[writer.start + index] }
+  }
+
+  content
+}
+
+test "whatever a piece holds, and however it's damaged, no other record is read from it" {
+  var rng = random.new(each(0..300))
+  is_cleaned = rng.below(2) == 0
+  forged = [:dismissal(Id.of("wx", truth)), record_of(truth, 4, "#"), :sums(sums_of(truth))]
+  payloads = forged.map(record => record.encode()) + [copy "of no known kind".bytes]
+  frame = log_among_others("s", forged_content(payloads[rng.below(4)], is_cleaned), is_cleaned)
+
+  var log = io.read("s/pieces.log")
+  var expected = [record_of(truth, 0, "gale"), record_of(truth, 5, "warn")][..]
+  at = frame.start + rng.below([16, 100, frame.size()][rng.below(3)])
+  until = min(at + 1 + rng.below(512), frame.end)
+  match rng.below(6) {
+    0 => log[at] ^= u8(1 << rng.below(8))
+    1 => for index in at..until { log[index] = 0 }
+    2 => for index in at..until { log[index] ^= u8(1 + rng.below(255)) }
+    moving => {
+      match moving {
+        3 => log.truncate(at)
+        4 => log.insert(at, ~log[at])
+        else => _ = log.remove(at)
+      }
+
+      expected = expected[..1]
+    }
+  }
+
+  // The bytes that took the place of the old ones may happen to be the same.
+  if log.starts_with(io.read("s/pieces.log")[..frame.end]) { return }
+
+  io.save("s/pieces.log", log)
+  var store = open("s", :writing)
+  expect store.read_log() == expected
+}
