@@ -27,6 +27,8 @@ None.
 13. Once `dismissed` is printed, that bulletin isn't listed, requested or read until it's heard again, even
     after a crash or a cleaning, and whether or not it's sealed.
 14. Dismissing one bulletin changes no other's request or seal, and no sealed file.
+15. The bytes inside a piece are never taken for anything else, whatever happens to the log. A log from
+    before masks need only meet this once it's been cleaned.
 
 ## Other rules that a user would notice
 

@@ -5,7 +5,8 @@
 // - 4 bytes: the payload's CRC-32C
 // - 4 bytes: the CRC-32C of the frame's position in the file, as 8 bytes, and of those two numbers
 //
-// The position is checked so that a bulletin which itself holds a log isn't mistaken for frames.
+// The position is checked so that a frame only counts where it was written. That doesn't stop a
+// payload from holding one that was made for its place, so the payloads are masked (see entries).
 import crc
 
 const header_size = 16

@@ -100,7 +100,7 @@ test "cleaning drops sealed pieces and repeats, and carries the rest forward" wi
       line(0, "gale").repeat(3) + line(0, "p") + piece_of("73", 0, "73").line(),
     )
     shown = output_of("show {id}")
-    expect output_of("clean") == "cleaned the log from 275 to 109 bytes\n"
+    expect output_of("clean") == "cleaned the log from 395 to 157 bytes\n"
     expect output_of("show {id}") == shown
 
     expect output_of("receive", line(4, " warning")) == "logged 1 piece\nsealed {id}\n"
@@ -1414,5 +1414,47 @@ test "a hostile piece that's torn or damaged only counts as never heard" with sc
 
     expect run_command("clean").exit_code == 0
     expect output_of("{command} wx.txt") == answer
+  })
+}
+
+fn write_log(hex: [Str]) {
+  _ = output_of("receive")
+  write_file("store/pieces.log", codec.from_hex(hex.join("")) else panic("it's hex"))
+}
+
+test "a log from before masks is added to, and once it's cleaned no tear in it does harm"
+    with scenarios {
+  with_tool(() => {
+    // This has the whole of wx.txt, and then a hostile piece.
+    write_log([
+      "3200000000000000c56b9398ba19f3b685d85d7697ddb3b5b502c783df3087abfcfa4677782e7478",
+      "741b85114a0d0b4457314157014b68656c6c6f20776f726c64003200000000000000b6f6282e4764",
+      "f3bc85d85d7697ddb3b5b502c783df3087abfcfa4178001863454e30424144015201000000000000",
+      "00c4268d3ca84da62d3f2100",
+    ])
+    main_host().edit_disk((edit disk) => disk.denied = ["store/sealed/wx.txt@11-0d4a1185"])
+    expect run_command("receive front").stdout == "logged 1 piece\n"
+    expect output_of("request x") == "x@99-00000000 18-98\n"
+    expect output_of("request wx") == "{id} 8-11\n"
+
+    // No piece was dropped, so the hostile one would lie just where it did.
+    expect run_command("clean").stdout.starts_with("cleaned the log")
+    log = bytes_in("pieces.log")
+    for size in 0..log.size {
+      write_file("store/pieces.log", log[..size])
+      expect run_command("request x").exit_code == if size < 2 * (66 + 24) { 1 } else { 0 }
+    }
+  })
+}
+
+// If the masking changed, the pieces in a station's log could no longer be read.
+test "a log that the first version with masks wrote is still read" with scenarios {
+  with_tool(() => {
+    write_log([
+      "410000000000000013f47b3d9cb54eb8821ea26ad85058e407bc0d1c1208848f995a9680a25b5829",
+      "dd3c5aca9ac1a1bd318d5ed949b025f0a41e45cb7507f903bac0951cd8b0e11a14a806f86a7d7e6d84",
+    ])
+    expect output_of("show wx")
+      == "{id} partial, 8 missing, 0 disputed\nmissing 4-11\nfrom N0CALL: 1 piece\n"
   })
 }

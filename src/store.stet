@@ -10,6 +10,7 @@
 //   were in no frame. They're only for the user.
 import io
 import ./bulletins { Bulletin }
+import ./entries { Entry, Mask }
 import ./frames
 import ./identity { Id }
 import ./pieces { Piece }
@@ -67,11 +68,17 @@ pub UnknownRecord is Shown {
   fn text(self) -> LogLine { "the log has a record that this version can't read" }
 }
 
-spec fn payloads(logged: [Record]) -> [List<u8>] { logged.map(record => record.payload()) }
+spec fn payloads(logged: [Entry]) -> [List<u8>] { logged.map(entry => entry.payload()) }
 
-// The bytes, which are at `start` in the log, have a frame for each of the records and nothing
+spec fn records_in(logged: [Entry]) -> [Record] { logged.map(entry => entry.record) }
+
+spec fn masked(logged: [Record], mask: Mask) -> [Entry] {
+  logged.map(record => Entry { record, mask })
+}
+
+// The bytes, which are at `start` in the log, have a frame for each of the entries and nothing
 // else.
-spec fn is_log_of(log: [u8], start: Int, logged: [Record]) -> Bool {
+spec fn is_log_of(log: [u8], start: Int, logged: [Entry]) -> Bool {
   frames.begins_with(log, start, payloads(logged))
     and log.size == frames.framed_size(payloads(logged))
 }
@@ -111,12 +118,14 @@ spec fn follows(now: Set<Id>, was: Set<Id>, heard: [Record]) -> Bool {
   }
 }
 
-// The log is whole, carries every unsealed bulletin, and dismisses just these.
+// The log is whole and masked, carries every unsealed bulletin, and dismisses just these.
 spec fn carries_all(log: [u8], unsealed: Map<Id, Bulletin>, dismissed: Set<Id>) -> Bool {
-  any logged: List<Record> {
-    is_log_of(log, 0, logged)
-      and (every _, bulletin in unsealed { carries(logged, bulletin) })
-      and every id: Id { dismisses(logged, id) == dismissed.has(id) }
+  any mask: Mask {
+    any logged: List<Record> {
+      is_log_of(log, 0, masked(logged, mask))
+        and (every _, bulletin in unsealed { carries(logged, bulletin) })
+        and every id: Id { dismisses(logged, id) == dismissed.has(id) }
+    }
   }
 }
 
@@ -201,17 +210,19 @@ fn Store.read_log(edit self) -> List<Record> {
   }
 
   // An undamaged log reads back exactly.
-  claim every logged: List<Record> {
+  claim every logged: List<Entry> {
     every io.read(_, _) returned log {
-      if is_log_of(log, 0, logged) { succeeds and result == logged and @log_end == log.size }
+      if is_log_of(log, 0, logged) {
+        succeeds and result == records_in(logged) and @log_end == log.size
+      }
     }
   }
 
   // A torn or damaged end costs none of the records before it, and only that end is cut off.
-  claim every logged: List<Record> {
+  claim every logged: List<Entry> {
     every io.read(_, _) returned log {
       if succeeds and frames.begins_with(log, 0, payloads(logged)) {
-        logged.is_prefix_of(result) and @log_end >= frames.framed_size(payloads(logged))
+        records_in(logged).is_prefix_of(result) and @log_end >= frames.framed_size(payloads(logged))
       }
     }
   }
@@ -230,7 +241,7 @@ fn Store.read_log(edit self) -> List<Record> {
   @log_end = found.end
   @skipped = found.skipped
   @torn_end = log[found.end..]
-  found.payloads.map(payload => records.decode(payload) else fail UnknownRecord {})
+  found.payloads.map(payload => entries.decode(payload) else fail UnknownRecord {})
 }
 
 // What some records say of one bulletin.
@@ -402,7 +413,8 @@ fn Store.add_to_log(edit self, heard: [Record]) {
   claim if succeeds { io.Appender.sync returned _ }
 
   claim before io.Appender.add(log, added) {
-    log.size == old @log_end and is_log_of(added, log.size, heard)
+    log.size == old @log_end
+      and any entries.draw_mask returned mask { is_log_of(added, log.size, masked(heard, mask)) }
   }
 
   claim before io.Appender.cut_to(_, size) { size == old @log_end and are_set_aside(old @torn_end) }
@@ -410,7 +422,7 @@ fn Store.add_to_log(edit self, heard: [Record]) {
   claim after io.Appender.add returned _ { io.Appender.sync called }
 
   var writer = frames.Writer(@log_end)
-  add_records(edit writer, heard)
+  add_records(edit writer, heard, entries.draw_mask())
 
   var log = io.open_appender(@log_path())
   @set_aside(@torn_end)
@@ -435,18 +447,18 @@ fn Store.set_aside(self, unreadable: [u8]) {
 }
 
 // What `add_to_log` adds to a log makes a log of the earlier records and then the new ones.
-pub proof fn appending_extends_a_log(log: [u8], logged: [Record], added: [u8], heard: [Record]) {
+pub proof fn appending_extends_a_log(log: [u8], logged: [Entry], added: [u8], heard: [Entry]) {
   require is_log_of(log, 0, logged), is_log_of(added, log.size, heard)
   claim is_log_of(log + added, 0, logged + heard)
 
   frames.joined(log, payloads(logged), added, payloads(heard))
 }
 
-fn add_records(edit writer: frames.Writer, added: [Record]) {
+fn add_records(edit writer: frames.Writer, added: [Record], mask: Mask) {
   claim writer.start == old writer.start
-  claim writer.payloads == old writer.payloads + payloads(added)
+  claim writer.payloads == old writer.payloads + payloads(masked(added, mask))
 
-  for record in added { writer.add(record.encode()) }
+  for record in added { writer.add(entries.encode(record, mask)) }
 }
 
 // Seals every bulletin that verifies, including any that a crash stopped short of sealing, and
@@ -525,23 +537,27 @@ pub fn Store.clean_if_due(edit self, min_size: Size) -> Cleaning? {
 
 fn Store.carried_log(self) -> List<u8> {
   claim carries_all(result, @unsealed, @dismissed)
+  claim any entries.draw_mask returned mask {
+    any logged: List<Record> { is_log_of(result, 0, masked(logged, mask)) }
+  }
 
+  mask = entries.draw_mask()
   var writer = frames.Writer(0)
   spec var carried = List<Record>()
   for _, bulletin in @unsealed {
-    invariant writer.start == 0 and writer.payloads == payloads(carried)
+    invariant writer.start == 0 and writer.payloads == payloads(masked(carried, mask))
     invariant every id, done in @unsealed { _rest.has(id) or carries(carried, done) }
 
     kept = records_to_carry(bulletin)
-    add_records(edit writer, kept)
+    add_records(edit writer, kept, mask)
     spec carried += kept
   }
 
   // These come last, since a piece or a sum after one would undo it.
   dismissals = @dismissed.keys().map(id => Record.dismissal(id))
-  add_records(edit writer, dismissals)
+  add_records(edit writer, dismissals, mask)
   spec logged = carried + dismissals
-  prove is_log_of(writer.bytes, 0, logged)
+  prove is_log_of(writer.bytes, 0, masked(logged, mask))
   prove every _, bulletin in @unsealed { carries(logged, bulletin) }
   prove every id: Id { dismisses(logged, id) == @dismissed.has(id) }
   writer.bytes
