@@ -6,6 +6,7 @@ import server/scenarios {
   CommandResult, check_all_or_nothing, check_concurrent, main_host, power_loss, read_file,
   read_file_bytes, remove_file, run_command, start_command, write_file,
 }
+import sim
 import ./frames
 import ./identity { Id }
 import ./model { Model }
@@ -1456,5 +1457,118 @@ test "a log that the first version with masks wrote is still read" with scenario
     ])
     expect output_of("show wx")
       == "{id} partial, 8 missing, 0 disputed\nmissing 4-11\nfrom N0CALL: 1 piece\n"
+  })
+}
+
+// What an operator may do to a store, whatever is running. The newcomer is another store.
+type Upset = store_replaced | log_replaced | log_overwritten
+
+fn Upset.apply(self, place: Str) {
+  (store, newcomer): (Path, Path) = ("./{place}/store", "./{place}/newcomer")
+  on_the_machine(() => match self {
+    :store_replaced => {
+      io.rename(store, "./{place}/old")
+      io.rename(newcomer, store)
+    }
+    :log_replaced => io.rename("{newcomer}/pieces.log", "{store}/pieces.log")
+    :log_overwritten => {
+      log = io.read("{newcomer}/pieces.log")
+      file = io.open_to_write("{store}/pieces.log")
+      file.resize(0)
+      file.add(log)
+    }
+  })
+}
+
+// Every way in which a command changes the store. `cuts` and `renames` count the times that it cuts
+// the log short, and that it puts a new log in its place.
+table Writing     | arguments: Str | cuts: Int | renames: Int {
+  first_receive   | "receive back" | 0         | 0
+  sealing_receive | "receive back" | 0         | 0
+  torn_receive    | "receive back" | 1         | 0
+  doubted_dismiss | "dismiss wx"   | 0         | 1
+  sealing_clean   | "clean"        | 0         | 1
+}
+
+// Makes a store for the command, and a newcomer with this many pieces. With one, the two logs are
+// of one size.
+fn Writing.prepare(self, place: Str, piece_count: Int) {
+  heard: Text = match self {
+    :first_receive => ""
+    :sealing_clean => line(0, truth)
+    else => line(0, "gale war")
+  }
+
+  _ = output_of("--store {place}/store receive", heard)
+  log = "{place}/store/pieces.log"
+  match self {
+    :first_receive => remove_file(log)
+    :sealing_receive => {}
+    :torn_receive => write_file(log, concat([read_file_bytes(log) else [], "torn"]))
+    :doubted_dismiss => write_file("{place}/store/appending", "0")
+    :sealing_clean => remove_file("{place}/store/sealed/{id}")
+  }
+
+  news = line_of(
+    "tx",
+    "flood warning",
+    0,
+    "flood warning"[..if self is :sealing_clean { 12 } else { 8 }],
+  )
+  _ = output_of("--store {place}/newcomer receive", news.repeat(piece_count))
+}
+
+// What the store's commands and the names of its files show of it.
+fn contents_of(place: Str, name: Str) -> Text {
+  store: Path = "./{place}/{name}"
+  var names = ""
+  on_the_machine(() => names = io.walk(store, _ => true).map(entry => entry.name).join(" "))
+  shown = ["list", "show tx"].map(command => run_command("--store {place}/{name} {command}").stdout)
+  "{shown.join("")}{names}"
+}
+
+test "whenever a store or its log is replaced, a running command leaves the newcomer unharmed"
+    with scenarios {
+  set_time_limit(120s)
+  (writing, upset) = (each(Writing.all), each(Upset.all))
+  piece_count = if upset is :store_replaced { 2 } else { each(1, 2) }
+  with_tool(() => {
+    // These are the outcomes if the command comes wholly before the upset, or wholly after it.
+    for place in ["before", "after"] { writing.prepare(place, piece_count) }
+    newcomer = contents_of("before", "newcomer")
+    its_pieces = output_of("--store before/newcomer show tx")
+    before = run_command("--store before/store {writing.arguments}")
+    upset.apply("after")
+    after = run_command("--store after/store {writing.arguments}")
+
+    var losses = 0, operation = 0
+    loop {
+      operation += 1
+      place = "at{operation}"
+      writing.prepare(place, piece_count)
+      (ran, some(_)) = sim.pause_at_file_operation(
+        operation,
+        1m,
+        () => run_command("--store {place}/store {writing.arguments}"),
+        _ => upset.apply(place),
+      ) else break
+
+      expect ran.exit_code == 3
+        or [before, after].any(
+          whole => (whole.exit_code, whole.stdout) == (ran.exit_code, ran.stdout)
+        )
+      if run_command("--store {place}/store show tx").stdout != its_pieces { losses += 1 }
+      if upset is :store_replaced and contents_of(place, "store") != contents_of("after", "store") {
+        expect contents_of(place, "store") == newcomer
+        expect ran.exit_code == 3 or contents_of(place, "old") == contents_of("before", "store")
+      }
+    }
+
+    // No check of the log can cover the one operation that follows it.
+    expect losses <= match upset {
+      :store_replaced => 0
+      :log_replaced => writing.renames
+      :log_overwritten => writing.renames + writing.cuts
+    }
   })
 }
