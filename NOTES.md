@@ -29,6 +29,8 @@ None.
 14. Dismissing one bulletin changes no other's request or seal, and no sealed file.
 15. The bytes inside a piece are never taken for anything else, whatever happens to the log. A log from
     before masks need only meet this once it's been cleaned.
+16. No command destroys logged pieces that it hasn't read, even if the store is moved or its log is replaced
+    meanwhile. README.md's limits give the instants that can't be covered.
 
 ## Other rules that a user would notice
 
@@ -38,6 +40,8 @@ None.
 - A `receive` that fails may have logged some of its pieces and sums. It's safe to run again.
 - A `dismiss` that fails may have dismissed its bulletin, though a power cut could then bring it back.
 - `dismiss` seals nothing, and doesn't report trouble with the sealed file of a bulletin that it doesn't name.
+- A command that finds its log changed may already have sealed bulletins or saved unreadable bytes from the
+  log that it read.
 - Each hearing of a piece is a vote, even from the same relay. Between equal votes, the later wins.
 - A byte stays disputed until its bulletin is sealed, however far one reading is outvoted, except while
   its block is good.

@@ -4,6 +4,7 @@ import io
 import system
 import ./commands { Refusal, Report }
 import ./cutting
+import ./folders
 import ./identity { Name }
 import ./records { Record }
 import ./request { MaxRanges }
@@ -46,7 +47,26 @@ claim never uses files except [
   store.Store.replace_log,
 ]
 
-// And only by a command that has the store to itself.
+// Every change goes through the open folder, so none can land in another store that took its path.
+claim never uses files except [
+  files.read,
+  store.create_if_missing,
+  io.Folder.open_to_edit,
+  io.Folder.lock,
+  io.Folder.save,
+  io.Folder.save_new,
+  io.Folder.remove,
+  io.Folder.sync,
+  io.Folder.open_appender,
+  io.Appender.cut_to,
+  io.Appender.add,
+  io.Appender.sync,
+  folders.save_if_unchanged,
+]
+
+claim before io.Folder.open_to_edit { not io.Folder.open_to_edit called }
+
+// Only a command that has the store to itself changes it.
 claim before store.Store.append { has_sole_lock() }
 claim before store.Store.seal { has_sole_lock() }
 claim before store.Store.replace_log { has_sole_lock() }

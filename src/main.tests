@@ -1480,14 +1480,13 @@ fn Upset.apply(self, place: Str) {
   })
 }
 
-// Every way in which a command changes the store. `cuts` and `renames` count the times that it cuts
-// the log short, and that it puts a new log in its place.
-table Writing     | arguments: Str | cuts: Int | renames: Int {
-  first_receive   | "receive back" | 0         | 0
-  sealing_receive | "receive back" | 0         | 0
-  torn_receive    | "receive back" | 1         | 0
-  doubted_dismiss | "dismiss wx"   | 0         | 1
-  sealing_clean   | "clean"        | 0         | 1
+// Every way in which a command changes the store.
+table Writing     | arguments: Str {
+  first_receive   | "receive back"
+  sealing_receive | "receive back"
+  torn_receive    | "receive back"
+  doubted_dismiss | "dismiss wx"
+  sealing_clean   | "clean"
 }
 
 // Makes a store for the command, and a newcomer with this many pieces. With one, the two logs are
@@ -1564,11 +1563,34 @@ test "whenever a store or its log is replaced, a running command leaves the newc
       }
     }
 
-    // No check of the log can cover the one operation that follows it.
-    expect losses <= match upset {
-      :store_replaced => 0
-      :log_replaced => writing.renames
-      :log_overwritten => writing.renames + writing.cuts
-    }
+    // Nothing can cover a write in place that comes just as a torn end is cut off.
+    expect losses <= if writing is :torn_receive and upset is :log_overwritten { 1 } else { 0 }
+  })
+}
+
+test "the log, sealed/ and a sealed file may be links within the store" with scenarios {
+  with_tool(() => {
+    write_file("store/kept/copy", "73")
+    on_the_machine(() => {
+      file_details.make_symlink("kept/log", "store/pieces.log")  // This leads to nothing yet.
+      file_details.make_symlink("kept", "store/sealed")
+      file_details.make_symlink("copy", "store/kept/news@2-6e0ed3dd")
+    })
+
+    _ = output_of("receive front")
+    _ = output_of("clean")
+    expect output_of("list") == "news@2-6e0ed3dd sealed\n{id} partial, 4 missing, 0 disputed\n"
+    expect output_of("receive back") == "logged 1 piece\nsealed {id}\n"
+    expect read_file("store/kept/{id}") == truth and not bytes_in("kept/log").is_empty()
+    expect output_of("clean").ends_with(" to 0 bytes\n") and bytes_in("kept/log").is_empty()
+  })
+}
+
+test "a log that's read-only isn't cleaned" with scenarios {
+  with_tool(() => {
+    _ = output_of("receive front")
+    log = bytes_in("pieces.log")
+    on_the_machine(() => file_details.chmod("store/pieces.log", 0o444))
+    expect run_command("clean").exit_code == 3 and bytes_in("pieces.log") == log
   })
 }

@@ -8,9 +8,14 @@
 //   the log had before.
 // - unreadable-1, unreadable-2 and so on have bytes that were taken out of the log because they
 //   were in no frame. They're only for the user.
+//
+// The lock only keeps out other commands. So that an operator can move the store at any time, its
+// files are reached through the open folder, and not by their paths. And the log is only cut, added
+// to or replaced if it's still as this command last saw it.
 import io
 import ./bulletins { Bulletin }
 import ./entries { Entry, Mask }
+import ./folders
 import ./frames
 import ./identity { Id }
 import ./pieces { Piece }
@@ -19,7 +24,12 @@ import ./sums { Sums, is_latest_sum }
 import ./verifying { Verified }
 
 pub type Store {
-  folder: Path,
+  folder: io.Folder,
+  // Where the folder was when it was opened. This is only for following links.
+  path: Path,
+  // The names of the log and of sealed/ in the folder, or of what they link to.
+  log_name: Text,
+  sealed_folder: Text,
   access: Access,
   lock: io.Lock,
   // Every bulletin that has records in the log, unless it's known to be sealed.
@@ -29,6 +39,8 @@ pub type Store {
   // The bulletins that were dismissed and haven't been heard since. They keep their pieces and
   // sums.
   pub readonly dismissed: Set<Id> = Set(),
+  // What the log was like when it was read, or last written. It's none if there was no log.
+  log_seen: io.Stat? = none,
   // Where the log's last whole frame ends.
   log_end: Size = 0,
   // The log's unreadable bytes, from before that point and after it.
@@ -150,12 +162,14 @@ spec fn keeps_all(was: Map<Id, Bulletin>, now: Map<Id, Bulletin>) -> Bool {
 
 // There are no such bytes, or they've been saved durably as a new file.
 spec fn are_set_aside(unreadable: [u8]) -> Bool {
-  unreadable.is_empty() or any io.save_new(_, saved, _) returned _ { saved == unreadable }
+  unreadable.is_empty() or any io.Folder.save_new(_, _, saved, _, durable) returned _ {
+    saved == unreadable and durable
+  }
 }
 
 pub fn create_if_missing(folder: Path) { io.make_folders("{folder}/sealed") }
 
-pub fn open(folder: Path, access: Access) -> Store {
+pub fn open(path: Path, access: Access) -> Store {
   claim before Store.read_log { io.Folder.lock returned _ }
   claim if succeeds {
     any Store.read_log returned logged {
@@ -180,9 +194,11 @@ pub fn open(folder: Path, access: Access) -> Store {
   claim before io.Folder.lock(_, _, shared) { shared or access is :writing | :writing_about(_) }
 
   is_reader = access is :reading | :reading_only(_)
-  held = if is_reader { io.Folder.open_to_read(folder) } else { io.Folder.open_to_edit(folder) }
-  lock = held.lock(shared: is_reader)
-  var store = Store { folder, access, lock }
+  folder = if is_reader { io.Folder.open_to_read(path) } else { io.Folder.open_to_edit(path) }
+  lock = folder.lock(shared: is_reader)
+  log_name = folders.follow(folder, path, "pieces.log", "{path}/pieces.log")
+  sealed_folder = folders.follow(folder, path, "sealed", "{path}/sealed")
+  var store = Store { folder, path, log_name, sealed_folder, access, lock }
   var heard = store.read_log()
   if access is :reading_only(name_or_id) {
     heard.retain(record => record.id().is_called(name_or_id))
@@ -192,26 +208,22 @@ pub fn open(folder: Path, access: Access) -> Store {
   store
 }
 
-fn Store.log_path(self) -> Path { "{@folder}/pieces.log" }
+const marker_name = "appending"
 
-fn Store.marker_path(self) -> Path { "{@folder}/appending" }
+fn unreadable_name(number: Int) -> Text { "unreadable-{number}" }
 
-fn Store.unreadable_path(self, number: Int) -> Path { "{@folder}/unreadable-{number}" }
-
-fn Store.sealed_folder(self) -> Path { "{@folder}/sealed" }
-
-fn Store.sealed_path(self, id: Id) -> Path { "{@sealed_folder()}/{id.text()}" }
+fn Store.sealed_name(self, id: Id) -> Text { "{@sealed_folder}/{id.text()}" }
 
 fn Store.read_log(edit self) -> List<Record> {
   // Only a log that's missing counts as empty.
   claim if succeeds {
-    io.read(@log_path()) returned _
-      or any io.read(_, _) failed problem { problem.reason is :missing }
+    (io.Folder.open(_, @log_name) returned _ and io.File.read_all returned _)
+      or any io.Folder.open(_, _) failed problem { problem.reason is :missing }
   }
 
   // An undamaged log reads back exactly.
   claim every logged: List<Entry> {
-    every io.read(_, _) returned log {
+    every io.File.read_all(_, _) returned log {
       if is_log_of(log, 0, logged) {
         succeeds and result == records_in(logged) and @log_end == log.size
       }
@@ -220,7 +232,7 @@ fn Store.read_log(edit self) -> List<Record> {
 
   // A torn or damaged end costs none of the records before it, and only that end is cut off.
   claim every logged: List<Entry> {
-    every io.read(_, _) returned log {
+    every io.File.read_all(_, _) returned log {
       if succeeds and frames.begins_with(log, 0, payloads(logged)) {
         records_in(logged).is_prefix_of(result) and @log_end >= frames.framed_size(payloads(logged))
       }
@@ -232,7 +244,13 @@ fn Store.read_log(edit self) -> List<Record> {
     @skipped == found.skipped and @torn_end == log[found.end..] and @log_end == found.end
   }
 
-  log = io.read(@log_path()) catch io.Error { reason: :missing, .. } { return [] }
+  // The log is seen before it's read, so that a change in between is noticed later.
+  claim before io.File.read_all { io.File.stat returned _ }
+  claim every io.File.stat(_) returned seen { @log_seen == seen }
+
+  file = @folder.open(@log_name) catch io.Error { reason: :missing, .. } { return [] }
+  @log_seen = file.stat()
+  log = file.read_all()
   found = frames.scan(log)
   if found.unreadable > 0 {
     Log.line("bulletins: skipped {found.unreadable} torn or damaged bytes of the log")
@@ -342,16 +360,25 @@ fn Store.track_dismissals(edit self, heard: [Record]) {
 // A damaged file counts as not sealed, so its bulletin is requested again and sealed over it.
 fn Store.read_sealed(self, id: Id) -> Verified? {
   claim if succeeds and result is some(verified) { verified.id == id }
-  claim if succeeds and result is some(verified) { io.read returned verified.content }
+  claim if succeeds and result is some(verified) { folders.read returned verified.content }
   claim if succeeds and result is none {
-    every io.read(_, _) failed problem { problem.reason is :missing }
+    every folders.read(_, _, _, _) failed problem { problem.reason is :missing }
   }
 
   claim if succeeds and result is none {
-    every io.read(_, _) returned content { not id.matches(content) }
+    every folders.read(_, _, _, _) returned content { not id.matches(content) }
   }
 
-  content = io.read(@sealed_path(id)) catch io.Error { reason: :missing, .. } { return none }
+  path: Path = "{@path}/sealed/{id.text()}"
+  content = folders.read(
+    @folder,
+    @path,
+    @sealed_name(id),
+    path,
+  ) catch io.Error { reason: :missing, .. } {
+    return none
+  }
+
   verified = verifying.verify(id, content)
   if verified is none and @is_of_interest(id) {
     Log.line("bulletins: the sealed copy of {id.text()} is damaged")
@@ -391,21 +418,21 @@ pub fn Store.append(edit self, take heard: List<Record>) {
     Store.is_log_in_doubt returned false or Store.clean returned _
   }
 
-  claim before Store.add_to_log { io.save((old self).marker_path(), _, _) returned _ }
-  claim before io.remove { Store.add_to_log returned _ }
+  claim before Store.add_to_log { io.Folder.save(_, marker_name, _, _, _) returned _ }
+  claim before io.Folder.remove(_, name, _) { name != marker_name or Store.add_to_log returned _ }
 
   // The marker needn't be durable, since after a power cut the log reads as it really is.
   if @is_log_in_doubt() { _ = @clean() }
-  io.save(@marker_path(), "{@log_end}", durable: false)
+  @folder.save(marker_name, "{@log_end}", durable: false)
   @add_to_log(heard)
-  io.remove(@marker_path(), durable: false)
+  @folder.remove(marker_name, durable: false)
   @take_in(heard)
 }
 
 // Whether an append that didn't finish left frames in the log. If its sync failed, they read back
 // but aren't on the disk, and nor would be what's added to them. Only a new file is safe then.
 fn Store.is_log_in_doubt(self) -> Bool {
-  size_before = io.read(@marker_path()) catch io.Error { reason: :missing, .. } { return false }
+  size_before = @folder.read(marker_name) catch io.Error { reason: :missing, .. } { return false }
   size_before.to_int() != @log_end
 }
 
@@ -418,32 +445,51 @@ fn Store.add_to_log(edit self, heard: [Record]) {
   }
 
   claim before io.Appender.cut_to(_, size) { size == old @log_end and are_set_aside(old @torn_end) }
+  claim before io.Appender.cut_to { found_log_as(old @log_seen) }
+  claim before io.Appender.add { found_log_as(old @log_seen) }
   claim if succeeds { io.Appender.add returned _ }
   claim after io.Appender.add returned _ { io.Appender.sync called }
 
   var writer = frames.Writer(@log_end)
   add_records(edit writer, heard, entries.draw_mask())
 
-  var log = io.open_appender(@log_path())
+  // From here on, the appender notices any change by itself.
+  var log = @folder.open_appender(@log_name)
+  if not folders.is_unchanged(log.file.stat(), @log_seen) { fail log.file.error(:changed) }
+
   @set_aside(@torn_end)
   log.cut_to(@log_end)
   @torn_end = []
   log.add(writer.bytes)
+
+  // A sync is slow, so the log is seen before it, lest a change in that time pass for this one.
+  written = log.file.stat() catch failure {
+    log.sync()
+    fail failure
+  }
+
   log.sync()
+  @log_seen = io.Stat { ..written, size: log.size }
   @log_end = log.size
+}
+
+spec fn found_log_as(seen: io.Stat?) -> Bool {
+  any io.File.stat(_) returned now { folders.is_unchanged(now, seen) }
 }
 
 // Saves bytes that are about to leave the log, if there are any, under the first name that's free.
 fn Store.set_aside(self, unreadable: [u8]) {
   claim if succeeds { are_set_aside(unreadable) }
-  claim never uses files except [files.read, io.save_new]
+  claim never uses files except [files.read, io.Folder.save_new]
 
   if unreadable.is_empty() { return }
 
   var number = 1
-  while io.exists(@unreadable_path(number)) { number += 1 }
-  io.save_new(@unreadable_path(number), unreadable)
-  Log.line("bulletins: saved unreadable bytes of the log in {@unreadable_path(number).display()}")
+  while @folder.exists(unreadable_name(number)) { number += 1 }
+  @folder.save_new(unreadable_name(number), unreadable)
+  Log.line(
+    "bulletins: saved unreadable bytes of the log in {@folder.name_of(unreadable_name(number))}"
+  )
 }
 
 // What `add_to_log` adds to a log makes a log of the earlier records and then the new ones.
@@ -506,17 +552,17 @@ spec fn failed_to_save(id: Id) -> Bool {
 }
 
 fn Store.seal(edit self, verified: Verified) {
-  claim before io.save(path, content, durable) {
-    path == (old self).sealed_path(verified.id) and content == verified.content and durable
+  claim before io.Folder.save(_, name, content, _, durable) {
+    name == (old self).sealed_name(verified.id) and content == verified.content and durable
   }
 
-  claim if succeeds { io.save returned _ }
+  claim if succeeds { io.Folder.save returned _ }
   claim if fails { identical(@unsealed, old @unsealed) } else { not @unsealed.has(verified.id) }
   claim every id: Id {
     id == verified.id or @unsealed.get(id) == (old @unsealed).get(id)
   }
 
-  io.save(@sealed_path(verified.id), verified.content)
+  @folder.save(@sealed_name(verified.id), verified.content)
   _ = @unsealed.swap_remove(verified.id)
 }
 
@@ -576,19 +622,19 @@ fn records_to_carry(bulletin: Bulletin) -> List<Record> {
 fn Store.replace_log(edit self, log: [u8]) -> Cleaning {
   proved require carries_all(log, @unsealed, @dismissed)
   claim if succeeds { @log_end == result.after }
-  claim before io.save(path, saved, durable) {
-    path == (old self).log_path() and saved == log and durable
+  claim before folders.save_if_unchanged(_, name, saved, seen) {
+    name == old @log_name and saved == log and seen == old @log_seen
   }
 
   // A run that was killed may have left a sealed file whose name isn't durable yet. Its records
   // mustn't be dropped until it is.
-  claim before io.save(_, _, _) { io.sync((old self).sealed_folder()) returned _ }
-  claim before io.save(_, _, _) { are_set_aside(old @skipped + old @torn_end) }
+  claim before folders.save_if_unchanged { io.Folder.sync(_, old @sealed_folder) returned _ }
+  claim before folders.save_if_unchanged { are_set_aside(old @skipped + old @torn_end) }
 
-  before = io.stat(@log_path())?.size else 0
-  io.sync(@sealed_folder())
+  before = @log_end + @torn_end.size
+  @folder.sync(@sealed_folder)
   @set_aside(@skipped + @torn_end)
-  io.save(@log_path(), log)
+  @log_seen = folders.save_if_unchanged(@folder, @log_name, log, @log_seen)
   @log_end = log.size
   @skipped = []
   @torn_end = []
@@ -606,7 +652,7 @@ pub fn Store.ids(self) -> List<Id> {
   }
 
   var ids = Set.of(@unsealed.keys())
-  for name in io.list_names(@sealed_folder()) {
+  for name in @folder.list_names(@sealed_folder) {
     invariant every id, _ in @unsealed { ids.has(id) }
 
     if identity.parse(name) is some(id) and id.text() == name { ids.add(id) }
