@@ -48,16 +48,10 @@ fn apply_mask(edit content: List<u8>, mask: Mask) {
     invariant is_masked_up_to(block * mask_size, content, old content, mask)
 
     start = block * mask_size
-    for at in 0..mask_size {
-      invariant is_masked_up_to(start + at, content, old content, mask)
-
-      content[start + at] ^= mask[at]
-    }
+    for at in 0..mask_size { content[start + at] ^= mask[at] }
   }
 
   for at in content.size - content.size % mask_size..content.size {
-    invariant is_masked_up_to(at, content, old content, mask)
-
     content[at] ^= mask[at % mask_size]
   }
 }
