@@ -4,7 +4,6 @@
 // mustn't choose what lies there. Each record is XORed with a mask that's drawn once the record is
 // known, and is stored beside it. The mask is as long as a frame's header, so whatever a piece
 // holds, each place in it is as unlikely to pass for a header as noise is.
-import arrays
 import bytes { Bytes }
 import ./records { Record }
 
@@ -23,7 +22,9 @@ pub fn draw_mask() -> Mask {
   claim any Random.bytes returned drawn { drawn == result[..] }
 
   drawn = Random.bytes(mask_size)
-  arrays.filled_by(at => drawn[at])
+  var mask: Mask = [0; mask_size]
+  for at in 0..mask_size { mask[at] = drawn[at] }
+  mask
 }
 
 spec fn xored(plain: [u8], mask: Mask) -> [u8] {
