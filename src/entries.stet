@@ -5,7 +5,10 @@
 // known, and is stored beside it. The mask is as long as a frame's header, so whatever a piece
 // holds, each place in it is as unlikely to pass for a header as noise is.
 import bytes { Bytes }
+import ./identity { Id }
+import ./pieces { Piece }
 import ./records { Record }
+import ./sums { Sums }
 
 const mask_size = 16
 
@@ -86,8 +89,16 @@ fn masked_in(payload: [u8]) -> Masked? {
     if payload == bytes.written(stored) { result == stored }
   }
 
-  claim every record: Record {
-    if payload == record.payload() { result is none }
+  claim every piece: Piece {
+    if payload == bytes.written(piece) { result is none }
+  }
+
+  claim every line: Sums {
+    if payload == bytes.written(line) { result is none }
+  }
+
+  claim every id: Id {
+    if payload == Record.dismissal(id).payload() { result is none }
   }
 
   bytes.try_decode<Masked>(payload)

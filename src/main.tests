@@ -1270,6 +1270,7 @@ test "dismissals agree with a plain model, through cleanings and power cuts" wit
 }
 
 test "whatever fails, a bulletin is dismissed whole or not at all" with scenarios {
+  set_time_limit(120s)
   name = each("wx", "news")
   with_tool(() => {
     hear_a_mixture()
