@@ -131,6 +131,37 @@ test "cleaning carries every unsealed bulletin forward, even one with no holes" 
   })
 }
 
+test "a bulletin is shown, requested and answered after a cleaning" with scenarios {
+  wx = "wx.txt@20-0894692f"
+  with_tool(() => {
+    lines = "W1AW {wx} 1 616c65207761726e\n".repeat(2)
+      + "N0CALL {wx} 3 23\nN0CALL {wx} 11 6720617420\nW1AW {world} 0 776f726c64\n"
+    expect output_of("receive", lines) == "logged 5 pieces\nsealed {world}\n"
+    expect output_of("clean") == "cleaned the log from 425 to 255 bytes\n"
+    expect output_of("show wx.txt") == """
+      {wx} partial, 7 missing, 1 disputed
+      missing 0-0,9-10,16-19
+      disputed 3-3
+      from N0CALL: 2 pieces
+      from W1AW: 2 pieces
+
+      """
+    expect run_command("read wx.txt") == refusal("{wx} isn't sealed")
+    expect output_of("request --ranges 2") == "{wx} 0-3,9-19\n"
+
+    no_ranges = run_command("request --ranges 0")
+    expect no_ranges.exit_code == 2 and no_ranges.stdout == ""
+    expect no_ranges.stderr.contains("ranges")
+
+    write_file("wx.txt", "gale warning at noon")
+    answer = output_of("cut wx.txt wx.txt --only 0-3,9-19 --piece-size 8 --relay G4ABC")
+    expect answer == "G4ABC {wx} 0 67616c65\nG4ABC {wx} 9 696e67206174206e\nG4ABC {wx} 17 6f6f6e\n"
+
+    write_file("answer", answer)
+    expect output_of("receive answer") == "logged 3 pieces\nsealed {wx}\n"
+  })
+}
+
 test "one receive seals all that it finishes, past a bulletin that it can't" with scenarios {
   with_tool(() => {
     heard = line(0, truth)
