@@ -11,17 +11,18 @@ import ./frames
 import ./identity { Id }
 import ./model { Model }
 import ./pieces { Piece }
-import ./samples { noisy_record, piece_of }
+import ./samples { noisy_record }
 
 const truth = "gale warning"
 const id = "wx@12-4f3e0beb"
 
-fn line(offset: Size, text: Str) -> Text { "{piece_of(truth, offset, text).line()}\n" }
-
-// A line for a piece of another bulletin, whose true content is `content`.
+// A line for a piece of the bulletin whose true content is `content`. The text needn't agree.
 fn line_of(name: Name, content: Str, offset: Size, text: Str) -> Text {
   "{Piece { relay: "RELAY", id: Id.of(name, content), offset, bytes: text.bytes }.line()}\n"
 }
+
+// The same, for the bulletin that most tests use.
+fn line(offset: Size, text: Str) -> Text { line_of("wx", truth, offset, text) }
 
 fn with_tool(scene: fn()) {
   front = line(0, "gale war")
@@ -39,6 +40,18 @@ fn output_of(arguments: Str, input: Str = "") -> Text {
 fn refusal(message: Str) -> CommandResult {
   CommandResult { exit_code: 1, stderr: "bulletins: {message}\n" }
 }
+
+fn bytes_in(name: Str) -> List<u8> {
+  read_file_bytes("store/{name}") else panic("there's no {name}")
+}
+
+// Puts these bytes in place of the store's log, or makes a store that has them.
+fn write_log(log: [u8]) {
+  if read_file_bytes("store/pieces.log") is none { _ = output_of("receive") }
+  write_file("store/pieces.log", log)
+}
+
+fn from_hex(parts: [Str]) -> List<u8> { codec.from_hex(parts.join("")) else panic("it's hex") }
 
 test "a bulletin is heard in pieces, sealed and read" with scenarios {
   with_tool(() => {
@@ -98,7 +111,7 @@ test "cleaning drops sealed pieces and repeats, and carries the rest forward" wi
   with_tool(() => {
     _ = output_of(
       "receive",
-      line(0, "gale").repeat(3) + line(0, "p") + piece_of("73", 0, "73").line(),
+      line(0, "gale").repeat(3) + line(0, "p") + line_of("wx", "73", 0, "73"),
     )
     shown = output_of("show {id}")
     expect output_of("clean") == "cleaned the log from 395 to 157 bytes\n"
@@ -204,14 +217,13 @@ test "a sealed file that's damaged after cleaning is requested and sealed again"
 
 // If the framing changed, the pieces in a station's log would all be skipped as damage.
 test "a log that the first version wrote is still read" with scenarios {
-  hex = [
+  log = from_hex([
     "290000000000000097c3f8300fb640dc85d85d7697ddb3b5b502c783df3087abfcfa4277781beb0b",
     "3e4f0c464e3043414c4c024467616c650026000000000000004572cac2270a00a785d85d7697ddb3",
     "b5b502c783df3087abfcfa4277781beb0b3e4f0c44573141570143696e6709",
-  ].join("")
+  ])
   with_tool(() => {
-    _ = output_of("receive")
-    write_file("store/pieces.log", codec.from_hex(hex) else panic("it's hex"))
+    write_log(log)
     expect output_of("show wx") == """
       {id} partial, 5 missing, 0 disputed
       missing 4-8
@@ -225,8 +237,8 @@ test "a log that the first version wrote is still read" with scenarios {
 test "damage in the log is reported until cleaning drops it" with scenarios {
   with_tool(() => {
     _ = output_of("receive front")
-    log = read_file_bytes("store/pieces.log") else panic("a piece was logged")
-    write_file("store/pieces.log", concat([log, "###"]))
+    log = bytes_in("pieces.log")
+    write_log(concat([log, "###"]))
     expect run_command("request") == CommandResult {
       stdout: "{id} 8-11\n",
       stderr: "bulletins: skipped 3 torn or damaged bytes of the log\n",
@@ -267,17 +279,16 @@ test "other files in sealed/ aren't bulletins" with scenarios {
 test "a log with a record from another version is left as it is" with scenarios {
   arguments = each("clean", "receive back")
   with_tool(() => {
-    _ = output_of("receive")
     var writer = frames.Writer(0)
     writer.add("from the future")
-    write_file("store/pieces.log", writer.bytes)
+    write_log(writer.bytes)
 
     expect run_command(arguments) == CommandResult {
       exit_code: 3,
       stderr: "bulletins: the log has a record that this version can't read\n",
     }
 
-    expect read_file_bytes("store/pieces.log") == writer.bytes
+    expect bytes_in("pieces.log") == writer.bytes
   })
 }
 
@@ -379,28 +390,6 @@ fn hear_a_burst(edit rng: random.Rng, edit models: List<Model>) {
   expect output_of("receive", lines) == report
 }
 
-fn expect_store_to_match(models: [Model], max_ranges: Int) {
-  var listed = "", requested = ""
-  for index, sent in Broadcast.all {
-    model = models[index]
-    if model.is_sealed() { expect read_file(sent.path()) == sent.content }
-    if not model.is_known() {
-      expect run_command("read {sent.id()}") == refusal("no bulletin is called {sent.id()}")
-      continue
-    }
-
-    listed.add("{sent.id()} {model.summary()}\n")
-    if model.is_sealed() {
-      expect output_of("read {sent.id()}") == sent.content
-    } else {
-      requested.add("{sent.id()} {model.request(max_ranges)}\n")
-    }
-  }
-
-  expect output_of("list") == listed
-  expect output_of("request --ranges {max_ranges}") == requested
-}
-
 test "a store of several bulletins agrees with a plain model, until all are sealed" with scenarios {
   var rng = random.new(each(0..40))
   with_tool(() => {
@@ -409,7 +398,7 @@ test "a store of several bulletins agrees with a plain model, until all are seal
       hear_a_burst(edit rng, edit models)
       if rng.below(2) == 0 { _ = output_of("clean") }
       if rng.below(3) == 0 { power_loss() }
-      expect_store_to_match(models, 1 + rng.below(2))
+      expect_readers_to_match(models, untroubled(models), 1 + rng.below(2))
     }
 
     for _ in 0..4 { answer_requests(1 + rng.below(2)) }
@@ -484,8 +473,8 @@ test "while the store is being read, other readers go on and writers wait" with 
 
 // The log then has a sealed bulletin, and a partial one with a repeat and a dispute.
 fn hear_a_mixture() {
-  news = Piece { relay: "RELAY", id: Id.of("news", "73"), offset: 0, bytes: "73".bytes }
-  _ = output_of("receive", line(0, "gale ").repeat(2) + line(0, "p") + news.line())
+  news = line_of("news", "73", 0, "73")
+  _ = output_of("receive", line(0, "gale ").repeat(2) + line(0, "p") + news)
 }
 
 test "whatever fails, a piece is logged whole or not at all" with scenarios {
@@ -674,7 +663,8 @@ fn expect_seals(ran: CommandResult, models: [Model], edit all: List<Kept>) {
   expect_to_name(ran, named)
 }
 
-fn expect_readers_to_match(models: [Model], all: [Kept]) {
+// Checks what every command that only reads says of each broadcast.
+fn expect_readers_to_match(models: [Model], all: [Kept], max_ranges: Int) {
   var listed = "", requested = "", named = List<Broadcast>()
   for index, sent in Broadcast.all {
     (model, kept) = (models[index], all[index])
@@ -689,20 +679,31 @@ fn expect_readers_to_match(models: [Model], all: [Kept]) {
       continue
     }
 
-    line = "{sent.id()} {if kept.is_saved { "sealed" } else { model.unsealed_summary() }}\n"
-    request = if kept.is_saved { "" } else { "{sent.id()} {model.request(8)}\n" }
-    expect output_of("show {sent.id()}").starts_with(line)
-    expect output_of("request {sent.id()}") == request
+    if kept.is_saved { expect read_file(sent.path()) == sent.content }
+    if not model.is_known() {
+      expect run_command("read {sent.id()}") == refusal("no bulletin is called {sent.id()}")
+      continue
+    }
+
+    summary = "{sent.id()} {if kept.is_saved { "sealed" } else { model.unsealed_summary() }}\n"
+    request = if kept.is_saved { "" } else { "{sent.id()} {model.request(max_ranges)}\n" }
+    expect output_of("show {sent.id()}").starts_with(summary)
+    expect output_of("request {sent.id()} --ranges {max_ranges}") == request
     if kept.is_saved { expect output_of("read {sent.id()}") == sent.content }
-    listed.add(line)
+    listed.add(summary)
     requested.add(request)
   }
 
-  for (command, expected) in [("list", listed), ("request", requested)] {
+  for (command, expected) in [("list", listed), ("request --ranges {max_ranges}", requested)] {
     ran = run_command(command)
     expect ran.stdout == expected
     expect_to_name(ran, named)
   }
+}
+
+// With no trouble, each bulletin is saved as soon as it can be sealed.
+fn untroubled(models: [Model]) -> List<Kept> {
+  models.map(model => Kept { is_saved: model.is_sealed() })
 }
 
 test "whichever sealed files can't be read or saved, no piece or other seal is lost"
@@ -738,7 +739,7 @@ test "whichever sealed files can't be read or saved, no piece or other seal is l
         }
       }
 
-      expect_readers_to_match(models, all)
+      expect_readers_to_match(models, all, 8)
     }
   })
 }
@@ -767,17 +768,13 @@ test "a bad sealed file is named even if the log can't be written either" with s
   })
 }
 
-fn bytes_in(name: Str) -> List<u8> {
-  read_file_bytes("store/{name}") else panic("there's no {name}")
-}
-
 test "what follows an inserted byte is saved before it's cut off the log" with scenarios {
   with_tool(() => {
     _ = output_of("receive", line(0, "gale"))
     first = bytes_in("pieces.log")
     _ = output_of("receive", line(5, "war") + line(8, "ning"))
     rest = bytes_in("pieces.log")[first.size..]
-    write_file("store/pieces.log", concat([first, "#", rest]))
+    write_log(concat([first, "#", rest]))
 
     expect run_command("receive", input: line(4, " ")) == CommandResult {
       stdout: "logged 1 piece\n",
@@ -809,7 +806,7 @@ fn damage_middle_and_end() -> List<u8> {
   var log = bytes_in("pieces.log")
   frame_size = log.size / 3
   log[frame_size + 20] ^= 1
-  write_file("store/pieces.log", concat([log, "torn"]))
+  write_log(concat([log, "torn"]))
   log[frame_size..2 * frame_size]
 }
 
@@ -835,7 +832,7 @@ test "the log is left as it is if its unreadable bytes can't be saved" with scen
   with_tool(() => {
     _ = output_of("receive front")
     log = concat([bytes_in("pieces.log"), "#".repeat(10_000)])
-    write_file("store/pieces.log", log)
+    write_log(log)
     main_host().edit_disk((edit disk) => disk.free_bytes = 5000)
     ran = run_command(arguments)
     expect ran.exit_code == 3 and ran.stdout == ""
@@ -1295,7 +1292,7 @@ test "dismissals agree with a plain model, through cleanings and power cuts" wit
       for _ in 0..rng.below(4) { try_to_dismiss(edit rng, edit models) }
       if rng.below(2) == 0 { _ = output_of("clean") }
       if rng.below(3) == 0 { power_loss() }
-      expect_store_to_match(models, 2)
+      expect_readers_to_match(models, untroubled(models), 2)
     }
   })
 }
@@ -1438,7 +1435,7 @@ test "a hostile piece that's torn or damaged only counts as never heard" with sc
     _ = output_of("receive", "N0BAD x@99-00000000 0 {hostile}")
     var log = bytes_in("pieces.log")
     if is_torn { _ = log.pop() } else { log[start] ^= 1 }
-    write_file("store/pieces.log", log)
+    write_log(log)
 
     expect run_command("{command} wx.txt") == CommandResult {
       stdout: answer,
@@ -1450,21 +1447,16 @@ test "a hostile piece that's torn or damaged only counts as never heard" with sc
   })
 }
 
-fn write_log(hex: [Str]) {
-  _ = output_of("receive")
-  write_file("store/pieces.log", codec.from_hex(hex.join("")) else panic("it's hex"))
-}
-
 test "a log from before masks is added to, and once it's cleaned no tear in it does harm"
     with scenarios {
   with_tool(() => {
     // This has the whole of wx.txt, and then a hostile piece.
-    write_log([
+    write_log(from_hex([
       "3200000000000000c56b9398ba19f3b685d85d7697ddb3b5b502c783df3087abfcfa4677782e7478",
       "741b85114a0d0b4457314157014b68656c6c6f20776f726c64003200000000000000b6f6282e4764",
       "f3bc85d85d7697ddb3b5b502c783df3087abfcfa4178001863454e30424144015201000000000000",
       "00c4268d3ca84da62d3f2100",
-    ])
+    ]))
     main_host().edit_disk((edit disk) => disk.denied = ["store/sealed/wx.txt@11-0d4a1185"])
     expect run_command("receive front").stdout == "logged 1 piece\n"
     expect output_of("request x") == "x@99-00000000 18-98\n"
@@ -1474,7 +1466,7 @@ test "a log from before masks is added to, and once it's cleaned no tear in it d
     expect run_command("clean").stdout.starts_with("cleaned the log")
     log = bytes_in("pieces.log")
     for size in 0..log.size {
-      write_file("store/pieces.log", log[..size])
+      write_log(log[..size])
       expect run_command("request x").exit_code == if size < 2 * (66 + 24) { 1 } else { 0 }
     }
   })
@@ -1483,10 +1475,10 @@ test "a log from before masks is added to, and once it's cleaned no tear in it d
 // If the masking changed, the pieces in a station's log could no longer be read.
 test "a log that the first version with masks wrote is still read" with scenarios {
   with_tool(() => {
-    write_log([
+    write_log(from_hex([
       "410000000000000013f47b3d9cb54eb8821ea26ad85058e407bc0d1c1208848f995a9680a25b5829",
       "dd3c5aca9ac1a1bd318d5ed949b025f0a41e45cb7507f903bac0951cd8b0e11a14a806f86a7d7e6d84",
-    ])
+    ]))
     expect output_of("show wx")
       == "{id} partial, 8 missing, 0 disputed\nmissing 4-11\nfrom N0CALL: 1 piece\n"
   })

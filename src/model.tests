@@ -116,12 +116,7 @@ fn is_confirmed(values: [u8]) -> Bool {
     or values.any(value => values.count(other => other == value) >= 3)
 }
 
-// What `list` says after the bulletin's id.
-pub fn Model.summary(self) -> Text {
-  if @is_sealed() { "sealed" } else { @unsealed_summary() }
-}
-
-// The same, for as long as its file hasn't been saved.
+// What `list` says after the bulletin's id, for as long as its file hasn't been saved.
 pub fn Model.unsealed_summary(self) -> Text {
   missing = @heard.count(values => values.is_empty())
   word = if missing == 0 { "unverified" } else { "partial" }
