@@ -1,204 +1,58 @@
-// These tests run the real main on a simulated machine.
+// Runs the real main on a simulated machine. The tests are in end_to_end/, by topic, and this has
+// the helpers that several topics share.
 import codec
 import file_details
 import random
+import sim
 import server/scenarios {
   CommandResult, check_all_or_nothing, check_concurrent, main_host, power_loss, read_file,
   read_file_bytes, remove_file, run_command, start_command, write_file,
 }
-import sim
 import ./frames
 import ./identity { Id }
 import ./model { Model }
 import ./pieces { Piece }
 import ./samples { noisy_record }
 
-const truth = "gale warning"
-const id = "wx@12-4f3e0beb"
+pub const truth = "gale warning"
+pub const id = "wx@12-4f3e0beb"
 
 // A line for a piece of the bulletin whose true content is `content`. The text needn't agree.
-fn line_of(name: Name, content: Str, offset: Size, text: Str) -> Text {
+pub fn line_of(name: Name, content: Str, offset: Size, text: Str) -> Text {
   "{Piece { relay: "RELAY", id: Id.of(name, content), offset, bytes: text.bytes }.line()}\n"
 }
 
 // The same, for the bulletin that most tests use.
-fn line(offset: Size, text: Str) -> Text { line_of("wx", truth, offset, text) }
+pub fn line(offset: Size, text: Str) -> Text { line_of("wx", truth, offset, text) }
 
-fn with_tool(scene: fn()) {
+pub fn with_tool(scene: fn()) {
   front = line(0, "gale war")
   back = line(5, "warning")
   scenarios.run(main, autostart: false, files: [("front", front), ("back", back)], scene)
 }
 
 // Runs a command that has to succeed with no complaint.
-fn output_of(arguments: Str, input: Str = "") -> Text {
+pub fn output_of(arguments: Str, input: Str = "") -> Text {
   ran = run_command(arguments, input: input)
   expect ran.exit_code == 0 and ran.stderr == ""
   ran.stdout
 }
 
-fn refusal(message: Str) -> CommandResult {
+pub fn refusal(message: Str) -> CommandResult {
   CommandResult { exit_code: 1, stderr: "bulletins: {message}\n" }
 }
 
-fn bytes_in(name: Str) -> List<u8> {
+pub fn bytes_in(name: Str) -> List<u8> {
   read_file_bytes("store/{name}") else panic("there's no {name}")
 }
 
 // Puts these bytes in place of the store's log, or makes a store that has them.
-fn write_log(log: [u8]) {
+pub fn write_log(log: [u8]) {
   if read_file_bytes("store/pieces.log") is none { _ = output_of("receive") }
   write_file("store/pieces.log", log)
 }
 
 fn from_hex(parts: [Str]) -> List<u8> { codec.from_hex(parts.join("")) else panic("it's hex") }
-
-test "a bulletin is heard in pieces, sealed and read" with scenarios {
-  with_tool(() => {
-    expect output_of("receive back") == "logged 1 piece\n"
-    expect output_of("receive", line(7, "#") + line(0, "g")) == "logged 2 pieces\n"
-    expect output_of("list") == "{id} partial, 4 missing, 1 disputed\n"
-    expect run_command("read wx") == refusal("{id} isn't sealed")
-
-    expect output_of("receive", line(1, "ale ")) == "logged 1 piece\nsealed {id}\n"
-    expect output_of("list") == "{id} sealed\n"
-    expect output_of("read wx") == truth
-  })
-}
-
-test "holes and disputes are shown, and requested in the ranges allowed" with scenarios {
-  with_tool(() => {
-    _ = output_of("receive", line(1, "ale warn") + line(3, "#") + "N0CALL-7 {id} 7 23")
-    expect output_of("show wx") == """
-      {id} partial, 4 missing, 2 disputed
-      missing 0-0,9-11
-      disputed 3-3,7-7
-      from N0CALL-7: 1 piece
-      from RELAY: 2 pieces
-
-      """
-    expect output_of("request wx") == "{id} 0-0,3-3,7-7,9-11\n"
-    expect output_of("request wx --ranges 3") == "{id} 0-0,3-3,7-11\n"
-    expect run_command("request wx --ranges 0").exit_code == 2
-  })
-}
-
-test "a request has 8 ranges unless it's told otherwise" with scenarios {
-  with_tool(() => {
-    for index in 0..8 {
-      _ = output_of("receive", "RELAY arl@17-00000000 {2 * index + 1} 23")
-    }
-
-    expect output_of("request") == "arl@17-00000000 0-0,2-2,4-4,6-6,8-8,10-10,12-12,14-16\n"
-    expect output_of("request --ranges 9").ends_with(",12-12,14-14,16-16\n")
-  })
-}
-
-test "every bulletin is requested until it's sealed" with scenarios {
-  with_tool(() => {
-    _ = output_of("receive", line(0, "gale warming") + "RELAY arl@5-00000000 0 23")
-    expect output_of("show wx").starts_with("{id} unverified, 0 missing, 0 disputed\n")
-    expect output_of("request") == "arl@5-00000000 1-4\n{id} 0-11\n"
-
-    _ = output_of("receive back")
-    expect output_of("show wx") == "{id} sealed\n"
-    expect output_of("request") == "arl@5-00000000 1-4\n"
-    expect output_of("request wx") == ""
-  })
-}
-
-test "cleaning drops sealed pieces and repeats, and carries the rest forward" with scenarios {
-  with_tool(() => {
-    _ = output_of(
-      "receive",
-      line(0, "gale").repeat(3) + line(0, "p") + line_of("wx", "73", 0, "73"),
-    )
-    shown = output_of("show {id}")
-    expect output_of("clean") == "cleaned the log from 395 to 157 bytes\n"
-    expect output_of("show {id}") == shown
-
-    expect output_of("receive", line(4, " warning")) == "logged 1 piece\nsealed {id}\n"
-    expect output_of("clean").ends_with(" to 0 bytes\n")
-    expect output_of("read {id}") == truth
-  })
-}
-
-test "cleaning carries every unsealed bulletin forward, even one with no holes" with scenarios {
-  with_tool(() => {
-    _ = output_of("receive front")
-    _ = output_of("receive", line_of("net", "net at 8", 0, "n#t at 8"))
-    _ = output_of("receive", line_of("tide", "low tide", 4, "tide"))
-    _ = output_of("clean")
-    expect output_of("list") == """
-      net@8-455ba2a7 unverified, 0 missing, 0 disputed
-      tide@8-d76cb8fc partial, 4 missing, 0 disputed
-      {id} partial, 4 missing, 0 disputed
-
-      """
-
-    _ = output_of("receive", line_of("net", "net at 8", 1, "e"))
-    _ = output_of("receive", line_of("tide", "low tide", 0, "low "))
-    _ = output_of("receive back")
-    expect ["net", "tide", "wx"].map(name => output_of("read {name}"))
-      == ["net at 8", "low tide", truth]
-  })
-}
-
-test "a bulletin is shown, requested and answered after a cleaning" with scenarios {
-  wx = "wx.txt@20-0894692f"
-  with_tool(() => {
-    lines = "W1AW {wx} 1 616c65207761726e\n".repeat(2)
-      + "N0CALL {wx} 3 23\nN0CALL {wx} 11 6720617420\nW1AW {world} 0 776f726c64\n"
-    expect output_of("receive", lines) == "logged 5 pieces\nsealed {world}\n"
-    expect output_of("clean") == "cleaned the log from 425 to 255 bytes\n"
-    expect output_of("show wx.txt") == """
-      {wx} partial, 7 missing, 1 disputed
-      missing 0-0,9-10,16-19
-      disputed 3-3
-      from N0CALL: 2 pieces
-      from W1AW: 2 pieces
-
-      """
-    expect run_command("read wx.txt") == refusal("{wx} isn't sealed")
-    expect output_of("request --ranges 2") == "{wx} 0-3,9-19\n"
-
-    no_ranges = run_command("request --ranges 0")
-    expect no_ranges.exit_code == 2 and no_ranges.stdout == ""
-    expect no_ranges.stderr.contains("ranges")
-
-    write_file("wx.txt", "gale warning at noon")
-    answer = output_of("cut wx.txt wx.txt --only 0-3,9-19 --piece-size 8 --relay G4ABC")
-    expect answer == "G4ABC {wx} 0 67616c65\nG4ABC {wx} 9 696e67206174206e\nG4ABC {wx} 17 6f6f6e\n"
-
-    write_file("answer", answer)
-    expect output_of("receive answer") == "logged 3 pieces\nsealed {wx}\n"
-  })
-}
-
-test "one receive seals all that it finishes, past a bulletin that it can't" with scenarios {
-  with_tool(() => {
-    heard = line(0, truth)
-      + line_of("tide", "low tide", 0, "low")
-      + line_of("net", "net at 8", 0, "net at 8")
-      + line_of("news", "73", 0, "73")
-    expect output_of("receive", heard)
-      == "logged 4 pieces\nsealed net@8-455ba2a7\nsealed news@2-6e0ed3dd\nsealed {id}\n"
-  })
-}
-
-test "a sealed bulletin isn't replaced by other bytes that have its checksum" with scenarios {
-  forgery = "pale aagujfd"
-  expect Id.of("wx", forgery).text() == id
-
-  is_cleaned = each(false, true)
-  with_tool(() => {
-    _ = output_of("receive", line(0, truth))
-    if is_cleaned { _ = output_of("clean") }
-    expect output_of("receive", line(0, forgery)) == "logged 1 piece\n"
-    expect output_of("clean").ends_with(" to 0 bytes\n")
-    expect output_of("read wx") == truth
-  })
-}
 
 test "a sealed file that's damaged after cleaning is requested and sealed again" with scenarios {
   with_tool(() => {
@@ -292,53 +146,6 @@ test "a log with a record from another version is left as it is" with scenarios 
   })
 }
 
-test "receive cleans by itself once the log has 1 MiB, and keeps what's unsealed" with scenarios {
-  with_tool(() => {
-    filler = "x".repeat((1 << 20) - 1000)
-    _ = output_of("receive front")
-    expect not output_of("receive", line_of("big", filler, 0, filler)).contains("cleaned")
-    expect output_of("receive", line_of("big", filler, 0, filler[..1000])).contains("cleaned")
-    expect output_of("request") == "{id} 8-11\n"
-    expect output_of("read big") == filler
-  })
-}
-
-test "a file is cut into pieces, whole or to answer a request" with scenarios {
-  with_tool(() => {
-    write_file("wx.txt", truth)
-    expect output_of("cut wx wx.txt") == "LOCAL {id} 0 67616c65207761726e696e67\n"
-    expect output_of("cut wx wx.txt --relay RELAY --piece-size 3 --only 0-0,5-11")
-      == line(0, "g") + line(5, "war") + line(8, "nin") + line(11, "g")
-    expect run_command("cut wx wx.txt --only 5-12")
-      == refusal("a range goes past the end of the file")
-    expect run_command("cut wx wx.txt --only 5") == refusal("expected ranges such as 0-99,200-255")
-    expect run_command("cut ../wx wx.txt").exit_code == 2
-
-    write_file("empty", "")
-    expect run_command("cut wx empty") == refusal("a bulletin can't be empty")
-  })
-}
-
-test "a bad line is reported, and the pieces around it are logged" with scenarios {
-  with_tool(() => {
-    expect run_command("receive", input: "{line(0, "gale ")}\nstatic\n{line(5, "warning")}")
-      == CommandResult {
-        ..refusal("line 3: expected RELAY NAME@SIZE-CHECKSUM OFFSET HEX"),
-        stdout: "logged 2 pieces\nsealed {id}\n",
-      }
-  })
-}
-
-test "a piece with another size or checksum is of another bulletin" with scenarios {
-  with_tool(() => {
-    _ = output_of("receive front")
-    _ = output_of("receive", "RELAY wx@12-00000000 8 23232323")
-    expect output_of("receive back") == "logged 1 piece\nsealed {id}\n"
-    expect run_command("read wx") == refusal("wx could be any of wx@12-00000000, {id}")
-    expect output_of("read {id}") == truth
-  })
-}
-
 test "each kind of failure has its exit code" with scenarios {
   with_tool(() => {
     expect output_of("--store other receive") == "logged 0 pieces\n"
@@ -423,11 +230,11 @@ fn answer_requests(max_ranges: Int) {
   _ = output_of("receive", answers)
 }
 
-table Concurrent | arguments: Str {
-  front          | "receive front"
-  back           | "receive back"
-  clean          | "clean"
-  list           | "list"
+pub table Concurrent | arguments: Str {
+  front              | "receive front"
+  back               | "receive back"
+  clean              | "clean"
+  list               | "list"
 }
 
 test "two commands at once act as if one ran after the other" with scenarios {
@@ -472,7 +279,7 @@ test "while the store is being read, other readers go on and writers wait" with 
 }
 
 // The log then has a sealed bulletin, and a partial one with a repeat and a dispute.
-fn hear_a_mixture() {
+pub fn hear_a_mixture() {
   news = line_of("news", "73", 0, "73")
   _ = output_of("receive", line(0, "gale ").repeat(2) + line(0, "p") + news)
 }
@@ -489,13 +296,6 @@ test "whatever fails, a piece is logged whole or not at all" with scenarios {
   })
 }
 
-test "whatever fails, cleaning loses nothing" with scenarios {
-  with_tool(() => {
-    hear_a_mixture()
-    check_all_or_nothing("clean", reads: ["list", "show wx", "read news"])
-  })
-}
-
 test "whatever fails in a new store, what's reported survives a power cut" with scenarios {
   with_tool(() => {
     var report = ""
@@ -509,67 +309,8 @@ test "whatever fails in a new store, what's reported survives a power cut" with 
   })
 }
 
-test "whatever fails while a bulletin is sealed and cleaned, it isn't lost" with scenarios {
-  with_tool(() => {
-    hear_a_mixture()
-    var report = ""
-    simulate(() => {
-      report = run_command("receive back").stdout
-      _ = run_command("clean")
-    })
-
-    if report.contains("sealed") { expect run_command("read wx").stdout == truth }
-    if report == "" { expect run_command("receive back").exit_code == 0 }
-    expect run_command("clean").exit_code == 0
-
-    power_loss()
-    expect output_of("read wx") == truth and output_of("read news") == "73"
-  })
-}
-
-test "whatever fails in a cleaning or an append, the next piece survives a power cut"
-    with scenarios {
-  with_tool(() => {
-    hear_a_mixture()
-    simulate(() => {
-      _ = run_command("clean")
-      _ = run_command("receive", input: line(1, "a"))
-    })
-
-    expect run_command("receive", input: line(9, "ing")).exit_code == 0
-    power_loss()
-    expect run_command("request").stdout == "{id} 0-0,5-8\n"
-  })
-}
-
-// W1AW sends "gale warning" correctly, and N0BAD follows with a wrong piece for each of its bytes.
-fn good_copy_then_bad(bulletin: Str) -> Text {
-  var lines = "W1AW {bulletin} 0 {codec.hex(truth)}\n"
-  for at, byte in "GALE_WARNING".bytes { lines.add("N0BAD {bulletin} {at} {codec.hex([byte])}\n") }
-  lines
-}
-
-test "one relay's good copy is sealed, though another's bad one follows it" with scenarios {
-  with_tool(() => {
-    expect output_of("receive", good_copy_then_bad("wx.txt@12-4f3e0beb"))
-      == "logged 13 pieces\nsealed wx.txt@12-4f3e0beb\n"
-    expect output_of("read wx.txt") == truth
-  })
-}
-
-test "a relay's copy is completed by what others send later" with scenarios {
-  is_cleaned = each(false, true)
-  with_tool(() => {
-    expect output_of("receive", good_copy_then_bad("wx.txt@16-45b66b5b")) == "logged 13 pieces\n"
-    if is_cleaned { _ = output_of("clean") }
-    expect output_of("receive", "G4ABC wx.txt@16-45b66b5b 12 206e6f77\n")
-      == "logged 1 piece\nsealed wx.txt@16-45b66b5b\n"
-    expect output_of("read wx.txt") == "gale warning now"
-  })
-}
-
-const hello = "a.txt@5-3610a686"
-const world = "b.txt@5-3a771143"
+pub const hello = "a.txt@5-3610a686"
+pub const world = "b.txt@5-3a771143"
 
 test "a folder in place of one sealed file doesn't stop the other bulletins" with scenarios {
   with_tool(() => {
@@ -628,7 +369,7 @@ fn change_troubles(edit rng: random.Rng, edit all: List<Kept>) {
   }
 }
 
-fn on_the_machine(change: fn() fails io.Error) {
+pub fn on_the_machine(change: fn() fails io.Error) {
   main_host().run_function(() => change() catch e { panic("{e}") })
 }
 
@@ -1607,14 +1348,5 @@ test "the log, sealed/ and a sealed file may be links within the store" with sce
     expect output_of("receive back") == "logged 1 piece\nsealed {id}\n"
     expect read_file("store/kept/{id}") == truth and not bytes_in("kept/log").is_empty()
     expect output_of("clean").ends_with(" to 0 bytes\n") and bytes_in("kept/log").is_empty()
-  })
-}
-
-test "a log that's read-only isn't cleaned" with scenarios {
-  with_tool(() => {
-    _ = output_of("receive front")
-    log = bytes_in("pieces.log")
-    on_the_machine(() => file_details.chmod("store/pieces.log", 0o444))
-    expect run_command("clean").exit_code == 3 and bytes_in("pieces.log") == log
   })
 }
