@@ -1,6 +1,5 @@
 // Runs the real main on a simulated machine. The tests are in end_to_end/, by topic, and this has
 // the helpers that several topics share.
-import codec
 import file_details
 import sim
 import server/scenarios {
@@ -46,46 +45,6 @@ pub fn bytes_in(name: Str) -> List<u8> {
 pub fn write_log(log: [u8]) {
   if read_file_bytes("store/pieces.log") is none { _ = output_of("receive") }
   write_file("store/pieces.log", log)
-}
-
-test "a sealed file that's damaged after cleaning is requested and sealed again" with scenarios {
-  with_tool(() => {
-    _ = output_of("receive", line(0, truth))
-    _ = output_of("clean")
-    write_file("store/sealed/{id}", "gale warming")
-
-    damage = "bulletins: the sealed copy of \"{id}\" is damaged\n"
-    expect run_command("read wx")
-      == CommandResult { exit_code: 1, stderr: "{damage}bulletins: {id} isn't sealed\n" }
-    expect run_command("request") == CommandResult { stdout: "{id} 0-11\n", stderr: damage }
-    expect run_command("receive", input: line(0, truth)).stdout == "logged 1 piece\nsealed {id}\n"
-    expect output_of("read wx") == truth
-  })
-}
-
-test "a receive with no room to seal still reports its pieces, and they're kept" with scenarios {
-  with_tool(() => {
-    long = "x".repeat(10_000)
-    _ = output_of("receive", line_of("long", long, 1, long[1..]))
-    main_host().edit_disk((edit disk) => disk.free_bytes = 5000)
-    ran = run_command("receive", input: line_of("long", long, 0, "x"))
-    expect ran.exit_code == 3 and ran.stdout == "logged 1 piece\n"
-
-    main_host().edit_disk((edit disk) => disk.free_bytes = 50_000)
-    expect output_of("clean").starts_with("sealed long@")
-    expect output_of("read long") == long
-  })
-}
-
-test "other files in sealed/ aren't bulletins" with scenarios {
-  with_tool(() => {
-    _ = output_of("receive")
-    for name in ["notes.txt", id.upper_ascii(), "wx@012-4f3e0beb"] {
-      write_file("store/sealed/{name}", truth)
-    }
-
-    expect output_of("list") == ""
-  })
 }
 
 test "each kind of failure has its exit code" with scenarios {
@@ -156,310 +115,8 @@ pub fn hear_a_mixture() {
 pub const hello = "a.txt@5-3610a686"
 pub const world = "b.txt@5-3a771143"
 
-test "a folder in place of one sealed file doesn't stop the other bulletins" with scenarios {
-  with_tool(() => {
-    write_file("store/sealed/{hello}/x", "x")
-    failed = CommandResult {
-      exit_code: 3,
-      stderr: "bulletins: \"store/sealed/{hello}\": it's a folder\n",
-    }
-
-    expect run_command("receive", input: "W1AW {hello} 0 68656c6c6f\nW1AW {world} 0 776f726c64\n")
-      == CommandResult { ..failed, stdout: "logged 2 pieces\nsealed {world}\n" }
-    expect run_command("list") == CommandResult { ..failed, stdout: "{world} sealed\n" }
-    expect output_of("read b.txt") == "world"
-  })
-}
-
-test "a sealed file that can't be saved doesn't stop later seals" with scenarios {
-  with_tool(() => {
-    long = "x".repeat(10_000)
-    long_id = Id.of("long", long).text()
-    _ = output_of("receive", line_of("long", long, 1, long[1..]))
-    main_host().edit_disk((edit disk) => disk.free_bytes = 5000)
-    ran = run_command("receive", input: line_of("long", long, 0, "x") + line(0, truth))
-    expect ran.exit_code == 3 and ran.stdout == "logged 2 pieces\nsealed {id}\n"
-    expect ran.stderr.starts_with("bulletins: \"store/sealed/{long_id}\": ")
-    expect output_of("list") == "{long_id} unverified, 0 missing, 0 disputed\n{id} sealed\n"
-  })
-}
-
 pub fn on_the_machine(change: fn() fails io.Error) {
   main_host().run_function(() => change() catch e { panic("{e}") })
-}
-
-test "a bad sealed file outranks a bad line" with scenarios {
-  with_tool(() => {
-    write_file("store/sealed/{id}/x", "x")
-    expect run_command("receive", input: "static\n{line(0, truth)}") == CommandResult {
-      exit_code: 3,
-      stdout: "logged 1 piece\n",
-      stderr: "bulletins: line 1: expected RELAY NAME@SIZE-CHECKSUM OFFSET HEX\n"
-        + "bulletins: \"store/sealed/{id}\": it's a folder\n",
-    }
-  })
-}
-
-test "a bad sealed file is named even if the log can't be written either" with scenarios {
-  arguments = each("clean", "receive back")
-  with_tool(() => {
-    _ = output_of("receive front")
-    write_file("store/sealed/{id}/x", "x")
-    main_host().edit_disk((edit disk) => disk.free_bytes = 0)
-    ran = run_command(arguments)
-    expect ran.exit_code == 3 and ran.stdout == ""
-    expect ran.stderr.count(id) == 1 and ran.stderr.lines().size == 2
-  })
-}
-
-test "a command that names one bulletin says nothing of another's sealed file" with scenarios {
-  is_link = each(false, true)
-  with_tool(() => {
-    _ = output_of("receive", line(0, truth) + line_of("wx", "73", 0, "7"))
-    _ = output_of("receive", "W1AW {world} 0 776f726c64\n")
-
-    // The link can't be read, as it leaves the store. The damaged file can't be saved over.
-    on_the_machine(() => {
-      file: Path = "store/sealed/{id}"
-      io.remove(file)
-      if is_link {
-        file_details.make_symlink("../../front", file)
-      } else {
-        io.save(file, "gale warming")
-        file_details.chmod(file, 0o444)
-      }
-    })
-
-    expect run_command("receive").exit_code == 3
-    expect output_of("read b.txt") == "world" and output_of("show b.txt") == "{world} sealed\n"
-    expect output_of("request wx@2-6e0ed3dd") == "wx@2-6e0ed3dd 1-1\n"
-  })
-}
-
-const forecast_id = "wx.txt@600-62b5196b"
-
-// This has two whole blocks, and one of 88 bytes.
-fn forecast() -> Text {
-  areas =
-    List.filled_by(22, i => "Area {(i + 1).zero_pad(2)}: wind SW {2 + (i + 1) % 7}, sea ok.\n")
-  "{areas.join("")[..599]}\n"
-}
-
-const forecast_sums = "W1AW wx.txt@600-62b5196b sums 0 0b0453bf77e15ccbbc5d232d\n"
-
-test "a file's sums are cut in place of its pieces" with scenarios {
-  with_tool(() => {
-    write_file("wx.txt", forecast())
-    expect output_of("cut wx.txt wx.txt --sums --relay W1AW") == forecast_sums
-    expect output_of("cut wx.txt wx.txt --sums --relay W1AW --piece-size 7") == forecast_sums
-
-    ran = run_command("cut wx.txt wx.txt --sums --only 0-255")
-    expect ran.exit_code == 2 and ran.stdout == ""
-    expect ran.stderr.contains("--sums can't be used with --only")
-
-    write_file("empty", "")
-    expect run_command("cut wx empty --sums") == refusal("a bulletin can't be empty")
-  })
-}
-
-test "sums are cut 64 to a line, with the rest on the last" with scenarios {
-  with_tool(() => {
-    zeros = List.filled(128 * 256 + 1, u8(0))
-    full_line = "0d968558".repeat(64)
-    for (content, rest) in [(zeros[..128 * 256], false), (zeros[..], true)] {
-      write_file("zeros", content)
-      start = "LOCAL {Id.of("zeros", content).text()} sums"
-      last_line = if rest { "{start} 32768 d202ef8d\n" } else { "" }
-      expect output_of("cut zeros zeros --sums")
-        == "{start} 0 {full_line}\n{start} 16384 {full_line}\n{last_line}"
-    }
-  })
-}
-
-test "a bulletin with only sums is partial, and its relay hasn't been heard" with scenarios {
-  with_tool(() => {
-    expect output_of("receive", "W1AW {forecast_id} sums 256 77e15ccbbc5d232d")
-      == "logged 0 pieces\nlogged 2 sums\n"
-    expect output_of("receive", "W1AW {forecast_id} sums 512 00000000")
-      == "logged 0 pieces\nlogged 1 sum\n"
-    for _ in 0..2 {
-      expect output_of("show wx.txt")
-        == "{forecast_id} partial, 600 missing, 0 disputed\nmissing 0-599\nsums 2/3\n"
-      expect output_of("request") == "{forecast_id} 0-599\n"
-      _ = output_of("clean")
-    }
-  })
-}
-
-test "none of a bad line of sums is kept" with scenarios {
-  with_tool(() => {
-    expect run_command("receive", input: "W1AW {forecast_id} sums 512 bc5d232d00000000")
-      == CommandResult {
-        ..refusal("line 1: the sums go past the last block of their bulletin"),
-        stdout: "logged 0 pieces\n",
-      }
-
-    expect output_of("list") == ""
-  })
-}
-
-test "sums outlast a bad sealed file, and go once the bulletin is sealed" with scenarios {
-  with_tool(() => {
-    main_host().edit_disk((edit disk) => disk.denied = ["store/sealed/{forecast_id}"])
-    ran = run_command("receive", input: forecast_sums)
-    expect ran.exit_code == 3 and ran.stdout == "logged 0 pieces\nlogged 3 sums\n"
-    expect run_command("clean").exit_code == 3
-
-    main_host().edit_disk((edit disk) => disk.denied = [])
-    expect output_of("show wx.txt").ends_with("sums 3/3\n")
-    expect output_of("receive", line_of("wx.txt", forecast(), 0, forecast())).contains("sealed")
-    _ = output_of("receive", forecast_sums)
-    expect output_of("show wx.txt") == "{forecast_id} sealed\n"
-    expect output_of("clean").ends_with(" to 0 bytes\n")
-  })
-}
-
-test "whatever fails, sums that were reported survive a cleaning and a power cut" with scenarios {
-  with_tool(() => {
-    hear_a_mixture()
-    var report = ""
-    simulate(() => {
-      report = run_command("receive", input: forecast_sums).stdout
-      _ = run_command("clean")
-    })
-
-    if report == "" {
-      expect run_command("receive", input: forecast_sums).exit_code == 0
-    }
-
-    power_loss()
-    expect run_command("show wx.txt").stdout.ends_with("sums 3/3\n")
-  })
-}
-
-test "sums that arrive during another command act as if they took turns" with scenarios {
-  other = each(Concurrent.all)
-  with_tool(() => {
-    _ = output_of("receive", "W1AW {forecast_id} sums 0 00000000")
-    write_file("sums", forecast_sums)
-    check_concurrent("receive sums", other.arguments, reads: ["list", "show wx.txt"])
-  })
-}
-
-// A line for the whole forecast, with a wrong byte at each of these offsets.
-fn garbled_forecast(relay: Str, wrong: [Int]) -> Text {
-  var content = forecast().into_bytes()
-  for at in wrong { content[at] ^= 1 }
-  "{relay} {forecast_id} 0 {codec.hex(content)}\n"
-}
-
-test "bad blocks are shown, with neighbors joined" with scenarios {
-  (wrong, shown) = each(([0, 599], "0-255,512-599"), ([256, 512], "256-599"))
-  with_tool(() => {
-    _ = output_of("receive", forecast_sums + garbled_forecast("N0CALL", wrong))
-    expect output_of("show wx.txt") == """
-      {forecast_id} unverified, 0 missing, 0 disputed
-      bad {shown}
-      sums 3/3
-      from N0CALL: 1 piece
-
-      """
-  })
-}
-
-test "three blocks of eight disputed bytes are sealed by their sums" with scenarios {
-  wrong_bytes = [
-    (0, "61"),
-    (3, "41"),
-    (6, "11"),
-    (9, "57"),
-    (12, "44"),
-    (15, "77"),
-    (18, "0c"),
-    (21, "45"),
-    (256, "00"),
-    (259, "1a"),
-    (262, "49"),
-    (265, "00"),
-    (268, "00"),
-    (271, "00"),
-    (274, "41"),
-    (277, "4b"),
-    (512, "00"),
-    (515, "4e"),
-    (518, "73"),
-    (521, "17"),
-    (524, "53"),
-    (527, "00"),
-    (530, "0e"),
-    (533, "52"),
-  ]
-  lines = garbled_forecast("W1AW", [])
-    + wrong_bytes.map(((at, hex)) => "W1AW {forecast_id} {at} {hex}\n").join("")
-  with_tool(() => {
-    expect output_of("receive", lines + forecast_sums)
-      == "logged 25 pieces\nlogged 3 sums\nsealed {forecast_id}\n"
-    expect output_of("read wx.txt") == forecast()
-
-    expect output_of("--store other receive", lines) == "logged 25 pieces\n"
-    expect output_of("--store other receive", forecast_sums)
-      == "logged 0 pieces\nlogged 3 sums\nsealed {forecast_id}\n"
-  })
-}
-
-test "a sum that matches the wrong bytes doesn't stop a seal" with scenarios {
-  with_tool(() => {
-    lines = "W1AW {hello} 0 68656c6c6f\nW1AW {hello} 0 6a\nN0BAD {hello} sums 0 4cd0f5e6\n"
-    expect output_of("receive", lines) == "logged 2 pieces\nlogged 1 sum\nsealed {hello}\n"
-    expect output_of("read a.txt") == "hello"
-  })
-}
-
-test "one wrong byte is found by the sums, and only its block is requested" with scenarios {
-  with_tool(() => {
-    expect output_of("receive", garbled_forecast("N0CALL", [300])) == "logged 1 piece\n"
-    expect output_of("request") == "{forecast_id} 0-599\n"
-    expect output_of("request --sums") == "{forecast_id} sums\n"
-
-    lines =
-      forecast_sums + "W1AW {forecast_id} sums 512 0000000000000000\nN0CALL {forecast_id} 10 68\n"
-    expect run_command("receive", input: lines) == CommandResult {
-      ..refusal("line 2: the sums go past the last block of their bulletin"),
-      stdout: "logged 1 piece\nlogged 3 sums\n",
-    }
-
-    expect output_of("show wx.txt") == """
-      {forecast_id} unverified, 0 missing, 0 disputed
-      bad 256-511
-      sums 3/3
-      from N0CALL: 2 pieces
-
-      """
-    expect output_of("list") == "{forecast_id} unverified, 0 missing, 0 disputed\n"
-    expect output_of("request --sums") == "{forecast_id} 256-511\n"
-
-    write_file("wx.txt", forecast())
-    expect output_of("receive", output_of("cut wx.txt wx.txt --only 256-511"))
-      == "logged 1 piece\nsealed {forecast_id}\n"
-  })
-}
-
-test "sums are requested after the ranges, for each bulletin that lacks one" with scenarios {
-  with_tool(() => {
-    _ = output_of(
-      "receive",
-      "W1AW {forecast_id} sums 0 0b0453bf77e15ccb\nW1AW {id} sums 0 4f3e0beb",
-    )
-    expect output_of("request --sums") == "{forecast_id} 0-599 sums\n{id} 0-11\n"
-
-    // A confirmed dispute is still asked for, since the whole bulletin isn't.
-    _ = output_of(
-      "receive",
-      garbled_forecast("A", [598, 599]) + garbled_forecast("A", [599]).repeat(2),
-    )
-    expect output_of("request wx.txt --sums") == "{forecast_id} 598-598 sums\n"
-    expect output_of("request wx.txt") == "{forecast_id} 0-599\n"
-  })
 }
 
 test "a garbled header's bulletin is dismissed, and comes back with a repeat" with scenarios {
