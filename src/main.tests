@@ -1,11 +1,15 @@
-// Runs the real main on a simulated machine. The tests are in end_to_end/, by topic, and this has
-// the helpers that several topics share.
+// Runs the real main on a simulated machine. Most such tests are in end_to_end/, by topic, and this
+// has the helpers that several topics share.
 import server/scenarios { CommandResult, main_host, read_file_bytes, run_command, write_file }
 import ./identity { Id }
 import ./pieces { Piece }
 
 pub const truth = "gale warning"
 pub const id = "wx@12-4f3e0beb"
+
+// Two more bulletins, whose contents are their names here.
+pub const hello = "a.txt@5-3610a686"
+pub const world = "b.txt@5-3a771143"
 
 // A line for a piece of the bulletin whose true content is `content`. The text needn't agree.
 pub fn line_of(name: Name, content: Str, offset: Size, text: Str) -> Text {
@@ -15,6 +19,7 @@ pub fn line_of(name: Name, content: Str, offset: Size, text: Str) -> Text {
 // The same, for the bulletin that most tests use.
 pub fn line(offset: Size, text: Str) -> Text { line_of("wx", truth, offset, text) }
 
+// The machine has no store yet. Its files `front` and `back` have overlapping halves of `truth`.
 pub fn with_tool(scene: fn()) {
   front = line(0, "gale war")
   back = line(5, "warning")
@@ -42,6 +47,24 @@ pub fn write_log(log: [u8]) {
   write_file("store/pieces.log", log)
 }
 
+pub fn on_the_machine(change: fn() fails io.Error) {
+  main_host().run_function(() => change() catch e { panic("{e}") })
+}
+
+// The log then has a sealed bulletin, and a partial one with a repeat and a dispute.
+pub fn hear_a_mixture() {
+  news = line_of("news", "73", 0, "73")
+  _ = output_of("receive", line(0, "gale ").repeat(2) + line(0, "p") + news)
+}
+
+// The commands that another is tried against.
+pub table Concurrent | arguments: Str {
+  front              | "receive front"
+  back               | "receive back"
+  clean              | "clean"
+  list               | "list"
+}
+
 test "each kind of failure has its exit code" with scenarios {
   with_tool(() => {
     expect output_of("--store other receive") == "logged 0 pieces\n"
@@ -51,24 +74,4 @@ test "each kind of failure has its exit code" with scenarios {
     expect run_command("receive x")
       == CommandResult { exit_code: 3, stderr: "bulletins: \"x\": no such file or folder\n" }
   })
-}
-
-pub table Concurrent | arguments: Str {
-  front              | "receive front"
-  back               | "receive back"
-  clean              | "clean"
-  list               | "list"
-}
-
-// The log then has a sealed bulletin, and a partial one with a repeat and a dispute.
-pub fn hear_a_mixture() {
-  news = line_of("news", "73", 0, "73")
-  _ = output_of("receive", line(0, "gale ").repeat(2) + line(0, "p") + news)
-}
-
-pub const hello = "a.txt@5-3610a686"
-pub const world = "b.txt@5-3a771143"
-
-pub fn on_the_machine(change: fn() fails io.Error) {
-  main_host().run_function(() => change() catch e { panic("{e}") })
 }

@@ -93,6 +93,28 @@ test "a request is the one that a plain model makes" {
   }
 }
 
+// Each round, `answer` makes a request and adds what's heard in reply.
+fn expect_seal_within(
+  rounds: Int,
+  edit bulletin: Bulletin,
+  truth: [u8],
+  answer: fn(edit Bulletin),
+) {
+  for round in 0..=rounds {
+    if round > 0 { answer(edit bulletin) }
+    if verifying.assemble(bulletin) is some(verified) {
+      expect verified.content == truth
+      return
+    }
+  }
+
+  panic("not sealed after {rounds} requests")
+}
+
+fn correct_pieces(truth: [u8], ranges: [Span]) -> List<Piece> {
+  ranges.map(range => piece_of(truth, range.start, truth[range.start..range.end]))
+}
+
 test "however garbled the start, correct answers seal a bulletin in four rounds" {
   var rng = random.new(each(0..200))
   truth = List.filled_by(120, _ => u8(rng.below(256)))
@@ -107,19 +129,10 @@ test "however garbled the start, correct answers seal a bulletin in four rounds"
   }
 
   max_ranges = 1 + rng.below(6)
-  for _ in 0..=4 {
-    bulletin = Bulletin.new(Id.of("wx", truth), heard)
-    if verifying.assemble(bulletin) is some(verified) {
-      expect verified.content == truth
-      return
-    }
-
-    for range in request_for(bulletin, max_ranges) {
-      heard.push(piece_of(truth, range.start, truth[range.start..range.end]))
-    }
-  }
-
-  panic("not sealed after four requests")
+  var bulletin = Bulletin.new(Id.of("wx", truth), heard)
+  expect_seal_within(4, edit bulletin, truth, (edit asking) => {
+    asking.add(correct_pieces(truth, request_for(asking, max_ranges)))
+  })
 }
 
 test "correct answers seal a bulletin in four rounds, though a bad relay echoes each one" {
@@ -129,20 +142,14 @@ test "correct answers seal a bulletin in four rounds, though a bad relay echoes 
   max_ranges = 1 + rng.below(6)
   var bulletin = bulletin_of(truth, [])
   bulletin.add([piece_of(truth, 0, bad_copy[..rng.below(truth.size) + 1])])
-  for _ in 0..4 {
-    for range in request_for(bulletin, max_ranges) {
-      answer = piece_of(truth, range.start, truth[range.start..range.end])
-      bulletin.add([Piece { ..answer, relay: "GOOD" }])
-      for at in range.start..range.end { bulletin.add([piece_of(truth, at, [bad_copy[at]])]) }
+  expect_seal_within(4, edit bulletin, truth, (edit asking) => {
+    for answer in correct_pieces(truth, request_for(asking, max_ranges)) {
+      asking.add([Piece { ..answer, relay: "GOOD" }])
+      for at in answer.offset..answer.span().end {
+        asking.add([piece_of(truth, at, [bad_copy[at]])])
+      }
     }
-
-    if verifying.assemble(bulletin) is some(verified) {
-      expect verified.content == truth
-      return
-    }
-  }
-
-  panic("not sealed after four requests")
+  })
 }
 
 // Nobody disputes the "m", and each answer has a new mistake in one of its first four bytes.
@@ -180,15 +187,9 @@ test "a bulletin is sealed even if every answer is as noisy as the broadcast" {
   truth = List.filled_by(1 + rng.below(1000), _ => u8(rng.below(256)))
   max_ranges = 1 + rng.below(8)
   var bulletin = bulletin_of(truth, [])
-  for _ in 0..20 {
-    bulletin.add(heard_through_noise(edit rng, truth, request_for(bulletin, max_ranges)))
-    if verifying.assemble(bulletin) is some(verified) {
-      expect verified.content == truth
-      return
-    }
-  }
-
-  panic("not sealed after 20 requests")
+  expect_seal_within(20, edit bulletin, truth, (edit asking) => {
+    asking.add(heard_through_noise(edit rng, truth, request_for(asking, max_ranges)))
+  })
 }
 
 // The bulletin has two whole blocks and one of 88 bytes, and its right sums have been heard.
@@ -217,8 +218,14 @@ test "a bulletin is asked for whole once every byte of its bad blocks was heard 
     == "0-599"
 }
 
-// After each answer, every block may get a new sum: the right one, a wrong one, or that of the
-// wrong bytes that were first heard.
+// Every block may get a new sum: the right one, a wrong one, or that of the `wrong` bytes.
+fn hear_any_sums(edit rng: random.Rng, edit bulletin: Bulletin, truth: [u8], wrong: [u8]) {
+  for first_block, right in sums.of(truth) {
+    sum = [right, ~right, sums.of(wrong)[first_block]].get(rng.below(5)) else continue
+    bulletin.add([], [sums.Sums { ..sums_of(truth), first_block, checksums: [sum] }])
+  }
+}
+
 test "whatever sums are heard, correct answers seal a bulletin" {
   var rng = random.new(each(0..300))
   truth = List.filled_by(1 + rng.below(1000), _ => u8(rng.below(256)))
@@ -230,24 +237,11 @@ test "whatever sums are heard, correct answers seal a bulletin" {
   }
 
   (max_ranges, can_get_sums) = (1 + rng.below(4), rng.below(2) == 0)
-  for _ in 0..=8 {
-    for first_block, right in sums.of(truth) {
-      sum = [right, ~right, sums.of(wrong)[first_block]].get(rng.below(5)) else continue
-      bulletin.add([], [sums.Sums { ..sums_of(truth), first_block, checksums: [sum] }])
-    }
-
-    if verifying.assemble(bulletin) is some(verified) {
-      expect verified.content == truth
-      return
-    }
-
-    asks_for_sums = can_get_sums and bulletin.lacks_sums()
-    for range in request_for(bulletin, max_ranges, asks_for_sums) {
-      bulletin.add([piece_of(truth, range.start, truth[range.start..range.end])])
-    }
-
-    if asks_for_sums { bulletin.add([], [sums_of(truth)]) }
-  }
-
-  panic("not sealed after eight requests")
+  hear_any_sums(edit rng, edit bulletin, truth, wrong)
+  expect_seal_within(8, edit bulletin, truth, (edit asking) => {
+    asks_for_sums = can_get_sums and asking.lacks_sums()
+    asking.add(correct_pieces(truth, request_for(asking, max_ranges, asks_for_sums)))
+    if asks_for_sums { asking.add([], [sums_of(truth)]) }
+    hear_any_sums(edit rng, edit asking, truth, wrong)
+  })
 }

@@ -80,7 +80,7 @@ test "a sealed file that can't be read isn't replaced, and its pieces outlast ev
   expect hear(0, "g") == 1 and io.read(sealed_file()) == truth.bytes
 }
 
-test "a whole record that isn't a piece stops the store from opening" {
+test "a whole record of no known kind stops the store from opening" {
   create_if_missing("s")
   var writer = frames.Writer(0)
   writer.add("from the future")
