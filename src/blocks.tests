@@ -2,8 +2,8 @@ import random
 import ./identity { Id }
 import ./model { Judged, Model }
 import ./pieces { Relay }
+import ./requests
 import ./samples { bulletin_of, hear, noisy_record, piece_of, sums_of }
-import ./repeats
 import ./verifying
 
 // It has two whole blocks, and one of 88 bytes.
@@ -92,7 +92,7 @@ fn expect_to_match(bulletin: Bulletin, model: Model) {
     expect found == expected
   }
 
-  expect spans.format(repeats.request_for(bulletin, 3)) == model.request(3)
+  expect spans.format(requests.ranges_for(bulletin, 3)) == model.request(3)
 }
 
 test "verdicts, requests and seals are a plain model's, before and after cleaning" {

@@ -4,9 +4,9 @@ import io
 import ./blocks
 import ./bulletins { Bulletin }
 import ./identity { Id }
+import ./ranges { MaxRanges }
 import ./records { Record }
-import ./repeats
-import ./request as planning { MaxRanges }
+import ./requests
 import ./sections
 import ./spans { Span }
 import ./store { Cleaning, State, Store }
@@ -82,7 +82,7 @@ fn state_or_report(opened: Store, id: Id, edit report: Report) -> State? {
 
 fn summary(state: State) -> Text {
   :unsealed(bulletin) = state else return "sealed"
-  disputed = repeats.disputed_spans(sections.of(bulletin.pieces), blocks.judge(bulletin))
+  disputed = requests.disputed_spans(sections.of(bulletin.pieces), blocks.judge(bulletin))
   unsealed_summary(bulletin, disputed)
 }
 
@@ -97,7 +97,7 @@ pub fn show(folder: Path, name_or_id: Str) -> Text {
   :unsealed(bulletin) = opened.state(id) else return "{id.text()} sealed\n"
 
   verdicts = blocks.judge(bulletin)
-  disputed = repeats.disputed_spans(sections.of(bulletin.pieces), verdicts)
+  disputed = requests.disputed_spans(sections.of(bulletin.pieces), verdicts)
   bad = blocks.bad_spans(bulletin, verdicts)
   var text = "{id.text()} {unsealed_summary(bulletin, disputed)}\n"
   if not bulletin.holes.is_empty() { text.add("missing {spans.format(bulletin.holes)}\n") }
@@ -124,24 +124,15 @@ pub fn request(
   can_get_sums: Bool,
   edit report: Report,
 ) {
-  claim before repeats.request_for(_, allowed, _) { allowed == max_ranges }
+  claim before requests.ranges_for(_, allowed, _) { allowed == max_ranges }
 
   opened = store.open(folder, if name_or_id is some(name) { :reading_only(name) } else { :reading })
   ids: List<Id> = if name_or_id is some(name) { [find(opened, name)] } else { opened.ids() }
   for id in ids {
     if state_or_report(opened, id, edit report) is some(:unsealed(bulletin)) {
-      report.text.add(request_line(bulletin, max_ranges, can_get_sums))
+      report.text.add(requests.line_for(bulletin, max_ranges, can_get_sums))
     }
   }
-}
-
-fn request_line(bulletin: Bulletin, max_ranges: MaxRanges, can_get_sums: Bool) -> Text {
-  asks_for_sums = can_get_sums and bulletin.lacks_sums()
-  ranges = repeats.request_for(bulletin, max_ranges, asks_for_sums)
-  var line = bulletin.id.text()
-  if not ranges.is_empty() { line.add(" {spans.format(ranges)}") }
-  if asks_for_sums { line.add(" sums") }
-  "{line}\n"
 }
 
 pub fn read(folder: Path, name_or_id: Str) -> List<u8> {

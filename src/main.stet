@@ -6,8 +6,8 @@ import ./commands { Refusal, Report }
 import ./cutting
 import ./folders
 import ./identity { Name }
+import ./ranges { MaxRanges }
 import ./records { Record }
-import ./request { MaxRanges }
 import ./store { UnknownRecord }
 
 // Puts broadcast bulletins together from overheard pieces.

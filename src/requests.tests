@@ -7,7 +7,7 @@ import ./sums
 import ./verifying
 
 fn request_after(heard: [(Size, Str)], max_ranges: MaxRanges) -> Text {
-  spans.format(request_for(bulletin_of("gale warning", heard), max_ranges))
+  spans.format(ranges_for(bulletin_of("gale warning", heard), max_ranges))
 }
 
 test "a request covers holes and disputes, and joins those that touch" {
@@ -60,7 +60,7 @@ test "with ranges to spare, a request is exactly the missing and disputed bytes"
     for at in first..=last { values[at].add(letters[at]) }
   }
 
-  ranges = request_for(Bulletin.new(Id.of("wx", truth), all), 13)
+  ranges = ranges_for(Bulletin.new(Id.of("wx", truth), all), 13)
   for at in 0..13 {
     expect ranges.any(range => range.start <= at < range.end) == (values[at].size != 1)
   }
@@ -89,7 +89,7 @@ test "a request is the one that a plain model makes" {
 
   bulletin = Bulletin.new(Id.of("wx", truth), heard)
   for max_ranges in 1..=6 {
-    expect spans.format(request_for(bulletin, max_ranges)) == model.request(max_ranges)
+    expect spans.format(ranges_for(bulletin, max_ranges)) == model.request(max_ranges)
   }
 }
 
@@ -131,7 +131,7 @@ test "however garbled the start, correct answers seal a bulletin in four rounds"
   max_ranges = 1 + rng.below(6)
   var bulletin = Bulletin.new(Id.of("wx", truth), heard)
   expect_seal_within(4, edit bulletin, truth, (edit asking) => {
-    asking.add(correct_pieces(truth, request_for(asking, max_ranges)))
+    asking.add(correct_pieces(truth, ranges_for(asking, max_ranges)))
   })
 }
 
@@ -143,7 +143,7 @@ test "correct answers seal a bulletin in four rounds, though a bad relay echoes 
   var bulletin = bulletin_of(truth, [])
   bulletin.add([piece_of(truth, 0, bad_copy[..rng.below(truth.size) + 1])])
   expect_seal_within(4, edit bulletin, truth, (edit asking) => {
-    for answer in correct_pieces(truth, request_for(asking, max_ranges)) {
+    for answer in correct_pieces(truth, ranges_for(asking, max_ranges)) {
       asking.add([Piece { ..answer, relay: "GOOD" }])
       for at in answer.offset..answer.span().end {
         asking.add([piece_of(truth, at, [bad_copy[at]])])
@@ -157,7 +157,7 @@ test "a wrong byte that nobody disputes is asked for, though no answer is ever c
   truth = "gale warning"
   var bulletin = bulletin_of(truth, [(0, "gale warming"), (0, "p"), (3, "#")])
   for round in 0..6 {
-    for range in request_for(bulletin, 1) {
+    for range in ranges_for(bulletin, 1) {
       var answer = copy truth.bytes[range.start..range.end]
       answer[round % 4] = u8('0' + round)
       bulletin.add([piece_of(truth, range.start, answer)])
@@ -188,7 +188,7 @@ test "a bulletin is sealed even if every answer is as noisy as the broadcast" {
   max_ranges = 1 + rng.below(8)
   var bulletin = bulletin_of(truth, [])
   expect_seal_within(20, edit bulletin, truth, (edit asking) => {
-    asking.add(heard_through_noise(edit rng, truth, request_for(asking, max_ranges)))
+    asking.add(heard_through_noise(edit rng, truth, ranges_for(asking, max_ranges)))
   })
 }
 
@@ -196,7 +196,7 @@ test "a bulletin is sealed even if every answer is as noisy as the broadcast" {
 fn request_with_sums(heard: [(Size, Str)], max_ranges: MaxRanges) -> Text {
   var bulletin = bulletin_of("a".repeat(600), heard)
   bulletin.add([], [sums_of("a".repeat(600))])
-  spans.format(request_for(bulletin, max_ranges))
+  spans.format(ranges_for(bulletin, max_ranges))
 }
 
 test "a request covers bad blocks, and leaves out the disputes in good ones" {
@@ -240,7 +240,7 @@ test "whatever sums are heard, correct answers seal a bulletin" {
   hear_any_sums(edit rng, edit bulletin, truth, wrong)
   expect_seal_within(8, edit bulletin, truth, (edit asking) => {
     asks_for_sums = can_get_sums and asking.lacks_sums()
-    asking.add(correct_pieces(truth, request_for(asking, max_ranges, asks_for_sums)))
+    asking.add(correct_pieces(truth, ranges_for(asking, max_ranges, asks_for_sums)))
     if asks_for_sums { asking.add([], [sums_of(truth)]) }
     hear_any_sums(edit rng, edit asking, truth, wrong)
   })

@@ -1,8 +1,8 @@
-// Works out which bytes of an unsealed bulletin have to be heard again.
+// Makes the repeat request for an unsealed bulletin, from the bytes that have to be heard again.
 import ./blocks { Verdict }
 import ./bulletins { Bulletin, is_disputed, was_heard }
 import ./pieces { Piece }
-import ./request { MaxRanges }
+import ./ranges { MaxRanges }
 import ./sections { Section }
 import ./spans { Span, are_apart, covers }
 
@@ -102,7 +102,7 @@ spec fn is_wanted(bulletin: Bulletin, verdicts: Map<Size, Verdict>, at: Int) -> 
 
 // The ranges to ask for, for a bulletin that didn't verify. There may be none if its sums are
 // asked for too.
-pub fn request_for(
+pub fn ranges_for(
   bulletin: Bulletin,
   max_ranges: MaxRanges,
   asks_for_sums: Bool = false,
@@ -118,9 +118,9 @@ pub fn request_for(
     result == [Span { start: 0, end: bulletin.id.size }]
   } else {
     judged = blocks.judge(bulletin)
-    request.ends_are_wanted(result, at => is_wanted(bulletin, judged, at))
-      and request.bridges_only_when_full(result, max_ranges, at => is_wanted(bulletin, judged, at))
-      and request.bridges_the_smallest(result, at => is_wanted(bulletin, judged, at))
+    ranges.ends_are_wanted(result, at => is_wanted(bulletin, judged, at))
+      and ranges.bridges_only_when_full(result, max_ranges, at => is_wanted(bulletin, judged, at))
+      and ranges.bridges_the_smallest(result, at => is_wanted(bulletin, judged, at))
   }
 
   lined_up = sections.of(bulletin.pieces)
@@ -147,5 +147,14 @@ pub fn request_for(
   wanted =
     bulletin.holes + disputed_spans(lined_up, verdicts) + blocks.bad_spans(bulletin, verdicts)
   prove every at: Int { covers(wanted, at) == is_wanted(bulletin, verdicts, at) }
-  request.plan(wanted, max_ranges)
+  ranges.fit(wanted, max_ranges)
+}
+
+pub fn line_for(bulletin: Bulletin, max_ranges: MaxRanges, can_get_sums: Bool) -> Text {
+  asks_for_sums = can_get_sums and bulletin.lacks_sums()
+  asked = ranges_for(bulletin, max_ranges, asks_for_sums)
+  var line = bulletin.id.text()
+  if not asked.is_empty() { line.add(" {spans.format(asked)}") }
+  if asks_for_sums { line.add(" sums") }
+  "{line}\n"
 }

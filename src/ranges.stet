@@ -1,4 +1,4 @@
-// Plans a repeat request: which ranges to ask for, when only so many are allowed.
+// Fits the bytes that a request wants into the number of ranges that it's allowed.
 import ./spans { Span, are_apart, covers, uncovered }
 
 pub type MaxRanges = Int where it >= 1
@@ -56,7 +56,7 @@ fn received_stretches(wanted: [Span]) -> List<Span> {
 //
 // Each stretch that's skipped costs one more range, so this skips the largest that it can afford,
 // and bridges the rest. Of stretches of one size, the earlier is skipped.
-pub fn plan(wanted: [Span], max_ranges: MaxRanges) -> List<Span> {
+pub fn fit(wanted: [Span], max_ranges: MaxRanges) -> List<Span> {
   claim result.size <= max_ranges and are_apart(result)
   claim every at: Int {
     if covers(wanted, at) { covers(result, at) }

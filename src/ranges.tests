@@ -1,31 +1,29 @@
-// Plans a request for a picture of a bulletin, in which each ? is a wanted byte.
-fn plan_for(picture: Str, max_ranges: MaxRanges) -> Text {
+// The ranges for a picture of a bulletin, in which each ? is a wanted byte.
+fn fitted(picture: Str, max_ranges: MaxRanges) -> Text {
   var wanted = List<Span>()
   for at, byte in picture.bytes {
     if byte == '?' { wanted.push(Span { start: at, end: at + 1 }) }
   }
 
-  spans.format(plan(wanted, max_ranges))
+  spans.format(fit(wanted, max_ranges))
 }
 
 test "stretches are bridged from the smallest up, as the ranges run short" {
   picture = ".??...?.??..?."
-  expect plan_for(picture, Int.max_value()) == "1-2,6-6,8-9,12-12"
-  expect plan_for(picture, 4) == "1-2,6-6,8-9,12-12"
-  expect plan_for(picture, 3) == "1-2,6-9,12-12"
-  expect plan_for(picture, 2) == "1-2,6-12"
-  expect plan_for(picture, 1) == "1-12"
+  expect fitted(picture, Int.max_value()) == "1-2,6-6,8-9,12-12"
+  expect fitted(picture, 4) == "1-2,6-6,8-9,12-12"
+  expect fitted(picture, 3) == "1-2,6-9,12-12"
+  expect fitted(picture, 2) == "1-2,6-12"
+  expect fitted(picture, 1) == "1-12"
 }
 
-test "of two stretches of one size, the later is bridged" {
-  expect plan_for("?.?.?", 2) == "0-0,2-4"
-}
+test "of two stretches of one size, the later is bridged" { expect fitted("?.?.?", 2) == "0-0,2-4" }
 
-test "nothing is requested when nothing is wanted" { expect plan_for("....", 1) == "" }
+test "nothing is requested when nothing is wanted" { expect fitted("....", 1) == "" }
 
 test "wanted spans may overlap and be out of order" {
   wanted = [Span { start: 8, end: 9 }, Span { start: 0, end: 4 }, Span { start: 2, end: 3 }]
-  expect spans.format(plan(wanted, 2)) == "0-3,8-8"
+  expect spans.format(fit(wanted, 2)) == "0-3,8-8"
 }
 
 // In this model, a set of bytes is the bits of a number.
@@ -44,6 +42,6 @@ test "no other request asks for fewer bytes, in any bulletin of 8 bytes" {
       if ((wanted_bits >> at) & 1) == 1 { wanted.push(Span { start: at, end: at + 1 }) }
     }
 
-    expect plan(wanted, max_ranges).sum(range => range.size()) == fewest
+    expect fit(wanted, max_ranges).sum(range => range.size()) == fewest
   }
 }
