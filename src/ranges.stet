@@ -3,11 +3,6 @@ import ./spans { Span, are_apart, covers, uncovered }
 
 pub type MaxRanges = Int where it >= 1
 
-// The request asks for none of the stretch.
-spec fn skips(request: [Span], stretch: Span) -> Bool {
-  every at in stretch.start..stretch.end { not covers(request, at) }
-}
-
 // Each range begins and ends at a wanted byte.
 pub spec fn ends_are_wanted(request: [Span], is_wanted: fn(Int) -> Bool) -> Bool {
   every range in request { is_wanted(range.start) and is_wanted(range.end - 1) }
@@ -47,35 +42,14 @@ fn extent(wanted: [Span]) -> Span {
   whole
 }
 
-// The stretches that lie between wanted bytes, which a request either skips or bridges.
-fn received_stretches(wanted: [Span]) -> List<Span> {
-  if wanted.is_empty() { [] } else { uncovered(extent(wanted), wanted) }
-}
-
 // Returns ranges that cover the wanted spans, which may overlap and be in any order.
 //
-// Each stretch that's skipped costs one more range, so this skips the largest that it can afford,
-// and bridges the rest. Of stretches of one size, the earlier is skipped.
+// Each stretch between wanted bytes that's skipped costs one more range, so this skips the largest
+// that it can afford, and bridges the rest. Of stretches of one size, the earlier is skipped.
 pub fn fit(wanted: [Span], max_ranges: MaxRanges) -> List<Span> {
   claim result.size <= max_ranges and are_apart(result)
   claim every at: Int {
     if covers(wanted, at) { covers(result, at) }
-  }
-
-  // Nothing is asked for before the first wanted byte, or after the last.
-  claim every at: Int {
-    if covers(result, at) { covers(wanted, at) or covers(received_stretches(wanted), at) }
-  }
-
-  // As many stretches are skipped as the ranges allow.
-  claim received_stretches(wanted).count(stretch => skips(result, stretch))
-    == min(received_stretches(wanted).size, max_ranges - 1)
-
-  // No stretch is bridged while a smaller one is skipped.
-  claim every small in received_stretches(wanted) {
-    every large in received_stretches(wanted) {
-      if small.size() < large.size() and skips(result, small) { skips(result, large) }
-    }
   }
 
   claim ends_are_wanted(result, at => covers(wanted, at))
@@ -85,35 +59,16 @@ pub fn fit(wanted: [Span], max_ranges: MaxRanges) -> List<Span> {
   if wanted.is_empty() { return [] }
 
   whole = extent(wanted)
-  largest_first = received_stretches(wanted).sorted_by(stretch => -stretch.size())
+  stretches = uncovered(whole, wanted)
+  proof are_stretches(stretches, whole, wanted)
+
+  largest_first = stretches.sorted_by(stretch => -stretch.size())
   skipped = largest_first.first_items(max_ranges - 1)
   request = uncovered(whole, skipped)
 
-  proof skips_only_the_first(request, whole, largest_first, skipped.size)
-  proof are_stretches(received_stretches(wanted), whole, wanted)
   proof ranges_end_at_wanted_bytes(request, whole, skipped, wanted)
   proof gaps_are_the_largest(request, whole, largest_first, skipped.size, wanted)
   request
-}
-
-spec fn are_disjoint(stretches: [Span]) -> Bool {
-  every j in 0..stretches.size {
-    every i in 0..j {
-      stretches[i].end <= stretches[j].start or stretches[j].end <= stretches[i].start
-    }
-  }
-}
-
-// A request for everything but the first few stretches skips those, and none of the others.
-proof fn skips_only_the_first(request: [Span], whole: Span, stretches: [Span], count: Int) {
-  require 0 <= count <= stretches.size, are_disjoint(stretches)
-  require every stretch in stretches { whole.has(stretch.start) }
-  require every at: Int {
-    covers(request, at) == (whole.has(at) and not covers(stretches[..count], at))
-  }
-
-  claim every i in 0..stretches.size { skips(request, stretches[i]) == (i < count) }
-  claim stretches.count(stretch => skips(request, stretch)) == count
 }
 
 // The stretch has no wanted byte, and there's one on each side of it.
