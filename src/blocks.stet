@@ -178,8 +178,7 @@ pub fn bad_spans(bulletin: Bulletin, verdicts: Map<Size, Verdict>) -> List<Span>
     if verdict is :bad(_) { bad.push(sums.block_span(bulletin.id, block)) }
   }
 
-  whole = Span { start: 0, end: bulletin.id.size }
-  spans.uncovered(whole, spans.uncovered(whole, bad))
+  spans.joined(bulletin.span(), bad)
 }
 
 // There's no verdict on a block with a hole.

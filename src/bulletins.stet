@@ -119,6 +119,8 @@ pub spec fn Bulletin.has(self, record: Record) -> Bool {
   }
 }
 
+pub fn Bulletin.span(self) -> Span { Span { start: 0, end: @id.size } }
+
 pub fn Bulletin.missing_size(self) -> Int { @holes.sum(hole => hole.size()) }
 
 // Whether some block has no sum.

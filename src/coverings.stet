@@ -1,4 +1,5 @@
-// Reads one block out of the pieces that cover it, without copying the pieces.
+// Reads a span out of the pieces that cover it, by laying them over one another. The span is a
+// block or a whole bulletin, and its covering is a list of positions, so that no piece is copied.
 import crc
 import ./bulletins { hearings, is_latest, is_latest_from, was_heard }
 import ./pieces { Piece }
@@ -45,6 +46,13 @@ spec fn hearings_among(heard: [Piece], indexes: [Size], at: Int) -> Int {
   } else {
     0
   })
+}
+
+// The covering of a whole bulletin.
+pub fn all_of(heard: [Piece]) -> List<Size> {
+  claim every end: Int { is_covering(result, heard, 0, end) }
+
+  List.filled_by(heard.size, index => index)
 }
 
 // For each block, the positions in `heard` of the pieces that have any of it, in order.
@@ -171,7 +179,14 @@ proof fn has_one_copy(heard: [Piece], relay: Str, start: Int, bytes: [u8]) {
   }
 }
 
-fn relay_copy(heard: [Piece], covering: [Size], span: Span, latest: [u8], relay: Str) -> List<u8> {
+// Lays the relay's own pieces over the latest bytes from anyone.
+pub fn relay_copy(
+  heard: [Piece],
+  covering: [Size],
+  span: Span,
+  latest: [u8],
+  relay: Str,
+) -> List<u8> {
   proved require is_covering(covering, heard, span.start, span.end)
   proved require latest.size == span.size() and are_latest(heard, span.start, latest)
   claim result.size == span.size() and are_in_copy(heard, relay, span.start, result)

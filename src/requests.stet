@@ -141,7 +141,7 @@ pub fn ranges_for(
       and bulletin.holes.is_empty()
       and lined_up.all(section => is_confirmed(section, verdicts))
       and blocks.are_bad_ones_heard_thrice(verdicts) {
-    return [Span { start: 0, end: bulletin.id.size }]
+    return [bulletin.span()]
   }
 
   wanted =

@@ -61,6 +61,17 @@ pub fn uncovered(whole: Span, spans: [Span]) -> List<Span> {
   gaps
 }
 
+// Returns the parts of `whole` that `spans` cover, in order, with any that touch made one.
+pub fn joined(whole: Span, spans: [Span]) -> List<Span> {
+  claim every at: Int { covers(result, at) == (whole.has(at) and covers(spans, at)) }
+
+  claim are_apart(result)
+
+  // What the gaps leave uncovered is what was covered, and `uncovered` puts that in order.
+  gaps = uncovered(whole, spans)
+  uncovered(whole, gaps)
+}
+
 // Writes each span's first and last offsets, as in "0-99,200-255".
 pub fn format(spans: [Span]) -> Text { spans.map(span => "{span.start}-{span.end - 1}").join(",") }
 

@@ -1,12 +1,10 @@
 // Decides whether a bulletin may be sealed, and with what content.
 import crc
 import ./blocks { Verdict }
-import ./bulletins {
-  Bulletin, is_copy_of, is_latest, is_latest_from, is_recent, max_relays, was_heard,
-}
+import ./bulletins { Bulletin, is_copy_of, is_latest, is_recent, max_relays, was_heard }
 import ./combinations
+import ./coverings
 import ./identity { Id }
-import ./pieces { Piece }
 import ./sections { Section }
 import ./spans
 import ./sums { block_size }
@@ -83,13 +81,14 @@ pub fn assemble(bulletin: Bulletin) -> Verified? {
 
   claim combinations.search.calls.size <= 2
   claim before combinations.search(_, _, _, limit) { limit <= 2048 }
-  claim relay_copy.calls.size <= 16
+  claim verify_copy.calls.size <= 16
 
   prove if bulletin.holes.size > 0 { spans.covers(bulletin.holes, bulletin.holes[0].start) }
   if not bulletin.holes.is_empty() { return none }
 
   // A correct answer to a repeat request wins here, however often the wrong bytes were heard.
-  latest = latest_bytes(bulletin)
+  all = coverings.all_of(bulletin.pieces)
+  latest = coverings.latest_bytes(bulletin.pieces, all, bulletin.span())
   if verify(bulletin.id, latest) is some(verified) { return verified }
 
   lined_up = sections.of(bulletin.pieces)
@@ -103,14 +102,7 @@ pub fn assemble(bulletin: Bulletin) -> Verified? {
   for done, relay in relays {
     invariant every i in 0..done { not has_right_copy(bulletin, relays[i]) }
 
-    its_copy = relay_copy(bulletin, relay, latest)
-    prove every truth: List<u8> {
-      if is_copy_of(bulletin.pieces, relay, truth) and truth.size == its_copy.size {
-        truth == its_copy
-      }
-    }
-
-    if verify(bulletin.id, its_copy) is some(verified) { return verified }
+    if take verify_copy(bulletin, all, latest, relay) is some(verified) { return verified }
   }
 
   // This comes last, so that no sum changes what would be sealed without it.
@@ -148,45 +140,27 @@ fn with_good_blocks(id: Id, verdicts: Map<Size, Verdict>, take latest: List<u8>)
   latest
 }
 
-fn latest_bytes(bulletin: Bulletin) -> List<u8> {
-  claim result.size == bulletin.id.size
-  claim every at in 0..result.size {
-    every value: u8 {
-      if is_latest(bulletin.pieces, at, value) { result[at] == value }
+// The relay's copy of the whole bulletin, if that verifies.
+fn verify_copy(bulletin: Bulletin, all: [Size], latest: [u8], relay: Str) -> Verified? {
+  proved require coverings.is_covering(all, bulletin.pieces, 0, bulletin.id.size)
+  proved require latest.size == bulletin.id.size
+    and coverings.are_latest(bulletin.pieces, 0, latest)
+  claim if result is some(verified) {
+    verified.id == bulletin.id
+  } else {
+    not has_right_copy(bulletin, relay)
+  }
+
+  claim coverings.relay_copy.calls.size <= 1
+
+  its_copy = coverings.relay_copy(bulletin.pieces, all, bulletin.span(), latest, relay)
+  prove every truth: List<u8> {
+    if is_copy_of(bulletin.pieces, relay, truth) and truth.size == its_copy.size {
+      truth == its_copy
     }
   }
 
-  var content = List.filled(bulletin.id.size, u8(0))
-  for piece in bulletin.pieces {
-    content[piece.offset..piece.span().end].copy_from(piece.bytes)
-  }
-
-  content
-}
-
-// Lays the relay's own pieces over the latest bytes from anyone.
-fn relay_copy(bulletin: Bulletin, relay: Str, latest: [u8]) -> List<u8> {
-  require latest.size == bulletin.id.size
-  claim result.size == latest.size
-  claim every at in 0..result.size {
-    every value: u8 {
-      if is_latest_from(bulletin.pieces, relay, at, value) { result[at] == value }
-    }
-  }
-
-  claim every at in 0..result.size {
-    result[at] == latest[at]
-      or any piece in bulletin.pieces { piece.relay == relay and piece.has(at) }
-  }
-
-  var content = copy latest
-  for piece in bulletin.pieces {
-    if piece.relay == relay {
-      content[piece.offset..piece.span().end].copy_from(piece.bytes)
-    }
-  }
-
-  content
+  verify(bulletin.id, its_copy)
 }
 
 // Takes each overlap whole from one piece or another, which gets past a piece with many errors.

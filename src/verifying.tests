@@ -1,5 +1,6 @@
 import random
 import ./model { Hearing }
+import ./pieces { Piece }
 import ./samples { bulletin_of, piece_of, sums_of }
 
 fn is_recovered(truth: Str, heard: [(Size, Str)]) -> Bool {
