@@ -6,6 +6,7 @@ import ./commands { Refusal, Report }
 import ./cutting
 import ./folders
 import ./identity { Name }
+import ./parsing
 import ./ranges { MaxRanges }
 import ./records { Record }
 import ./store { UnknownRecord }
@@ -92,7 +93,7 @@ fn receive(folder: Path, file: cli.File?) -> u8 {
     line_number += 1
     if line.trim().is_empty() { return }
 
-    heard.push(records.parse(line)) catch e {
+    heard.push(parsing.parse(line)) catch e {
       exit_code = report_error(refused, "line {line_number}: {e.message}")
     }
   })

@@ -1,4 +1,4 @@
-// A piece of a bulletin, and the line of text in which one arrives.
+// A piece of a bulletin, as one relay sent it.
 import bytes { Bytes }
 import codec
 import ./identity { Id }
@@ -40,28 +40,3 @@ pub spec fn Piece.says(self, span: Span, given: [u8]) -> Bool {
 }
 
 pub fn Piece.line(self) -> Text { "{@relay} {@id.text()} {@offset} {codec.hex(@bytes)}" }
-
-pub table LineError   | message: Str {
-  not_a_piece         | "expected RELAY NAME@SIZE-CHECKSUM OFFSET HEX"
-  bad_relay           | "the relay isn't printable ASCII"
-  bad_id              | "the bulletin isn't a valid NAME@SIZE-CHECKSUM"
-  bad_offset          | "the offset isn't a valid number"
-  bad_bytes           | "the bytes aren't pairs of hex digits"
-  past_the_end        | "the piece goes past the end of its bulletin"
-  not_sums            | "expected RELAY NAME@SIZE-CHECKSUM sums OFFSET HEX"
-  inside_a_block      | "the offset doesn't begin a block"
-  bad_sums            | "the sums aren't eight hex digits each"
-  past_the_last_block | "the sums go past the last block of their bulletin"
-}
-
-pub fn parse(line: [u8]) -> Piece {
-  text = line.utf8() else fail LineError.not_a_piece
-  [relay_word, id_word, offset_word, hex] = text.words().list() else fail LineError.not_a_piece
-  relay = Relay.of(relay_word) else fail LineError.bad_relay
-  id = identity.parse(id_word) else fail LineError.bad_id
-  offset = offset_word.parse_digits(10) else fail LineError.bad_offset
-  decoded = codec.from_hex(hex) else fail LineError.bad_bytes
-  if offset > id.size - decoded.size { fail LineError.past_the_end }
-
-  Piece { relay, id, offset, bytes: decoded }
-}

@@ -11,11 +11,6 @@ data Dismissal { dismissed: Id }
 
 Dismissal is Bytes { is_saved = true }
 
-pub fn parse(line: [u8]) -> Record {
-  is_sums = line.words().get(2) == "sums".bytes
-  if is_sums { :sums(sums.parse(line)) } else { :piece(pieces.parse(line)) }
-}
-
 pub fn Record.id(self) -> Id {
   match self {
     :piece(piece) => piece.id

@@ -3,7 +3,7 @@ import bytes { Bytes }
 import codec
 import crc
 import ./identity { Id }
-import ./pieces { LineError, Relay }
+import ./pieces { Relay }
 import ./spans { Span }
 
 pub const block_size = 256
@@ -154,22 +154,4 @@ proof fn one_earlier_line(first: Sums, rest: [Sums]) {
 pub fn Sums.line(self) -> Text {
   hex = @checksums.map(checksum => codec.hex(checksum.be_bytes())).join("")
   "{@relay} {@id.text()} sums {@first_block * block_size} {hex}"
-}
-
-pub fn parse(line: [u8]) -> Sums {
-  text = line.utf8() else fail LineError.not_sums
-  [relay_word, id_word, "sums", offset_word, hex] = text.words().list() else fail LineError.not_sums
-  relay = Relay.of(relay_word) else fail LineError.bad_relay
-  id = identity.parse(id_word) else fail LineError.bad_id
-  offset = offset_word.parse_digits(10) else fail LineError.bad_offset
-  if offset % block_size != 0 { fail LineError.inside_a_block }
-
-  decoded = codec.from_hex(hex) else fail LineError.bad_sums
-  var checksums = List<u32>()
-  for sum in decoded.chunks(4) { checksums.push(sum.be32(0) else fail LineError.bad_sums) }
-
-  first_block = offset / block_size
-  if first_block + checksums.size > block_count(id) { fail LineError.past_the_last_block }
-
-  Sums { relay, id, first_block, checksums }
 }
