@@ -1,4 +1,4 @@
-// The framing of a log file, which lets whole records be told from torn or damaged bytes.
+// The log's lowest layer, which lets whole payloads be told from torn or damaged bytes.
 //
 // A frame is a header and then a payload. The header has three little-endian numbers:
 // - 8 bytes: the payload's size, which is never 0

@@ -1,4 +1,9 @@
-// What one frame of the log holds: what a line of input gave, or a dismissal.
+// What the log remembers: what a line of input gave, or a dismissal.
+//
+// On its way to the log's file, a record passes through three layers:
+// 1. This module encodes it as plain bytes.
+// 2. entries.stet masks those, which makes a payload.
+// 3. frames.stet puts a header before the payload, so that damage can be found.
 import bytes { Bytes }
 import ./identity { Id }
 import ./pieces { Piece }
@@ -20,7 +25,7 @@ pub fn Record.id(self) -> Id {
 }
 
 // What `encode` returns.
-pub spec fn Record.payload(self) -> List<u8> {
+pub spec fn Record.encoded(self) -> List<u8> {
   match self {
     :piece(piece) => bytes.written(piece)
     :sums(line) => bytes.written(line)
@@ -30,7 +35,7 @@ pub spec fn Record.payload(self) -> List<u8> {
 
 // The case isn't written, since logs had only pieces at first. The fields' names tell them apart.
 pub fn Record.encode(self) -> List<u8> {
-  claim result == @payload()
+  claim result == @encoded()
 
   match self {
     :piece(piece) => bytes.encode(piece)
@@ -39,48 +44,42 @@ pub fn Record.encode(self) -> List<u8> {
   }
 }
 
-pub fn decode(payload: [u8]) -> Record? {
+pub fn decode(plain: [u8]) -> Record? {
   claim every record: Record {
-    if payload == record.payload() { result == record }
+    if plain == record.encoded() { result == record }
   }
 
-  if take piece_in(payload) is some(piece) { return :piece(piece) }
-  if take sums_in(payload) is some(line) { return :sums(line) }
-  :dismissal(try dismissal_in(payload))
+  if take piece_in(plain) is some(piece) { return :piece(piece) }
+  if take sums_in(plain) is some(line) { return :sums(line) }
+  :dismissal(try bytes.try_decode<Dismissal>(plain)?.dismissed)
 }
 
-fn piece_in(payload: [u8]) -> Piece? {
+// This and `sums_in` are only here for their claims. `try_decode` doesn't promise to refuse another
+// type's bytes, and the prover only finds that it does in a function that has just that one call.
+fn piece_in(plain: [u8]) -> Piece? {
   claim every piece: Piece {
-    if payload == bytes.written(piece) { result == piece }
+    if plain == bytes.written(piece) { result == piece }
   }
 
   claim every line: Sums {
-    if payload == bytes.written(line) { result is none }
+    if plain == bytes.written(line) { result is none }
   }
 
   claim every other: Dismissal {
-    if payload == bytes.written(other) { result is none }
+    if plain == bytes.written(other) { result is none }
   }
 
-  bytes.try_decode<Piece>(payload)
+  bytes.try_decode<Piece>(plain)
 }
 
-fn sums_in(payload: [u8]) -> Sums? {
+fn sums_in(plain: [u8]) -> Sums? {
   claim every line: Sums {
-    if payload == bytes.written(line) { result == line }
+    if plain == bytes.written(line) { result == line }
   }
 
   claim every other: Dismissal {
-    if payload == bytes.written(other) { result is none }
+    if plain == bytes.written(other) { result is none }
   }
 
-  bytes.try_decode<Sums>(payload)
-}
-
-fn dismissal_in(payload: [u8]) -> Id? {
-  claim every id: Id {
-    if payload == bytes.written(Dismissal { dismissed: id }) { result == id }
-  }
-
-  bytes.try_decode<Dismissal>(payload)?.dismissed
+  bytes.try_decode<Sums>(plain)
 }

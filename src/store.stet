@@ -14,7 +14,7 @@
 // to or replaced if it's still as this command last saw it.
 import io
 import ./bulletins { Bulletin }
-import ./entries { Entry, Mask }
+import ./entries { Entry, Mask, is_log_of, masked, payloads, records_in }
 import ./folders
 import ./frames
 import ./identity { Id }
@@ -78,21 +78,6 @@ pub type UnknownRecord {}
 
 pub UnknownRecord is Shown {
   fn text(self) -> LogLine { "the log has a record that this version can't read" }
-}
-
-spec fn payloads(logged: [Entry]) -> [List<u8>] { logged.map(entry => entry.payload()) }
-
-spec fn records_in(logged: [Entry]) -> [Record] { logged.map(entry => entry.record) }
-
-spec fn masked(logged: [Record], mask: Mask) -> [Entry] {
-  logged.map(record => Entry { record, mask })
-}
-
-// The bytes, which are at `start` in the log, have a frame for each of the entries and nothing
-// else.
-spec fn is_log_of(log: [u8], start: Int, logged: [Entry]) -> Bool {
-  frames.begins_with(log, start, payloads(logged))
-    and log.size == frames.framed_size(payloads(logged))
 }
 
 // One of the records is like each piece of the bulletin, and one gives each block's latest sum.
@@ -451,7 +436,7 @@ fn Store.add_to_log(edit self, heard: [Record]) {
   claim after io.Appender.add returned _ { io.Appender.sync called }
 
   var writer = frames.Writer(@log_end)
-  add_records(edit writer, heard, entries.draw_mask())
+  entries.add_records(edit writer, heard, entries.draw_mask())
 
   // From here on, the appender notices any change by itself.
   var log = @folder.open_appender(@log_name)
@@ -490,21 +475,6 @@ fn Store.set_aside(self, unreadable: [u8]) {
   Log.line(
     "bulletins: saved unreadable bytes of the log in {@folder.name_of(unreadable_name(number))}"
   )
-}
-
-// What `add_to_log` adds to a log makes a log of the earlier records and then the new ones.
-pub proof fn appending_extends_a_log(log: [u8], logged: [Entry], added: [u8], heard: [Entry]) {
-  require is_log_of(log, 0, logged), is_log_of(added, log.size, heard)
-  claim is_log_of(log + added, 0, logged + heard)
-
-  frames.joined(log, payloads(logged), added, payloads(heard))
-}
-
-fn add_records(edit writer: frames.Writer, added: [Record], mask: Mask) {
-  claim writer.start == old writer.start
-  claim writer.payloads == old writer.payloads + payloads(masked(added, mask))
-
-  for record in added { writer.add(entries.encode(record, mask)) }
 }
 
 // Seals every bulletin that verifies, including any that a crash stopped short of sealing, and
@@ -595,13 +565,13 @@ fn Store.carried_log(self) -> List<u8> {
     invariant every id, done in @unsealed { _rest.has(id) or carries(carried, done) }
 
     kept = records_to_carry(bulletin)
-    add_records(edit writer, kept, mask)
+    entries.add_records(edit writer, kept, mask)
     spec carried += kept
   }
 
   // These come last, since a piece or a sum after one would undo it.
   dismissals = @dismissed.keys().map(id => Record.dismissal(id))
-  add_records(edit writer, dismissals, mask)
+  entries.add_records(edit writer, dismissals, mask)
   spec logged = carried + dismissals
   prove is_log_of(writer.bytes, 0, masked(logged, mask))
   prove every _, bulletin in @unsealed { carries(logged, bulletin) }
