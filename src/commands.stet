@@ -1,31 +1,23 @@
-// What each command does with the store. They return their output and leave main to print it, so
-// that a slow reader never holds the store's lock.
-import io
-import ./blocks
+// What each command does with the store. They fill a report and leave main to print it, so that a
+// slow reader never holds the store's lock.
+import ./blocks { Verdict }
 import ./bulletins { Bulletin }
 import ./identity { Id }
 import ./ranges { MaxRanges }
 import ./records { Record }
+import ./reports { Refusal, Report }
 import ./requests
 import ./sections
 import ./spans { Span }
 import ./store { Cleaning, State, Store }
 import ./sums
 
-// The store works, but can't do what was asked.
-pub data Refusal { message: Text }
-
-// A command adds to this as it goes, so that what was done is still told if a later step fails.
-// `bad_files` has a failure for each sealed file that it couldn't read or save, and went on
-// without.
-pub data Report { text: Text = "", bad_files: List<io.Error> = [] }
-
 // A smaller log is quick to read, and isn't worth cleaning unasked.
 const min_size_to_clean = 1 << 20
 
 pub fn receive(folder: Path, take heard: List<Record>, edit report: Report) {
   // Records are reported only once they're in the log.
-  claim report.text == old report.text or store.Store.append returned _
+  claim report.output == old report.output or store.Store.append returned _
   claim before store.Store.append(_, logged) { logged == old heard }
   claim before store.Store.seal_finished { store.Store.append returned _ }
   claim if succeeds { store.Store.seal_finished returned _ }
@@ -33,13 +25,11 @@ pub fn receive(folder: Path, take heard: List<Record>, edit report: Report) {
   receipt = receipt_for(heard)
   store.create_if_missing(folder)
   var opened = store.open(folder, :writing)
-  report.bad_files = opened.bad_files.values()  // These are named even if the append fails.
+  add_bad_files(opened, edit report)  // These are named even if the append fails.
   opened.append(heard)
-  report.text.add(receipt)
+  report.add(receipt)
   seal_finished(edit opened, edit report)
-  if opened.clean_if_due(min_size_to_clean) is some(cleaning) {
-    report.text.add(describe(cleaning))
-  }
+  if opened.clean_if_due(min_size_to_clean) is some(cleaning) { report.add(describe(cleaning)) }
 }
 
 fn receipt_for(heard: [Record]) -> Text {
@@ -53,12 +43,16 @@ fn receipt_for(heard: [Record]) -> Text {
 pub fn clean(folder: Path, edit report: Report) {
   var opened = store.open(folder, :writing)
   seal_finished(edit opened, edit report)
-  report.text.add(describe(opened.clean()))
+  report.add(describe(opened.clean()))
 }
 
 fn seal_finished(edit opened: Store, edit report: Report) {
-  opened.seal_finished(id => report.text.add("sealed {id.text()}\n"))
-  report.bad_files = opened.bad_files.values()
+  opened.seal_finished(id => report.add("sealed {id.text()}\n"))
+  add_bad_files(opened, edit report)
+}
+
+fn add_bad_files(opened: Store, edit report: Report) {
+  for id, failure in opened.bad_files { report.add_bad_file(id, failure) }
 }
 
 fn describe(cleaning: Cleaning) -> Text {
@@ -68,44 +62,57 @@ fn describe(cleaning: Cleaning) -> Text {
 pub fn list(folder: Path, edit report: Report) {
   opened = store.open(folder, :reading)
   for id in opened.ids() {
-    state = state_or_report(opened, id, edit report) else continue
-    report.text.add("{id.text()} {summary(state)}\n")
+    match state_or_report(opened, id, edit report) {
+      some(:sealed(_)) => report.add(sealed_line(id))
+      some(:unsealed(bulletin)) => report.add(summary_line(bulletin, survey_of(bulletin)))
+      none => {}
+    }
   }
 }
 
 fn state_or_report(opened: Store, id: Id, edit report: Report) -> State? {
   opened.state(id) catch failure {
-    report.bad_files.push(failure)
+    report.add_bad_file(id, failure)
     none
   }
 }
 
-fn summary(state: State) -> Text {
-  :unsealed(bulletin) = state else return "sealed"
-  disputed = requests.disputed_spans(sections.of(bulletin.pieces), blocks.judge(bulletin))
-  unsealed_summary(bulletin, disputed)
-}
+// What's worked out about an unsealed bulletin, to list it or to show it.
+data Survey { verdicts: Map<Size, Verdict>, disputed: List<Span> }
 
-fn unsealed_summary(bulletin: Bulletin, disputed: [Span]) -> Text {
-  word = if bulletin.holes.is_empty() { "unverified" } else { "partial" }
-  "{word}, {bulletin.missing_size()} missing, {disputed.sum(span => span.size())} disputed"
-}
-
-pub fn show(folder: Path, name_or_id: Str) -> Text {
-  opened = store.open(folder, :reading_only(name_or_id))
-  id = find(opened, name_or_id)
-  :unsealed(bulletin) = opened.state(id) else return "{id.text()} sealed\n"
-
+fn survey_of(bulletin: Bulletin) -> Survey {
   verdicts = blocks.judge(bulletin)
   disputed = requests.disputed_spans(sections.of(bulletin.pieces), verdicts)
-  bad = blocks.bad_spans(bulletin, verdicts)
-  var text = "{id.text()} {unsealed_summary(bulletin, disputed)}\n"
+  Survey { verdicts, disputed }
+}
+
+fn sealed_line(id: Id) -> Text { "{id.text()} sealed\n" }
+
+fn summary_line(bulletin: Bulletin, survey: Survey) -> Text {
+  word = if bulletin.holes.is_empty() { "unverified" } else { "partial" }
+  disputed_size = survey.disputed.sum(span => span.size())
+  "{bulletin.id.text()} {word}, {bulletin.missing_size()} missing, {disputed_size} disputed\n"
+}
+
+pub fn show(folder: Path, name_or_id: Str, edit report: Report) {
+  opened = store.open(folder, :reading_only(name_or_id))
+  id = find(opened, name_or_id)
+  match opened.state(id) {
+    :sealed(_) => report.add(sealed_line(id))
+    :unsealed(bulletin) => report.add(details(bulletin))
+  }
+}
+
+fn details(bulletin: Bulletin) -> Text {
+  survey = survey_of(bulletin)
+  bad = blocks.bad_spans(bulletin, survey.verdicts)
+  var text = summary_line(bulletin, survey)
   if not bulletin.holes.is_empty() { text.add("missing {spans.format(bulletin.holes)}\n") }
-  if not disputed.is_empty() { text.add("disputed {spans.format(disputed)}\n") }
+  if not survey.disputed.is_empty() { text.add("disputed {spans.format(survey.disputed)}\n") }
   if not bad.is_empty() { text.add("bad {spans.format(bad)}\n") }
 
   summed = sums.latest(bulletin.sums).size
-  if summed > 0 { text.add("sums {summed}/{sums.block_count(id)}\n") }
+  if summed > 0 { text.add("sums {summed}/{sums.block_count(bulletin.id)}\n") }
 
   var piece_counts = Map<Text, Int>()
   for piece in bulletin.pieces { piece_counts.get_or_insert(piece.relay, 0) += piece.times }
@@ -130,21 +137,22 @@ pub fn request(
   ids: List<Id> = if name_or_id is some(name) { [find(opened, name)] } else { opened.ids() }
   for id in ids {
     if state_or_report(opened, id, edit report) is some(:unsealed(bulletin)) {
-      report.text.add(requests.line_for(bulletin, max_ranges, can_get_sums))
+      report.add(requests.line_for(bulletin, max_ranges, can_get_sums))
     }
   }
 }
 
-pub fn read(folder: Path, name_or_id: Str) -> List<u8> {
+pub fn read(folder: Path, name_or_id: Str, edit report: Report) {
   opened = store.open(folder, :reading_only(name_or_id))
   id = find(opened, name_or_id)
   :sealed(verified) = opened.state(id) else fail Refusal { message: "{id.text()} isn't sealed" }
-  verified.content
+  report.output = verified.content
 }
 
-pub fn dismiss(folder: Path, name_or_id: Str) -> Text {
+pub fn dismiss(folder: Path, name_or_id: Str, edit report: Report) {
   // It's reported only once it's in the log, and nothing else is logged or sealed.
   claim if succeeds { store.Store.append returned _ }
+  claim report.output == old report.output or store.Store.append returned _
   claim before store.Store.append(_, logged) {
     any find returned id {
       logged == [Record.dismissal(id)] and store.Store.state(_, id) returned _
@@ -160,7 +168,7 @@ pub fn dismiss(folder: Path, name_or_id: Str) -> Text {
   id = find(opened, name_or_id)
   _ = opened.state(id)  // This reports a sealed file that's damaged, and fails on one that's bad.
   opened.append([:dismissal(id)])
-  "dismissed {id.text()}\n"
+  report.add("dismissed {id.text()}\n")
 }
 
 fn find(opened: Store, name_or_id: Str) -> Id {

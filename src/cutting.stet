@@ -1,9 +1,9 @@
 // The sender's side: cuts a file into pieces, to broadcast it or to answer a repeat request,
 // or gives its blocks' sums.
 import cli
-import ./commands { Refusal }
 import ./identity { Id, Name }
 import ./pieces { Piece, Relay }
+import ./reports { Refusal, Report }
 import ./spans { Span }
 import ./sums { Sums }
 
@@ -22,33 +22,34 @@ pub Options is cli.Cli {
   relay as "--relay CALL", piece_size as "--piece-size N", only as "--only RANGES"
 }
 
-// Returns a line for each piece, or for each run of sums.
-pub fn cut(name: Name, content: [u8], options: Options) -> Text {
+// Reports a line for each piece, or for each run of sums.
+pub fn cut(name: Name, content: [u8], options: Options, edit report: Report) {
   if content.is_empty() { fail Refusal { message: "a bulletin can't be empty" } }
 
   id = Id.of(name, content)
-  if options.sums { return lines_of_sums(options.relay, id, content) }
+  if options.sums {
+    cut_sums(id, content, options.relay, edit report)
+  } else {
+    cut_pieces(id, content, options, edit report)
+  }
+}
 
-  var lines = ""
+fn cut_pieces(id: Id, content: [u8], options: Options, edit report: Report) {
   for range in chosen_ranges(options.only, id.size) {
     var offset = range.start
     for bytes in content[range.start..range.end].chunks(options.piece_size) {
-      lines.add("{Piece { relay: options.relay, id, offset, bytes }.line()}\n")
+      report.add("{Piece { relay: options.relay, id, offset, bytes }.line()}\n")
       offset += bytes.size
     }
   }
-
-  lines
 }
 
-fn lines_of_sums(relay: Relay, id: Id, content: [u8]) -> Text {
-  var lines = "", first_block: Size = 0
+fn cut_sums(id: Id, content: [u8], relay: Relay, edit report: Report) {
+  var first_block: Size = 0
   for checksums in sums.of(content).chunks(sums_per_line) {
-    lines.add("{Sums { relay, id, first_block, checksums }.line()}\n")
+    report.add("{Sums { relay, id, first_block, checksums }.line()}\n")
     first_block += checksums.size
   }
-
-  lines
 }
 
 fn chosen_ranges(only: Str?, size: Size) -> List<Span> {

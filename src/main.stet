@@ -2,13 +2,14 @@
 import cli
 import io
 import system
-import ./commands { Refusal, Report }
+import ./commands
 import ./cutting
 import ./folders
 import ./identity { Name }
 import ./parsing
 import ./ranges { MaxRanges }
 import ./records { Record }
+import ./reports { Refusal, Report }
 import ./store { UnknownRecord }
 
 // Puts broadcast bulletins together from overheard pieces.
@@ -86,62 +87,67 @@ fn report_error(exit_code: u8, message: Str) -> u8 {
   io.report(exit_code, "bulletins: {system.unquoted_line(message)}")
 }
 
-// One bad line shouldn't cost the lines around it, so it's reported, and the rest are logged.
-fn receive(folder: Path, file: cli.File?) -> u8 {
-  var heard = List<Record>(), line_number = 0, exit_code: u8 = 0
+// One bad line shouldn't cost the lines around it, so it's reported at once, and the rest are kept.
+fn read_input(file: cli.File?, edit report: Report) -> List<Record> {
+  var heard = List<Record>(), line_number = 0
   io.reader_or_stdin(file?.path()).each_line(line => {
     line_number += 1
     if line.trim().is_empty() { return }
 
     heard.push(parsing.parse(line)) catch e {
-      exit_code = report_error(refused, "line {line_number}: {e.message}")
+      _ = report_error(refused, "line {line_number}: {e.message}")
+      report.has_bad_line = true
     }
   })
 
-  // A bad file outranks a bad line.
-  max(exit_code, print_report((edit report) => commands.receive(folder, heard, edit report)))
+  heard
 }
 
-// Prints what a command reported, even if it went on to fail, and returns the exit code.
-fn print_report<E>(command: fn(edit Report) fails E | io.Error) -> u8 {
+fn run(options: Options, edit report: Report) {
+  folder: Path = options.store?.path() else "store"
+  match options.command {
+    :receive(file) => {
+      heard = read_input(file, edit report)
+      commands.receive(folder, heard, edit report)
+    }
+    :list => commands.list(folder, edit report)
+    :show(bulletin) => commands.show(folder, bulletin, edit report)
+    :request(bulletin, how) => commands.request(folder, bulletin, how.ranges, how.sums, edit report)
+    :read(bulletin) => commands.read(folder, bulletin, edit report)
+    :dismiss(bulletin) => commands.dismiss(folder, bulletin, edit report)
+    :clean => commands.clean(folder, edit report)
+    :cut(name, file, how) => cutting.cut(name, io.read(file.path()), how, edit report)
+  }
+}
+
+// Prints what the command reported, even if it went on to fail, and returns the exit code.
+fn run_and_print(options: Options) -> u8 {
   var report = Report {}
-  command(edit report) catch e {
+  run(options, edit report) catch e {
     print(report)
     fail e
   }
 
   print(report)
-  if report.bad_files.is_empty() { 0 } else { file_failed }
+
+  // A bad file outranks a bad line.
+  if not report.bad_files.is_empty() {
+    file_failed
+  } else if report.has_bad_line {
+    refused
+  } else {
+    0
+  }
 }
 
 fn print(report: Report) {
-  for failure in report.bad_files { Log.line("bulletins: {failure}") }
-  io.write_stdout(report.text)
-}
-
-fn run(options: Options) -> u8 {
-  folder: Path = options.store?.path() else "store"
-  match options.command {
-    :receive(file) => return receive(folder, file)
-    :list => return print_report((edit report) => commands.list(folder, edit report))
-    :show(bulletin) => io.write_stdout(commands.show(folder, bulletin))
-    :request(bulletin, how) => {
-      return print_report(
-        (edit report) => commands.request(folder, bulletin, how.ranges, how.sums, edit report)
-      )
-    }
-    :read(bulletin) => io.write_stdout(commands.read(folder, bulletin))
-    :dismiss(bulletin) => io.write_stdout(commands.dismiss(folder, bulletin))
-    :clean => return print_report((edit report) => commands.clean(folder, edit report))
-    :cut(name, file, how) => io.write_stdout(cutting.cut(name, io.read(file.path()), how))
-  }
-
-  0
+  for _, failure in report.bad_files { Log.line("bulletins: {failure}") }
+  io.write_stdout(report.output)
 }
 
 fn main() -> u8 {
   options = cli.read<Options>("bulletins") catch e { return cli.report(e) }
-  run(options) catch e {
+  run_and_print(options) catch e {
     match e {
       Refusal(refusal) => report_error(refused, refusal.message)
       UnknownRecord(unknown) => io.report(file_failed, "bulletins: {unknown}")
