@@ -95,7 +95,7 @@ fn summary_line(bulletin: Bulletin, survey: Survey) -> Text {
 }
 
 pub fn show(folder: Path, name_or_id: Str, edit report: Report) {
-  opened = store.open(folder, :reading_only(name_or_id))
+  opened = store.open(folder, :reading, about: name_or_id)
   id = find(opened, name_or_id)
   match opened.state(id) {
     :sealed(_) => report.add(sealed_line(id))
@@ -133,7 +133,7 @@ pub fn request(
 ) {
   claim before requests.ranges_for(_, allowed, _) { allowed == max_ranges }
 
-  opened = store.open(folder, if name_or_id is some(name) { :reading_only(name) } else { :reading })
+  opened = store.open(folder, :reading, about: name_or_id)
   ids: List<Id> = if name_or_id is some(name) { [find(opened, name)] } else { opened.ids() }
   for id in ids {
     if state_or_report(opened, id, edit report) is some(:unsealed(bulletin)) {
@@ -143,7 +143,7 @@ pub fn request(
 }
 
 pub fn read(folder: Path, name_or_id: Str, edit report: Report) {
-  opened = store.open(folder, :reading_only(name_or_id))
+  opened = store.open(folder, :reading, about: name_or_id)
   id = find(opened, name_or_id)
   :sealed(verified) = opened.state(id) else fail Refusal { message: "{id.text()} isn't sealed" }
   report.output = verified.content
@@ -164,7 +164,7 @@ pub fn dismiss(folder: Path, name_or_id: Str, edit report: Report) {
   // Whatever its state, a bulletin that's found and looked up goes on to be dismissed.
   claim after store.Store.state returned _ { store.Store.append called }
 
-  var opened = store.open(folder, :writing_about(name_or_id))
+  var opened = store.open(folder, :writing, about: name_or_id)
   id = find(opened, name_or_id)
   _ = opened.state(id)  // This reports a sealed file that's damaged, and fails on one that's bad.
   opened.append([:dismissal(id)])

@@ -30,7 +30,8 @@ pub type Store {
   // The names of the log and of sealed/ in the folder, or of what they link to.
   log_name: Text,
   sealed_folder: Text,
-  access: Access,
+  // The name or id that the command was given, if any.
+  about: Text?,
   lock: io.Lock,
   // Every bulletin that has records in the log, unless it's known to be sealed.
   unsealed: Map<Id, Bulletin> = Map(),
@@ -63,14 +64,8 @@ pub type Store {
 
 pub type State = sealed(Verified) | unsealed(Bulletin)
 
-// Readers can share a store, but a writer waits until it's alone. A reader that names a bulletin
-// takes in no other's records, so that it doesn't touch their sealed files. A writer that names one
-// needs them all, in case it has to clean the log, but says nothing of the others' files.
-pub type Access =
-  | reading
-  | reading_only(name_or_id: Text)
-  | writing
-  | writing_about(name_or_id: Text)
+// Readers can share a store, but a writer waits until it's alone.
+pub type Access = reading | writing
 
 // The log has a record that's whole but is of no known kind. It can't be skipped as damage, since
 // cleaning would then destroy it.
@@ -154,14 +149,21 @@ spec fn are_set_aside(unreadable: [u8]) -> Bool {
 
 pub fn create_if_missing(folder: Path) { io.make_folders("{folder}/sealed") }
 
-pub fn open(path: Path, access: Access) -> Store {
+spec fn is_left_out(id: Id, access: Access, about: Str?) -> Bool {
+  access is :reading and about is some(name_or_id) and not id.is_called(name_or_id)
+}
+
+// A reader that's about one bulletin takes in no other's records, so that it doesn't touch their
+// sealed files. A writer needs them all, in case it has to clean the log, but says nothing of the
+// others' files.
+pub fn open(path: Path, access: Access, about: Str? = none) -> Store {
   claim before Store.read_log { io.Folder.lock returned _ }
   claim if succeeds {
     any Store.read_log returned logged {
       every record in logged {
         holds(result.unsealed, record)
           or was_found_sealed(record.id())
-          or (access is :reading_only(name_or_id) and not record.id().is_called(name_or_id))
+          or is_left_out(record.id(), access, about)
       }
     }
   }
@@ -169,23 +171,22 @@ pub fn open(path: Path, access: Access) -> Store {
   claim if succeeds {
     any Store.read_log returned logged {
       every id: Id {
-        (access is :reading_only(name_or_id) and not id.is_called(name_or_id))
-          or result.dismissed.has(id) == dismisses(logged, id)
+        is_left_out(id, access, about) or result.dismissed.has(id) == dismisses(logged, id)
       }
     }
   }
 
   // Only a store with every record gets the lock that it takes to change the log.
-  claim before io.Folder.lock(_, _, shared) { shared or access is :writing | :writing_about(_) }
+  claim before io.Folder.lock(_, _, shared) { shared or access is :writing }
 
-  is_reader = access is :reading | :reading_only(_)
+  is_reader = access is :reading
   folder = if is_reader { io.Folder.open_to_read(path) } else { io.Folder.open_to_edit(path) }
   lock = folder.lock(shared: is_reader)
   log_name = folders.follow(folder, path, "pieces.log", "{path}/pieces.log")
   sealed_folder = folders.follow(folder, path, "sealed", "{path}/sealed")
-  var store = Store { folder, path, log_name, sealed_folder, access, lock }
+  var store = Store { folder, path, log_name, sealed_folder, about, lock }
   var heard = store.read_log()
-  if access is :reading_only(name_or_id) {
+  if is_reader and about is some(name_or_id) {
     heard.retain(record => record.id().is_called(name_or_id))
   }
 
@@ -374,7 +375,7 @@ fn Store.read_sealed(self, id: Id) -> Verified? {
 
 // Whether this command should report damage to the bulletin's sealed file.
 fn Store.is_of_interest(self, id: Id) -> Bool {
-  if @access is :writing_about(name_or_id) and not id.is_called(name_or_id) { return false }
+  if @about is some(name_or_id) and not id.is_called(name_or_id) { return false }
   not @dismissed.has(id)
 }
 
