@@ -3,10 +3,25 @@ import file_details
 import io
 import system
 
-// An open folder follows no link, so this gives the name in it that `name` leads to. `top` and
-// `path` are the paths of the folder and of that name. It fails with `changed` if there's a link to
+// Where a file or a folder is, below an open folder. That reaches it by `name`, even after a move,
+// but follows no link. The paths are only for following one, and `top` is the open folder's.
+pub type Location { pub readonly name: Text, path: Path, top: Path }
+
+// Finds what's at a path directly in the open folder, whose own path is `top`.
+pub fn locate(folder: io.Folder, top: Path, path: Path) -> Location {
+  name = path.name() else panic("the path ends in a name")
+  location = Location { name: name.bytes.utf8_lossy(), path, top }
+  Location { ..location, name: follow(folder, location) }
+}
+
+pub fn Location.child(self, name: Str) -> Location {
+  Location { name: "{@name}/{name}", path: "{@path}/{name}", top: @top }
+}
+
+// The name in the folder that the location leads to. This fails with `changed` if there's a link to
 // follow and the folder has moved.
-pub fn follow(folder: io.Folder, top: Path, name: Str, path: Path) -> Text {
+fn follow(folder: io.Folder, location: Location) -> Text {
+  (name, path, top) = (location.name, location.path, location.top)
   if folder.stat(name)?.kind is not :link { return name }
 
   real_top = (io.real_path(top) + "/") catch io.Error { reason: :missing, .. } {
@@ -23,13 +38,11 @@ pub fn follow(folder: io.Folder, top: Path, name: Str, path: Path) -> Text {
   target.strip_prefix(real_top) else fail folder.error(name, :denied)
 }
 
-// Reads a file that may be a link. The parameters are those of `follow`.
-pub fn read(folder: io.Folder, top: Path, name: Str, path: Path) -> List<u8> {
+// Reads a file that may be a link.
+pub fn read(folder: io.Folder, file: Location) -> List<u8> {
   claim if succeeds { io.Folder.read returned result }
 
-  folder.read(name) catch io.Error { reason: :link, .. } {
-    folder.read(follow(folder, top, name, path))
-  }
+  folder.read(file.name) catch io.Error { reason: :link, .. } { folder.read(follow(folder, file)) }
 }
 
 // All up to the last slash, with that slash.

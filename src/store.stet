@@ -2,8 +2,7 @@
 //
 // - pieces.log has a frame for each piece, line of sums or dismissal, in the order that they came.
 //   A bulletin is dismissed just when its last record is a dismissal.
-// - sealed/ has a plain file for each sealed bulletin, named by its id. A bulletin is sealed just
-//   when that file is there and verifies, so the log needn't record it.
+// - sealed/ has a plain file for each sealed bulletin (sealed.stet).
 // - appending is there from the start of an append until the log is synced, and has the size that
 //   the log had before.
 // - unreadable-1, unreadable-2 and so on have bytes that were taken out of the log because they
@@ -20,16 +19,15 @@ import ./frames
 import ./identity { Id }
 import ./pieces { Piece }
 import ./records { Record }
+import ./sealed { SealedFiles }
 import ./sums { Sums, is_latest_sum }
 import ./verifying { Verified }
 
 pub type Store {
   folder: io.Folder,
-  // Where the folder was when it was opened. This is only for following links.
-  path: Path,
-  // The names of the log and of sealed/ in the folder, or of what they link to.
+  // The name of the log in the folder, or of what it links to.
   log_name: Text,
-  sealed_folder: Text,
+  sealed_files: SealedFiles,
   // The name or id that the command was given, if any.
   about: Text?,
   lock: io.Lock,
@@ -147,7 +145,7 @@ spec fn are_set_aside(unreadable: [u8]) -> Bool {
   }
 }
 
-pub fn create_if_missing(folder: Path) { io.make_folders("{folder}/sealed") }
+pub fn create_if_missing(folder: Path) { sealed.create_if_missing(folder) }
 
 spec fn is_left_out(id: Id, access: Access, about: Str?) -> Bool {
   access is :reading and about is some(name_or_id) and not id.is_called(name_or_id)
@@ -182,9 +180,9 @@ pub fn open(path: Path, access: Access, about: Str? = none) -> Store {
   is_reader = access is :reading
   folder = if is_reader { io.Folder.open_to_read(path) } else { io.Folder.open_to_edit(path) }
   lock = folder.lock(shared: is_reader)
-  log_name = folders.follow(folder, path, "pieces.log", "{path}/pieces.log")
-  sealed_folder = folders.follow(folder, path, "sealed", "{path}/sealed")
-  var store = Store { folder, path, log_name, sealed_folder, about, lock }
+  log_name = folders.locate(folder, path, "{path}/pieces.log").name
+  sealed_files = sealed.locate(folder, path)
+  var store = Store { folder, log_name, sealed_files, about, lock }
   var heard = store.read_log()
   if is_reader and about is some(name_or_id) {
     heard.retain(record => record.id().is_called(name_or_id))
@@ -197,8 +195,6 @@ pub fn open(path: Path, access: Access, about: Str? = none) -> Store {
 const marker_name = "appending"
 
 fn unreadable_name(number: Int) -> Text { "unreadable-{number}" }
-
-fn Store.sealed_name(self, id: Id) -> Text { "{@sealed_folder}/{id.text()}" }
 
 fn Store.read_log(edit self) -> List<Record> {
   // Only a log that's missing counts as empty.
@@ -320,12 +316,12 @@ fn Store.take_in(edit self, take heard: List<Record>) {
       continue
     }
 
-    sealed = @read_sealed(id) catch failure {
+    verified = @read_sealed(id) catch failure {
       @bad_files[id] = failure
       none
     }
 
-    if sealed is none { @unsealed[id] = Bulletin.new(id, group.pieces, group.sums) }
+    if verified is none { @unsealed[id] = Bulletin.new(id, group.pieces, group.sums) }
   }
 }
 
@@ -345,32 +341,26 @@ fn Store.track_dismissals(edit self, heard: [Record]) {
 
 // A damaged file counts as not sealed, so its bulletin is requested again and sealed over it.
 fn Store.read_sealed(self, id: Id) -> Verified? {
-  claim if succeeds and result is some(verified) { verified.id == id }
-  claim if succeeds and result is some(verified) { folders.read returned verified.content }
+  claim if succeeds and result is some(verified) {
+    verified.id == id and SealedFiles.read(_, _, id) returned :whole(verified)
+  }
+
+  claim if succeeds { SealedFiles.read never failed }
   claim if succeeds and result is none {
-    every folders.read(_, _, _, _) failed problem { problem.reason is :missing }
+    every SealedFiles.read(_, _, _) returned found { found is not :whole(_) }
   }
 
-  claim if succeeds and result is none {
-    every folders.read(_, _, _, _) returned content { not id.matches(content) }
-  }
+  match take @sealed_files.read(@folder, id) {
+    :whole(verified) => verified
+    :missing => none
+    :damaged => {
+      if @is_of_interest(id) {
+        Log.line("bulletins: the sealed copy of {id.text()} is damaged")
+      }
 
-  path: Path = "{@path}/sealed/{id.text()}"
-  content = folders.read(
-    @folder,
-    @path,
-    @sealed_name(id),
-    path,
-  ) catch io.Error { reason: :missing, .. } {
-    return none
+      none
+    }
   }
-
-  verified = verifying.verify(id, content)
-  if verified is none and @is_of_interest(id) {
-    Log.line("bulletins: the sealed copy of {id.text()} is damaged")
-  }
-
-  verified
 }
 
 // Whether this command should report damage to the bulletin's sealed file.
@@ -523,17 +513,18 @@ spec fn failed_to_save(id: Id) -> Bool {
 }
 
 fn Store.seal(edit self, verified: Verified) {
-  claim before io.Folder.save(_, name, content, _, durable) {
-    name == (old self).sealed_name(verified.id) and content == verified.content and durable
+  claim before SealedFiles.save(files, _, saved) {
+    files == old @sealed_files and saved == verified
   }
 
-  claim if succeeds { io.Folder.save returned _ }
+  claim never uses files except [SealedFiles.save]
+  claim if succeeds { SealedFiles.save returned _ }
   claim if fails { identical(@unsealed, old @unsealed) } else { not @unsealed.has(verified.id) }
   claim every id: Id {
     id == verified.id or @unsealed.get(id) == (old @unsealed).get(id)
   }
 
-  @folder.save(@sealed_name(verified.id), verified.content)
+  @sealed_files.save(@folder, verified)
   _ = @unsealed.swap_remove(verified.id)
 }
 
@@ -599,11 +590,14 @@ fn Store.replace_log(edit self, log: [u8]) -> Cleaning {
 
   // A run that was killed may have left a sealed file whose name isn't durable yet. Its records
   // mustn't be dropped until it is.
-  claim before folders.save_if_unchanged { io.Folder.sync(_, old @sealed_folder) returned _ }
+  claim before folders.save_if_unchanged {
+    io.Folder.sync(_, old @sealed_files.location.name) returned _
+  }
+
   claim before folders.save_if_unchanged { are_set_aside(old @skipped + old @torn_end) }
 
   before = @log_end + @torn_end.size
-  @folder.sync(@sealed_folder)
+  @sealed_files.sync(@folder)
   @set_aside(@skipped + @torn_end)
   @log_seen = folders.save_if_unchanged(@folder, @log_name, log, @log_seen)
   @log_end = log.size
@@ -623,12 +617,7 @@ pub fn Store.ids(self) -> List<Id> {
   }
 
   var ids = Set.of(@unsealed.keys())
-  for name in @folder.list_names(@sealed_folder) {
-    invariant every id, _ in @unsealed { ids.has(id) }
-
-    if identity.parse(name) is some(id) and id.text() == name { ids.add(id) }
-  }
-
+  ids.extend(@sealed_files.ids(@folder))
   ids.retain(id => not @dismissed.has(id))
   ids.keys().sorted_by(id => id.text())
 }
