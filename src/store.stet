@@ -3,10 +3,8 @@
 // - pieces.log has a frame for each piece, line of sums or dismissal, in the order that they came.
 //   A bulletin is dismissed just when its last record is a dismissal.
 // - sealed/ has a plain file for each sealed bulletin (sealed.stet).
-// - appending is there from the start of an append until the log is synced, and has the size that
-//   the log had before.
-// - unreadable-1, unreadable-2 and so on have bytes that were taken out of the log because they
-//   were in no frame. They're only for the user.
+// - appending tells of an append that didn't finish (marker.stet).
+// - unreadable-1, unreadable-2 and so on have what was taken out of the log (unreadable.stet).
 //
 // The lock only keeps out other commands. So that an operator can move the store at any time, its
 // files are reached through the open folder, and not by their paths. And the log is only cut, added
@@ -17,10 +15,12 @@ import ./entries { Entry, Mask, is_log_of, masked, payloads, records_in }
 import ./folders
 import ./frames
 import ./identity { Id }
+import ./marker
 import ./pieces { Piece }
 import ./records { Record }
 import ./sealed { SealedFiles }
 import ./sums { Sums, is_latest_sum }
+import ./unreadable { are_set_aside }
 import ./verifying { Verified }
 
 pub type Store {
@@ -138,13 +138,6 @@ spec fn keeps_all(was: Map<Id, Bulletin>, now: Map<Id, Bulletin>) -> Bool {
   }
 }
 
-// There are no such bytes, or they've been saved durably as a new file.
-spec fn are_set_aside(unreadable: [u8]) -> Bool {
-  unreadable.is_empty() or any io.Folder.save_new(_, _, saved, _, durable) returned _ {
-    saved == unreadable and durable
-  }
-}
-
 pub fn create_if_missing(folder: Path) { sealed.create_if_missing(folder) }
 
 spec fn is_left_out(id: Id, access: Access, about: Str?) -> Bool {
@@ -191,10 +184,6 @@ pub fn open(path: Path, access: Access, about: Str? = none) -> Store {
   store.take_in(heard)
   store
 }
-
-const marker_name = "appending"
-
-fn unreadable_name(number: Int) -> Text { "unreadable-{number}" }
 
 fn Store.read_log(edit self) -> List<Record> {
   // Only a log that's missing counts as empty.
@@ -391,25 +380,17 @@ pub fn Store.append(edit self, take heard: List<Record>) {
 
   // Nothing is added to a log that's in doubt, and the marker stays unless the sync succeeds.
   claim before Store.add_to_log {
-    Store.is_log_in_doubt returned false or Store.clean returned _
+    marker.is_log_in_doubt returned false or Store.clean returned _
   }
 
-  claim before Store.add_to_log { io.Folder.save(_, marker_name, _, _, _) returned _ }
-  claim before io.Folder.remove(_, name, _) { name != marker_name or Store.add_to_log returned _ }
+  claim before Store.add_to_log { io.Folder.save(_, marker.name, _, _, _) returned _ }
+  claim before io.Folder.remove(_, name, _) { name != marker.name or Store.add_to_log returned _ }
 
-  // The marker needn't be durable, since after a power cut the log reads as it really is.
-  if @is_log_in_doubt() { _ = @clean() }
-  @folder.save(marker_name, "{@log_end}", durable: false)
+  if marker.is_log_in_doubt(@folder, @log_end) { _ = @clean() }
+  marker.set(@folder, @log_end)
   @add_to_log(heard)
-  @folder.remove(marker_name, durable: false)
+  marker.clear(@folder)
   @take_in(heard)
-}
-
-// Whether an append that didn't finish left frames in the log. If its sync failed, they read back
-// but aren't on the disk, and nor would be what's added to them. Only a new file is safe then.
-fn Store.is_log_in_doubt(self) -> Bool {
-  size_before = @folder.read(marker_name) catch io.Error { reason: :missing, .. } { return false }
-  size_before.to_int() != @log_end
 }
 
 fn Store.add_to_log(edit self, heard: [Record]) {
@@ -433,7 +414,7 @@ fn Store.add_to_log(edit self, heard: [Record]) {
   var log = @folder.open_appender(@log_name)
   if not folders.is_unchanged(log.file.stat(), @log_seen) { fail log.file.error(:changed) }
 
-  @set_aside(@torn_end)
+  unreadable.set_aside(@folder, @torn_end)
   log.cut_to(@log_end)
   @torn_end = []
   log.add(writer.bytes)
@@ -451,21 +432,6 @@ fn Store.add_to_log(edit self, heard: [Record]) {
 
 spec fn found_log_as(seen: io.Stat?) -> Bool {
   any io.File.stat(_) returned now { folders.is_unchanged(now, seen) }
-}
-
-// Saves bytes that are about to leave the log, if there are any, under the first name that's free.
-fn Store.set_aside(self, unreadable: [u8]) {
-  claim if succeeds { are_set_aside(unreadable) }
-  claim never uses files except [files.read, io.Folder.save_new]
-
-  if unreadable.is_empty() { return }
-
-  var number = 1
-  while @folder.exists(unreadable_name(number)) { number += 1 }
-  @folder.save_new(unreadable_name(number), unreadable)
-  Log.line(
-    "bulletins: saved unreadable bytes of the log in {@folder.name_of(unreadable_name(number))}"
-  )
 }
 
 // Seals every bulletin that verifies, including any that a crash stopped short of sealing, and
@@ -598,7 +564,7 @@ fn Store.replace_log(edit self, log: [u8]) -> Cleaning {
 
   before = @log_end + @torn_end.size
   @sealed_files.sync(@folder)
-  @set_aside(@skipped + @torn_end)
+  unreadable.set_aside(@folder, @skipped + @torn_end)
   @log_seen = folders.save_if_unchanged(@folder, @log_name, log, @log_seen)
   @log_end = log.size
   @skipped = []
