@@ -6,11 +6,12 @@ import ./commands
 import ./cutting
 import ./folders
 import ./identity { Name }
+import ./log_file { UnknownRecord }
 import ./parsing
 import ./ranges { MaxRanges }
 import ./records { Record }
 import ./reports { Refusal, Report }
-import ./store { UnknownRecord }
+import ./store
 
 // Puts broadcast bulletins together from overheard pieces.
 data Options {

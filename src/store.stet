@@ -1,32 +1,29 @@
 // Keeps bulletins in a folder.
 //
-// - pieces.log has a frame for each piece, line of sums or dismissal, in the order that they came.
-//   A bulletin is dismissed just when its last record is a dismissal.
+// - pieces.log has each piece, line of sums and dismissal (log_file.stet).
 // - sealed/ has a plain file for each sealed bulletin (sealed.stet).
 // - appending tells of an append that didn't finish (marker.stet).
 // - unreadable-1, unreadable-2 and so on have what was taken out of the log (unreadable.stet).
 //
 // The lock only keeps out other commands. So that an operator can move the store at any time, its
-// files are reached through the open folder, and not by their paths. And the log is only cut, added
-// to or replaced if it's still as this command last saw it.
+// files are reached through the open folder, and not by their paths.
 import io
 import ./bulletins { Bulletin }
-import ./entries { Entry, Mask, is_log_of, masked, payloads, records_in }
+import ./entries { Mask, is_log_of, masked, payloads }
 import ./folders
 import ./frames
 import ./identity { Id }
+import ./log_file { LogFile }
 import ./marker
 import ./pieces { Piece }
 import ./records { Record }
 import ./sealed { SealedFiles }
 import ./sums { Sums, is_latest_sum }
-import ./unreadable { are_set_aside }
 import ./verifying { Verified }
 
 pub type Store {
   folder: io.Folder,
-  // The name of the log in the folder, or of what it links to.
-  log_name: Text,
+  log: LogFile,
   sealed_files: SealedFiles,
   // The name or id that the command was given, if any.
   about: Text?,
@@ -38,13 +35,6 @@ pub type Store {
   // The bulletins that were dismissed and haven't been heard since. They keep their pieces and
   // sums.
   pub readonly dismissed: Set<Id> = Set(),
-  // What the log was like when it was read, or last written. It's none if there was no log.
-  log_seen: io.Stat? = none,
-  // Where the log's last whole frame ends.
-  log_end: Size = 0,
-  // The log's unreadable bytes, from before that point and after it.
-  skipped: List<u8> = [],
-  torn_end: List<u8> = [],
 }
   claim every id, bulletin in @unsealed { bulletin.id == id }
   // Nothing but sealing lets go of a bulletin, or of any of its pieces or sums.
@@ -54,24 +44,12 @@ pub type Store {
   }
   // Only a record dismisses a bulletin or brings it back.
   claim every method except [append, take_in, track_dismissals] { @dismissed == old @dismissed }
-  // Unreadable bytes are only forgotten once they've been set aside.
-  claim every method except [read_log] {
-    are_set_aside(old @skipped + old @torn_end)
-      or (@skipped == old @skipped and (@torn_end == old @torn_end or are_set_aside(old @torn_end)))
-  }
+  claim every method { log_file.keeps_unreadable(old @log, @log) }
 
 pub type State = sealed(Verified) | unsealed(Bulletin)
 
 // Readers can share a store, but a writer waits until it's alone.
 pub type Access = reading | writing
-
-// The log has a record that's whole but is of no known kind. It can't be skipped as damage, since
-// cleaning would then destroy it.
-pub type UnknownRecord {}
-
-pub UnknownRecord is Shown {
-  fn text(self) -> LogLine { "the log has a record that this version can't read" }
-}
 
 // One of the records is like each piece of the bulletin, and one gives each block's latest sum.
 spec fn carries(logged: [Record], bulletin: Bulletin) -> Bool {
@@ -148,9 +126,9 @@ spec fn is_left_out(id: Id, access: Access, about: Str?) -> Bool {
 // sealed files. A writer needs them all, in case it has to clean the log, but says nothing of the
 // others' files.
 pub fn open(path: Path, access: Access, about: Str? = none) -> Store {
-  claim before Store.read_log { io.Folder.lock returned _ }
+  claim before LogFile.read { io.Folder.lock returned _ }
   claim if succeeds {
-    any Store.read_log returned logged {
+    any LogFile.read returned logged {
       every record in logged {
         holds(result.unsealed, record)
           or was_found_sealed(record.id())
@@ -160,7 +138,7 @@ pub fn open(path: Path, access: Access, about: Str? = none) -> Store {
   }
 
   claim if succeeds {
-    any Store.read_log returned logged {
+    any LogFile.read returned logged {
       every id: Id {
         is_left_out(id, access, about) or result.dismissed.has(id) == dismisses(logged, id)
       }
@@ -173,64 +151,16 @@ pub fn open(path: Path, access: Access, about: Str? = none) -> Store {
   is_reader = access is :reading
   folder = if is_reader { io.Folder.open_to_read(path) } else { io.Folder.open_to_edit(path) }
   lock = folder.lock(shared: is_reader)
-  log_name = folders.locate(folder, path, "{path}/pieces.log").name
+  var log = log_file.locate(folder, path)
   sealed_files = sealed.locate(folder, path)
-  var store = Store { folder, log_name, sealed_files, about, lock }
-  var heard = store.read_log()
+  var heard = log.read(folder)
   if is_reader and about is some(name_or_id) {
     heard.retain(record => record.id().is_called(name_or_id))
   }
 
+  var store = Store { folder, log, sealed_files, about, lock }
   store.take_in(heard)
   store
-}
-
-fn Store.read_log(edit self) -> List<Record> {
-  // Only a log that's missing counts as empty.
-  claim if succeeds {
-    (io.Folder.open(_, @log_name) returned _ and io.File.read_all returned _)
-      or any io.Folder.open(_, _) failed problem { problem.reason is :missing }
-  }
-
-  // An undamaged log reads back exactly.
-  claim every logged: List<Entry> {
-    every io.File.read_all(_, _) returned log {
-      if is_log_of(log, 0, logged) {
-        succeeds and result == records_in(logged) and @log_end == log.size
-      }
-    }
-  }
-
-  // A torn or damaged end costs none of the records before it, and only that end is cut off.
-  claim every logged: List<Entry> {
-    every io.File.read_all(_, _) returned log {
-      if succeeds and frames.begins_with(log, 0, payloads(logged)) {
-        records_in(logged).is_prefix_of(result) and @log_end >= frames.framed_size(payloads(logged))
-      }
-    }
-  }
-
-  // Whatever isn't in a frame is kept, to be set aside.
-  claim every frames.scan(log) returned found {
-    @skipped == found.skipped and @torn_end == log[found.end..] and @log_end == found.end
-  }
-
-  // The log is seen before it's read, so that a change in between is noticed later.
-  claim before io.File.read_all { io.File.stat returned _ }
-  claim every io.File.stat(_) returned seen { @log_seen == seen }
-
-  file = @folder.open(@log_name) catch io.Error { reason: :missing, .. } { return [] }
-  @log_seen = file.stat()
-  log = file.read_all()
-  found = frames.scan(log)
-  if found.unreadable > 0 {
-    Log.line("bulletins: skipped {found.unreadable} torn or damaged bytes of the log")
-  }
-
-  @log_end = found.end
-  @skipped = found.skipped
-  @torn_end = log[found.end..]
-  found.payloads.map(payload => entries.decode(payload) else fail UnknownRecord {})
 }
 
 // What some records say of one bulletin.
@@ -360,7 +290,7 @@ fn Store.is_of_interest(self, id: Id) -> Bool {
 
 // Once this returns, the records survive a crash or a power cut.
 pub fn Store.append(edit self, take heard: List<Record>) {
-  claim if succeeds { Store.add_to_log(_, old heard) returned _ }
+  claim if succeeds { LogFile.add(_, _, old heard) returned _ }
   claim if succeeds {
     every record in old heard { holds(@unsealed, record) or was_found_sealed(record.id()) }
   }
@@ -373,65 +303,23 @@ pub fn Store.append(edit self, take heard: List<Record>) {
   }
 
   // The records go at the end of the log that was read, or of the one that has just replaced it.
-  claim before Store.add_to_log(store, _) {
-    store.log_end == old @log_end
-      or any Store.clean returned cleaning { store.log_end == cleaning.after }
+  claim before LogFile.add(log, _, _) {
+    log.end == old @log.end or any Store.clean returned cleaning { log.end == cleaning.after }
   }
 
   // Nothing is added to a log that's in doubt, and the marker stays unless the sync succeeds.
-  claim before Store.add_to_log {
+  claim before LogFile.add {
     marker.is_log_in_doubt returned false or Store.clean returned _
   }
 
-  claim before Store.add_to_log { io.Folder.save(_, marker.name, _, _, _) returned _ }
-  claim before io.Folder.remove(_, name, _) { name != marker.name or Store.add_to_log returned _ }
+  claim before LogFile.add { io.Folder.save(_, marker.name, _, _, _) returned _ }
+  claim before io.Folder.remove(_, name, _) { name != marker.name or LogFile.add returned _ }
 
-  if marker.is_log_in_doubt(@folder, @log_end) { _ = @clean() }
-  marker.set(@folder, @log_end)
-  @add_to_log(heard)
+  if marker.is_log_in_doubt(@folder, @log.end) { _ = @clean() }
+  marker.set(@folder, @log.end)
+  @log.add(@folder, heard)
   marker.clear(@folder)
   @take_in(heard)
-}
-
-fn Store.add_to_log(edit self, heard: [Record]) {
-  claim if succeeds { io.Appender.sync returned _ }
-
-  claim before io.Appender.add(log, added) {
-    log.size == old @log_end
-      and any entries.draw_mask returned mask { is_log_of(added, log.size, masked(heard, mask)) }
-  }
-
-  claim before io.Appender.cut_to(_, size) { size == old @log_end and are_set_aside(old @torn_end) }
-  claim before io.Appender.cut_to { found_log_as(old @log_seen) }
-  claim before io.Appender.add { found_log_as(old @log_seen) }
-  claim if succeeds { io.Appender.add returned _ }
-  claim after io.Appender.add returned _ { io.Appender.sync called }
-
-  var writer = frames.Writer(@log_end)
-  entries.add_records(edit writer, heard, entries.draw_mask())
-
-  // From here on, the appender notices any change by itself.
-  var log = @folder.open_appender(@log_name)
-  if not folders.is_unchanged(log.file.stat(), @log_seen) { fail log.file.error(:changed) }
-
-  unreadable.set_aside(@folder, @torn_end)
-  log.cut_to(@log_end)
-  @torn_end = []
-  log.add(writer.bytes)
-
-  // A sync is slow, so the log is seen before it, lest a change in that time pass for this one.
-  written = log.file.stat() catch failure {
-    log.sync()
-    fail failure
-  }
-
-  log.sync()
-  @log_seen = io.Stat { ..written, size: log.size }
-  @log_end = log.size
-}
-
-spec fn found_log_as(seen: io.Stat?) -> Bool {
-  any io.File.stat(_) returned now { folders.is_unchanged(now, seen) }
 }
 
 // Seals every bulletin that verifies, including any that a crash stopped short of sealing, and
@@ -503,10 +391,10 @@ pub fn Store.clean(edit self) -> Cleaning { @replace_log(@carried_log()) }
 
 // Cleans a log of at least `min_size` bytes, if that would halve it.
 pub fn Store.clean_if_due(edit self, min_size: Size) -> Cleaning? {
-  if @log_end < min_size { return none }
+  if @log.end < min_size { return none }
 
   carried = @carried_log()
-  if carried.size <= @log_end / 2 { @replace_log(carried) } else { none }
+  if carried.size <= @log.end / 2 { @replace_log(carried) } else { none }
 }
 
 fn Store.carried_log(self) -> List<u8> {
@@ -549,10 +437,9 @@ fn records_to_carry(bulletin: Bulletin) -> List<Record> {
 
 fn Store.replace_log(edit self, log: [u8]) -> Cleaning {
   proved require carries_all(log, @unsealed, @dismissed)
-  claim if succeeds { @log_end == result.after }
-  claim before folders.save_if_unchanged(_, name, saved, seen) {
-    name == old @log_name and saved == log and seen == old @log_seen
-  }
+  claim if succeeds { @log.end == result.after }
+  claim before LogFile.replace(file, _, saved) { file == old @log and saved == log }
+  claim never uses folders.save_if_unchanged except [LogFile.replace]
 
   // A run that was killed may have left a sealed file whose name isn't durable yet. Its records
   // mustn't be dropped until it is.
@@ -560,15 +447,9 @@ fn Store.replace_log(edit self, log: [u8]) -> Cleaning {
     io.Folder.sync(_, old @sealed_files.location.name) returned _
   }
 
-  claim before folders.save_if_unchanged { are_set_aside(old @skipped + old @torn_end) }
-
-  before = @log_end + @torn_end.size
+  before = @log.size()
   @sealed_files.sync(@folder)
-  unreadable.set_aside(@folder, @skipped + @torn_end)
-  @log_seen = folders.save_if_unchanged(@folder, @log_name, log, @log_seen)
-  @log_end = log.size
-  @skipped = []
-  @torn_end = []
+  @log.replace(@folder, log)
   Cleaning { before, after: log.size }
 }
 

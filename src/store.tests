@@ -1,6 +1,7 @@
 import file_details
 import random
 import system { FakeDisk }
+import ./log_file { UnknownRecord }
 import ./samples { piece_of, record_of, sums_of }
 import ./spans
 
@@ -94,11 +95,11 @@ test "a log is due for cleaning once it's large enough, and half of it is waste"
   expect store.clean_if_due(0) is none
 
   store.append([record_of(truth, 0, "ga"), record_of(truth, 0, "ga")])
-  expect store.clean_if_due(store.log_end + 1) is none
-  expect store.clean_if_due(store.log_end) is not none
+  expect store.clean_if_due(store.log.end + 1) is none
+  expect store.clean_if_due(store.log.end) is not none
 
   store.append([record_of(truth, 2, "le")])
-  expect store.read_log()
+  expect store.log.read(store.folder)
     == [:piece(Piece { ..piece_of(truth, 0, "ga"), times: 3 }), record_of(truth, 2, "le")]
 }
 
@@ -320,11 +321,11 @@ test "cleaning keeps only a dismissal that still holds, after the pieces" {
   var store = open("s", :writing)
   _ = store.clean()
   piece = piece_of(truth, 0, "ga")
-  expect store.read_log() == [:piece(Piece { ..piece, times: 2 }), :dismissal(piece.id)]
+  expect store.log.read(store.folder) == [:piece(Piece { ..piece, times: 2 }), :dismissal(piece.id)]
 
   store.append([:piece(piece)])
   _ = store.clean()
-  expect store.read_log() == [:piece(Piece { ..piece, times: 3 })]
+  expect store.log.read(store.folder) == [:piece(Piece { ..piece, times: 3 })]
 }
 
 test "a dismissal doesn't stop a seal that was due, and holds whatever becomes of that file" {
@@ -348,12 +349,12 @@ fn log_among_others(folder: Path, content: [u8], is_cleaned: Bool) -> spans.Span
   create_if_missing(folder)
   var store = open(folder, :writing)
   store.append([record_of(truth, 0, "gale")])
-  start = store.log_end
+  start = store.log.end
   id = Id { name: "x", size: content.size, checksum: 0 }
   hostile = Piece { relay: "N0BAD", id, offset: 0, bytes: content }
   store.append([:piece(hostile)])
   if is_cleaned { _ = store.clean() }
-  end = store.log_end
+  end = store.log.end
   store.append([record_of(truth, 5, "warn")])
   spans.Span { start, end }
 }
@@ -407,5 +408,5 @@ test "whatever a piece holds, and however it's damaged, no other record is read 
 
   io.save("s/pieces.log", log)
   var store = open("s", :writing)
-  expect store.read_log() == expected
+  expect store.log.read(store.folder) == expected
 }
