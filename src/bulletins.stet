@@ -1,7 +1,6 @@
 // A bulletin that isn't sealed yet: the pieces and sums that were heard, and the map of its holes.
 import ./identity { Id }
 import ./pieces { Piece }
-import ./records { Record }
 import ./spans { Span, covers, uncovered }
 import ./sums { Sums }
 
@@ -109,14 +108,6 @@ pub fn Bulletin.add(edit self, take more: List<Piece>, take lines: List<Sums> = 
   var heard = replace(edit @pieces, [])
   heard.append(more)
   self = Bulletin.new(@id, heard, replace(edit @sums, []) + lines)
-}
-
-pub spec fn Bulletin.has(self, record: Record) -> Bool {
-  match record {
-    :piece(piece) => @pieces.has(piece)
-    :sums(line) => @sums.has(line)
-    :dismissal(id) => id == @id
-  }
 }
 
 pub fn Bulletin.span(self) -> Span { Span { start: 0, end: @id.size } }

@@ -76,7 +76,7 @@ claim before store.Store.replace_log { has_sole_lock() }
 
 // A command learns what's held of a bulletin from `state`, so none lists, shows, requests or reads
 // one that's dismissed.
-claim before store.Store.state(opened, id) { not opened.dismissed.has(id) }
+claim before store.Store.state(opened, id) { not opened.held.dismissed.has(id) }
 
 spec fn has_sole_lock() -> Bool { last io.Folder.lock(_, _, shared) returned _ and not shared }
 

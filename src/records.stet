@@ -24,6 +24,19 @@ pub fn Record.id(self) -> Id {
   }
 }
 
+pub spec fn mentions(logged: [Record], id: Id) -> Bool {
+  any record in logged { record.id() == id }
+}
+
+// A dismissal adds neither a piece nor a sum, so it's among any.
+pub spec fn Record.is_among(self, heard: [Piece], lines: [Sums]) -> Bool {
+  match self {
+    :piece(piece) => heard.has(piece)
+    :sums(line) => lines.has(line)
+    :dismissal(_) => true
+  }
+}
+
 // What `encode` returns.
 pub spec fn Record.encoded(self) -> List<u8> {
   match self {

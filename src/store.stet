@@ -12,13 +12,13 @@ import ./bulletins { Bulletin }
 import ./entries { Mask, is_log_of, masked, payloads }
 import ./folders
 import ./frames
+import ./holdings { Holdings, dismisses, follows, holds, holds_batch, keeps_all }
 import ./identity { Id }
 import ./log_file { LogFile }
 import ./marker
-import ./pieces { Piece }
-import ./records { Record }
+import ./records { Record, mentions }
 import ./sealed { SealedFiles }
-import ./sums { Sums, is_latest_sum }
+import ./sums { is_latest_sum }
 import ./verifying { Verified }
 
 pub type Store {
@@ -28,22 +28,17 @@ pub type Store {
   // The name or id that the command was given, if any.
   about: Text?,
   lock: io.Lock,
-  // Every bulletin that has records in the log, unless it's known to be sealed.
-  unsealed: Map<Id, Bulletin> = Map(),
-  // Those of them whose sealed files couldn't be read or saved, and why.
+  pub readonly held: Holdings = Holdings.new(),
+  // The unsealed bulletins whose sealed files couldn't be read or saved, and why.
   pub readonly bad_files: Map<Id, io.Error> = Map(),
-  // The bulletins that were dismissed and haven't been heard since. They keep their pieces and
-  // sums.
-  pub readonly dismissed: Set<Id> = Set(),
 }
-  claim every id, bulletin in @unsealed { bulletin.id == id }
   // Nothing but sealing lets go of a bulletin, or of any of its pieces or sums.
-  claim every method except [seal, seal_finished] { keeps_all(old @unsealed, @unsealed) }
+  claim every method except [seal, seal_finished] { keeps_all(old @held.unsealed, @held.unsealed) }
   claim every method {
     every id, _ in old @bad_files { @bad_files.has(id) }
   }
   // Only a record dismisses a bulletin or brings it back.
-  claim every method except [append, take_in, track_dismissals] { @dismissed == old @dismissed }
+  claim every method except [append, take_in] { @held.dismissed == old @held.dismissed }
   claim every method { log_file.keeps_unreadable(old @log, @log) }
 
 pub type State = sealed(Verified) | unsealed(Bulletin)
@@ -67,25 +62,6 @@ spec fn carries(logged: [Record], bulletin: Bulletin) -> Bool {
     }
 }
 
-spec fn mentions(logged: [Record], id: Id) -> Bool {
-  any record in logged { record.id() == id }
-}
-
-// The bulletin's last record is a dismissal.
-spec fn dismisses(logged: [Record], id: Id) -> Bool {
-  any index in 0..logged.size {
-    logged[index] == :dismissal(id)
-      and every later in index + 1..logged.size { logged[later].id() != id }
-  }
-}
-
-// Each bulletin that has one of the records goes by its last, and the others are as they were.
-spec fn follows(now: Set<Id>, was: Set<Id>, heard: [Record]) -> Bool {
-  every id: Id {
-    now.has(id) == if mentions(heard, id) { dismisses(heard, id) } else { was.has(id) }
-  }
-}
-
 // The log is whole and masked, carries every unsealed bulletin, and dismisses just these.
 spec fn carries_all(log: [u8], unsealed: Map<Id, Bulletin>, dismissed: Set<Id>) -> Bool {
   any mask: Mask {
@@ -97,23 +73,9 @@ spec fn carries_all(log: [u8], unsealed: Map<Id, Bulletin>, dismissed: Set<Id>) 
   }
 }
 
-// The record is among those of its bulletin.
-spec fn holds(unsealed: Map<Id, Bulletin>, record: Record) -> Bool {
-  unsealed.get(record.id()) is some(bulletin) and bulletin.has(record)
-}
-
 // A sealed file for the bulletin was read, and it verified.
 spec fn was_found_sealed(id: Id) -> Bool {
   any Store.read_sealed returned some(verified) { verified.id == id }
-}
-
-// No bulletin has gone, and each has at most gained pieces and sums.
-spec fn keeps_all(was: Map<Id, Bulletin>, now: Map<Id, Bulletin>) -> Bool {
-  every id, bulletin in was {
-    now.get(id) is some(kept)
-      and bulletin.pieces.is_prefix_of(kept.pieces)
-      and bulletin.sums.is_prefix_of(kept.sums)
-  }
 }
 
 pub fn create_if_missing(folder: Path) { sealed.create_if_missing(folder) }
@@ -130,7 +92,7 @@ pub fn open(path: Path, access: Access, about: Str? = none) -> Store {
   claim if succeeds {
     any LogFile.read returned logged {
       every record in logged {
-        holds(result.unsealed, record)
+        holds(result.held.unsealed, record)
           or was_found_sealed(record.id())
           or is_left_out(record.id(), access, about)
       }
@@ -140,7 +102,7 @@ pub fn open(path: Path, access: Access, about: Str? = none) -> Store {
   claim if succeeds {
     any LogFile.read returned logged {
       every id: Id {
-        is_left_out(id, access, about) or result.dismissed.has(id) == dismisses(logged, id)
+        is_left_out(id, access, about) or result.held.dismissed.has(id) == dismisses(logged, id)
       }
     }
   }
@@ -163,99 +125,56 @@ pub fn open(path: Path, access: Access, about: Str? = none) -> Store {
   store
 }
 
-// What some records say of one bulletin.
-data Group { pieces: List<Piece> = [], sums: List<Sums> = [] }
-
-spec fn Group.has(self, record: Record) -> Bool {
-  match record {
-    :piece(piece) => @pieces.has(piece)
-    :sums(line) => @sums.has(line)
-    :dismissal(_) => true
-  }
-}
-
 fn Store.take_in(edit self, take heard: List<Record>) {
   // No trouble with a sealed file costs a record.
-  claim every record in old heard { holds(@unsealed, record) or was_found_sealed(record.id()) }
+  claim every record in old heard {
+    holds(@held.unsealed, record) or was_found_sealed(record.id())
+  }
 
   // Later records don't reopen a sealed bulletin, or one that may be sealed.
-  claim every id, _ in @unsealed {
-    (old @unsealed).has(id) or Store.read_sealed(_, id) returned none or @bad_files.has(id)
+  claim every id, _ in @held.unsealed {
+    (old @held.unsealed).has(id) or Store.read_sealed(_, id) returned none or @bad_files.has(id)
   }
 
   claim every id, _ in @bad_files {
     (old @bad_files).has(id) or Store.read_sealed(_, id) failed _
   }
 
-  claim follows(@dismissed, old @dismissed, old heard)
+  claim follows(@held.dismissed, old @held.dismissed, old heard)
   claim every id: Id {
-    mentions(old heard, id) or @unsealed.get(id) == (old @unsealed).get(id)
+    mentions(old heard, id) or @held.unsealed.get(id) == (old @held.unsealed).get(id)
   }
 
-  @track_dismissals(heard)
+  @held.track_dismissals(heard)
 
-  var by_id = Map<Id, Group>()
-  for done, record in take heard {
-    invariant every i in 0..done {
-      by_id.get((old heard)[i].id()) is some(group) and group.has((old heard)[i])
-    }
-
-    invariant every id, _ in by_id { mentions(old heard, id) }
-
-    match take record {
-      :piece(piece) => by_id.get_or_insert(piece.id, Group {}).pieces.push(piece)
-      :sums(line) => by_id.get_or_insert(line.id, Group {}).sums.push(line)
-      // The bulletin may have no other record, and its sealed file still has to be looked at.
-      :dismissal(id) => _ = by_id.get_or_insert(id, Group {})
-    }
-  }
-
-  spec groups = by_id.entry_list()
+  by_id = holdings.batches_of(heard)
+  spec batches = by_id.entry_list()
   spec var seen = 0
-  prove every i in 0..groups.size { mentions(old heard, groups[i].key) }
-  for id, group in take by_id {
-    invariant every key, bulletin in @unsealed { bulletin.id == key }
+  prove every i in 0..batches.size { mentions(old heard, batches[i].key) }
+  for id, batch in take by_id {
     invariant every other: Id {
-      mentions(old heard, other) or @unsealed.get(other) == (old @unsealed).get(other)
+      mentions(old heard, other) or @held.unsealed.get(other) == (old @held.unsealed).get(other)
     }
 
     invariant every i in 0..seen {
-      (key, taken) = (groups[i].key, groups[i].value)
-      was_found_sealed(key)
-        or (@unsealed.get(key) is some(kept)
-          and (every piece in taken.pieces { kept.pieces.has(piece) })
-          and every line in taken.sums { kept.sums.has(line) })
+      was_found_sealed(batches[i].key)
+        or holds_batch(@held.unsealed, batches[i].key, batches[i].value)
     }
 
     spec seen += 1
 
-    if edit @unsealed.get(id) is some(bulletin) {
-      // allow(slow-guard): adding visits each of these pieces anyway
-      bulletin.add(group.pieces, group.sums)
-      continue
-    }
-
-    verified = @read_sealed(id) catch failure {
-      @bad_files[id] = failure
-      none
-    }
-
-    if verified is none { @unsealed[id] = Bulletin.new(id, group.pieces, group.sums) }
+    if @held.unsealed.has(id) or not @is_found_sealed(id) { @held.add(id, batch) }
   }
 }
 
-fn Store.track_dismissals(edit self, heard: [Record]) {
-  claim follows(@dismissed, old @dismissed, heard)
-
-  for done, record in heard {
-    invariant follows(@dismissed, old @dismissed, heard[..done])
-
-    match record {
-      :piece(piece) => _ = @dismissed.swap_remove(piece.id)
-      :sums(line) => _ = @dismissed.swap_remove(line.id)
-      :dismissal(id) => @dismissed.add(id)
-    }
+// A file that can't be read is noted as bad, and its bulletin's records are kept.
+fn Store.is_found_sealed(edit self, id: Id) -> Bool {
+  verified = @read_sealed(id) catch failure {
+    @bad_files[id] = failure
+    none
   }
+
+  verified is not none
 }
 
 // A damaged file counts as not sealed, so its bulletin is requested again and sealed over it.
@@ -285,21 +204,23 @@ fn Store.read_sealed(self, id: Id) -> Verified? {
 // Whether this command should report damage to the bulletin's sealed file.
 fn Store.is_of_interest(self, id: Id) -> Bool {
   if @about is some(name_or_id) and not id.is_called(name_or_id) { return false }
-  not @dismissed.has(id)
+  not @held.dismissed.has(id)
 }
 
 // Once this returns, the records survive a crash or a power cut.
 pub fn Store.append(edit self, take heard: List<Record>) {
   claim if succeeds { LogFile.add(_, _, old heard) returned _ }
   claim if succeeds {
-    every record in old heard { holds(@unsealed, record) or was_found_sealed(record.id()) }
+    every record in old heard {
+      holds(@held.unsealed, record) or was_found_sealed(record.id())
+    }
   }
 
-  claim if succeeds { follows(@dismissed, old @dismissed, old heard) }
+  claim if succeeds { follows(@held.dismissed, old @held.dismissed, old heard) }
 
   // A bulletin that has none of the records is left as it was.
   claim every id: Id {
-    mentions(old heard, id) or @unsealed.get(id) == (old @unsealed).get(id)
+    mentions(old heard, id) or @held.unsealed.get(id) == (old @held.unsealed).get(id)
   }
 
   // The records go at the end of the log that was read, or of the one that has just replaced it.
@@ -327,7 +248,7 @@ pub fn Store.append(edit self, take heard: List<Record>) {
 pub fn Store.seal_finished(edit self, on_sealed: fn(Id)) {
   // No trouble with one bulletin's file stops the others.
   claim succeeds
-  claim every id, bulletin in @unsealed {
+  claim every id, bulletin in @held.unsealed {
     verifying.assemble(bulletin) returned none or (old @bad_files).has(id) or failed_to_save(id)
   }
 
@@ -338,17 +259,20 @@ pub fn Store.seal_finished(edit self, on_sealed: fn(Id)) {
   }
 
   // A bulletin leaves `unsealed` only once it's saved, and the others stay as they were.
-  claim every id, bulletin in old @unsealed { @unsealed.get(id) == bulletin or was_saved(id) }
+  claim every id, bulletin in old @held.unsealed {
+    @held.unsealed.get(id) == bulletin or was_saved(id)
+  }
+
   claim before Store.seal(_, verified) { verifying.assemble returned some(verified) }
 
-  in_order = @unsealed.keys().sorted_by(id => id.text())
+  in_order = @held.unsealed.keys().sorted_by(id => id.text())
   for done, id in in_order {
-    invariant every key, bulletin in @unsealed {
+    invariant every key, bulletin in @held.unsealed {
       in_order[done..].has(key) or verifying.assemble(bulletin) returned none or @bad_files.has(key)
     }
 
     if @bad_files.has(id) { continue }
-    verified = verifying.assemble(@unsealed[id]) else continue
+    verified = verifying.assemble(@held.unsealed[id]) else continue
     @seal(verified) catch failure {
       @bad_files[id] = failure
       continue
@@ -373,13 +297,18 @@ fn Store.seal(edit self, verified: Verified) {
 
   claim never uses files except [SealedFiles.save]
   claim if succeeds { SealedFiles.save returned _ }
-  claim if fails { identical(@unsealed, old @unsealed) } else { not @unsealed.has(verified.id) }
+  claim if fails {
+    identical(@held.unsealed, old @held.unsealed)
+  } else {
+    not @held.unsealed.has(verified.id)
+  }
+
   claim every id: Id {
-    id == verified.id or @unsealed.get(id) == (old @unsealed).get(id)
+    id == verified.id or @held.unsealed.get(id) == (old @held.unsealed).get(id)
   }
 
   @sealed_files.save(@folder, verified)
-  _ = @unsealed.swap_remove(verified.id)
+  @held.release(verified.id)
 }
 
 // The log's size before and after it was cleaned.
@@ -398,7 +327,7 @@ pub fn Store.clean_if_due(edit self, min_size: Size) -> Cleaning? {
 }
 
 fn Store.carried_log(self) -> List<u8> {
-  claim carries_all(result, @unsealed, @dismissed)
+  claim carries_all(result, @held.unsealed, @held.dismissed)
   claim any entries.draw_mask returned mask {
     any logged: List<Record> { is_log_of(result, 0, masked(logged, mask)) }
   }
@@ -406,9 +335,9 @@ fn Store.carried_log(self) -> List<u8> {
   mask = entries.draw_mask()
   var writer = frames.Writer(0)
   spec var carried = List<Record>()
-  for _, bulletin in @unsealed {
+  for _, bulletin in @held.unsealed {
     invariant writer.start == 0 and writer.payloads == payloads(masked(carried, mask))
-    invariant every id, done in @unsealed { _rest.has(id) or carries(carried, done) }
+    invariant every id, done in @held.unsealed { _rest.has(id) or carries(carried, done) }
 
     kept = records_to_carry(bulletin)
     entries.add_records(edit writer, kept, mask)
@@ -416,12 +345,12 @@ fn Store.carried_log(self) -> List<u8> {
   }
 
   // These come last, since a piece or a sum after one would undo it.
-  dismissals = @dismissed.keys().map(id => Record.dismissal(id))
+  dismissals = @held.dismissed.keys().map(id => Record.dismissal(id))
   entries.add_records(edit writer, dismissals, mask)
   spec logged = carried + dismissals
   prove is_log_of(writer.bytes, 0, masked(logged, mask))
-  prove every _, bulletin in @unsealed { carries(logged, bulletin) }
-  prove every id: Id { dismisses(logged, id) == @dismissed.has(id) }
+  prove every _, bulletin in @held.unsealed { carries(logged, bulletin) }
+  prove every id: Id { dismisses(logged, id) == @held.dismissed.has(id) }
   writer.bytes
 }
 
@@ -436,7 +365,7 @@ fn records_to_carry(bulletin: Bulletin) -> List<Record> {
 }
 
 fn Store.replace_log(edit self, log: [u8]) -> Cleaning {
-  proved require carries_all(log, @unsealed, @dismissed)
+  proved require carries_all(log, @held.unsealed, @held.dismissed)
   claim if succeeds { @log.end == result.after }
   claim before LogFile.replace(file, _, saved) { file == old @log and saved == log }
   claim never uses folders.save_if_unchanged except [LogFile.replace]
@@ -456,23 +385,23 @@ fn Store.replace_log(edit self, log: [u8]) -> Cleaning {
 // Every bulletin's id, in order, but for those that are dismissed.
 pub fn Store.ids(self) -> List<Id> {
   claim if succeeds {
-    every id, _ in @unsealed { result.has(id) == not @dismissed.has(id) }
+    every id, _ in @held.unsealed { result.has(id) == not @held.dismissed.has(id) }
   }
 
   claim if succeeds {
-    every id in result { not @dismissed.has(id) }
+    every id in result { not @held.dismissed.has(id) }
   }
 
-  var ids = Set.of(@unsealed.keys())
+  var ids = Set.of(@held.unsealed.keys())
   ids.extend(@sealed_files.ids(@folder))
-  ids.retain(id => not @dismissed.has(id))
+  ids.retain(id => not @held.dismissed.has(id))
   ids.keys().sorted_by(id => id.text())
 }
 
 // Fails if the bulletin's sealed file is bad.
 pub fn Store.state(self, id: Id) -> State {
   if @bad_files.get(id) is some(failure) { fail failure }
-  if @unsealed.get(id) is some(bulletin) { return :unsealed(bulletin) }
+  if @held.unsealed.get(id) is some(bulletin) { return :unsealed(bulletin) }
   if @read_sealed(id) is some(verified) {
     :sealed(verified)
   } else {

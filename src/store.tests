@@ -2,6 +2,7 @@ import file_details
 import random
 import system { FakeDisk }
 import ./log_file { UnknownRecord }
+import ./pieces { Piece }
 import ./samples { piece_of, record_of, sums_of }
 import ./spans
 
@@ -150,7 +151,7 @@ test "however many of the disk's calls fail, a piece that was logged survives a 
   }
 
   Disk.restart(seed % 9)
-  kept = open("s", :reading).unsealed.values().flat_map(bulletin => bulletin.pieces)
+  kept = open("s", :reading).held.unsealed.values().flat_map(bulletin => bulletin.pieces)
   for offset in logged { expect kept.any(piece => piece.offset == offset) }
 }
 
@@ -162,7 +163,7 @@ test "the log is only rewritten after an append that left frames in it" {
   _ = take store
 
   _ = hear(0, "ga")
-  expect open("s", :reading).unsealed[Id.of("wx", truth)].pieces.size == 3
+  expect open("s", :reading).held.unsealed[Id.of("wx", truth)].pieces.size == 3
   expect io.list_names("s") == ["pieces.log", "sealed"]
 }
 
