@@ -1,4 +1,5 @@
-// Keeps bulletins in a folder.
+// Keeps bulletins in a folder. This module locks it, and decides what happens to its files and in
+// what order. Each kind of file has a module of its own, as does what's in memory (holdings.stet).
 //
 // - pieces.log has each piece, line of sums and dismissal (log_file.stet).
 // - sealed/ has a plain file for each sealed bulletin (sealed.stet).
@@ -9,16 +10,14 @@
 // files are reached through the open folder, and not by their paths.
 import io
 import ./bulletins { Bulletin }
-import ./entries { Mask, is_log_of, masked, payloads }
+import ./carrying
 import ./folders
-import ./frames
 import ./holdings { Holdings, dismisses, follows, holds, holds_batch, keeps_all }
 import ./identity { Id }
 import ./log_file { LogFile }
 import ./marker
 import ./records { Record, mentions }
 import ./sealed { SealedFiles }
-import ./sums { is_latest_sum }
 import ./verifying { Verified }
 
 pub type Store {
@@ -39,39 +38,13 @@ pub type Store {
   }
   // Only a record dismisses a bulletin or brings it back.
   claim every method except [append, take_in] { @held.dismissed == old @held.dismissed }
+  // The log's unreadable bytes are only forgotten once they've been set aside.
   claim every method { log_file.keeps_unreadable(old @log, @log) }
 
 pub type State = sealed(Verified) | unsealed(Bulletin)
 
 // Readers can share a store, but a writer waits until it's alone.
 pub type Access = reading | writing
-
-// One of the records is like each piece of the bulletin, and one gives each block's latest sum.
-spec fn carries(logged: [Record], bulletin: Bulletin) -> Bool {
-  (every piece in bulletin.pieces {
-    any record in logged { record is :piece(kept) and kept.is_like(piece) }
-  })
-    and every block: Int {
-      every sum: u32 {
-        if is_latest_sum(bulletin.sums, block, sum) {
-          any record in logged {
-            record is :sums(kept) and kept.id == bulletin.id and kept.gives(block, sum)
-          }
-        }
-      }
-    }
-}
-
-// The log is whole and masked, carries every unsealed bulletin, and dismisses just these.
-spec fn carries_all(log: [u8], unsealed: Map<Id, Bulletin>, dismissed: Set<Id>) -> Bool {
-  any mask: Mask {
-    any logged: List<Record> {
-      is_log_of(log, 0, masked(logged, mask))
-        and (every _, bulletin in unsealed { carries(logged, bulletin) })
-        and every id: Id { dismisses(logged, id) == dismissed.has(id) }
-    }
-  }
-}
 
 // A sealed file for the bulletin was read, and it verified.
 spec fn was_found_sealed(id: Id) -> Bool {
@@ -316,56 +289,18 @@ pub data Cleaning { before: Size, after: Size }
 
 // Replaces the log with one that only carries forward the records of unsealed bulletins, and the
 // dismissals that still hold.
-pub fn Store.clean(edit self) -> Cleaning { @replace_log(@carried_log()) }
+pub fn Store.clean(edit self) -> Cleaning { @replace_log(carrying.log_for(@held)) }
 
 // Cleans a log of at least `min_size` bytes, if that would halve it.
 pub fn Store.clean_if_due(edit self, min_size: Size) -> Cleaning? {
   if @log.end < min_size { return none }
 
-  carried = @carried_log()
+  carried = carrying.log_for(@held)
   if carried.size <= @log.end / 2 { @replace_log(carried) } else { none }
 }
 
-fn Store.carried_log(self) -> List<u8> {
-  claim carries_all(result, @held.unsealed, @held.dismissed)
-  claim any entries.draw_mask returned mask {
-    any logged: List<Record> { is_log_of(result, 0, masked(logged, mask)) }
-  }
-
-  mask = entries.draw_mask()
-  var writer = frames.Writer(0)
-  spec var carried = List<Record>()
-  for _, bulletin in @held.unsealed {
-    invariant writer.start == 0 and writer.payloads == payloads(masked(carried, mask))
-    invariant every id, done in @held.unsealed { _rest.has(id) or carries(carried, done) }
-
-    kept = records_to_carry(bulletin)
-    entries.add_records(edit writer, kept, mask)
-    spec carried += kept
-  }
-
-  // These come last, since a piece or a sum after one would undo it.
-  dismissals = @held.dismissed.keys().map(id => Record.dismissal(id))
-  entries.add_records(edit writer, dismissals, mask)
-  spec logged = carried + dismissals
-  prove is_log_of(writer.bytes, 0, masked(logged, mask))
-  prove every _, bulletin in @held.unsealed { carries(logged, bulletin) }
-  prove every id: Id { dismisses(logged, id) == @held.dismissed.has(id) }
-  writer.bytes
-}
-
-fn records_to_carry(bulletin: Bulletin) -> List<Record> {
-  claim carries(result, bulletin)
-  claim every record in result { record is not :dismissal(_) }
-
-  var kept = List<Record>()
-  for piece in take bulletin.distinct_pieces() { kept.push(:piece(piece)) }
-  for line in take sums.still_needed(bulletin.sums) { kept.push(:sums(line)) }
-  kept
-}
-
 fn Store.replace_log(edit self, log: [u8]) -> Cleaning {
-  proved require carries_all(log, @held.unsealed, @held.dismissed)
+  proved require carrying.carries_all(log, @held)
   claim if succeeds { @log.end == result.after }
   claim before LogFile.replace(file, _, saved) { file == old @log and saved == log }
   claim never uses folders.save_if_unchanged except [LogFile.replace]

@@ -1,6 +1,7 @@
 import file_details
 import random
 import system { FakeDisk }
+import ./frames
 import ./log_file { UnknownRecord }
 import ./pieces { Piece }
 import ./samples { piece_of, record_of, sums_of }
