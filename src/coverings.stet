@@ -1,5 +1,6 @@
 // Reads a span out of the pieces that cover it, by laying them over one another. The span is a
-// block or a whole bulletin, and its covering is a list of positions, so that no piece is copied.
+// block or a whole bulletin, and its covering is a list of positions, so that no piece is
+// copied. The functions that lay pieces are inline, since they run for each block or each piece.
 import crc
 import ./bulletins { hearings, is_latest, is_latest_from, was_heard }
 import ./pieces { Piece }
@@ -103,7 +104,7 @@ pub fn has_hole(heard: [Piece], covering: [Size], span: Span) -> Bool {
   not holes.is_empty()
 }
 
-pub fn latest_bytes(heard: [Piece], covering: [Size], span: Span) -> List<u8> {
+pub inline fn latest_bytes(heard: [Piece], covering: [Size], span: Span) -> List<u8> {
   proved require is_covering(covering, heard, span.start, span.end), is_whole(heard, span)
   claim result.size == span.size() and are_latest(heard, span.start, result)
 
@@ -123,7 +124,7 @@ pub fn latest_bytes(heard: [Piece], covering: [Size], span: Span) -> List<u8> {
 }
 
 // Copies whatever the piece has of the span into `content`, which holds the span's bytes.
-fn lay_over(edit content: [u8], span: Span, piece: Piece) {
+inline fn lay_over(edit content: [u8], span: Span, piece: Piece) {
   require content.size == span.size()
   claim every at in span.start..span.end {
     content[at - span.start]
@@ -180,7 +181,7 @@ proof fn has_one_copy(heard: [Piece], relay: Str, start: Int, bytes: [u8]) {
 }
 
 // Lays the relay's own pieces over the latest bytes from anyone.
-pub fn relay_copy(
+pub inline fn relay_copy(
   heard: [Piece],
   covering: [Size],
   span: Span,

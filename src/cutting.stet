@@ -38,7 +38,7 @@ fn cut_pieces(id: Id, content: [u8], options: Options, edit report: Report) {
   for range in chosen_ranges(options.only, id.size) {
     var offset = range.start
     for bytes in content[range.start..range.end].chunks(options.piece_size) {
-      report.add("{Piece { relay: options.relay, id, offset, bytes }.line()}\n")
+      report.add_line(Piece { relay: options.relay, id, offset, bytes }.line())
       offset += bytes.size
     }
   }
@@ -47,7 +47,7 @@ fn cut_pieces(id: Id, content: [u8], options: Options, edit report: Report) {
 fn cut_sums(id: Id, content: [u8], relay: Relay, edit report: Report) {
   var first_block: Size = 0
   for checksums in sums.of(content).chunks(sums_per_line) {
-    report.add("{Sums { relay, id, first_block, checksums }.line()}\n")
+    report.add_line(Sums { relay, id, first_block, checksums }.line())
     first_block += checksums.size
   }
 }

@@ -103,6 +103,7 @@ pub fn Holdings.add(edit self, id: Id, take batch: Batch) {
   }
 
   if edit @unsealed.get(id) is some(bulletin) {
+    // allow(slow-guard): adding visits each of these pieces anyway
     bulletin.add(batch.pieces, batch.sums)
   } else {
     @unsealed[id] = Bulletin.new(id, batch.pieces, batch.sums)

@@ -12,6 +12,11 @@ pub data Report {
 
 pub fn Report.add(edit self, text: Str) { @output.extend(text) }
 
+pub fn Report.add_line(edit self, line: Str) {
+  @output.extend(line)
+  @output.push('\n')
+}
+
 // A file is named once, however often it's added.
 pub fn Report.add_bad_file(edit self, id: Id, failure: io.Error) { @bad_files[id] = failure }
 
