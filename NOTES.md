@@ -49,7 +49,8 @@ Votes and requests:
 - If different bytes match one block's sum, the latest come first, then the copy of the relay that was
   heard most recently, and then the lowest choice of values.
 - Of two received stretches of one size, a request bridges the later first.
-- A bulletin with no holes that isn't sealed is listed as `unverified`.
+- A bulletin with no holes that isn't sealed is listed as `unverified`. If a crash came between logging
+  and sealing, the next `receive` or `clean` seals it.
 
 Cleaning:
 
