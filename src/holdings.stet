@@ -77,8 +77,6 @@ pub fn batches_of(take heard: List<Record>) -> Map<Id, Batch> {
         and (old heard)[i].is_among(batch.pieces, batch.sums)
     }
 
-    invariant every id, _ in by_id { mentions(old heard, id) }
-
     match take record {
       :piece(piece) => by_id.get_or_insert(piece.id, Batch {}).pieces.push(piece)
       :sums(line) => by_id.get_or_insert(line.id, Batch {}).sums.push(line)

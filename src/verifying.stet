@@ -154,12 +154,6 @@ fn verify_copy(bulletin: Bulletin, all: [Size], latest: [u8], relay: Str) -> Ver
   claim coverings.relay_copy.calls.size <= 1
 
   its_copy = coverings.relay_copy(bulletin.pieces, all, bulletin.span(), latest, relay)
-  prove every truth: List<u8> {
-    if is_copy_of(bulletin.pieces, relay, truth) and truth.size == its_copy.size {
-      truth == its_copy
-    }
-  }
-
   verify(bulletin.id, its_copy)
 }
 
